@@ -1,0 +1,94 @@
+// What the admissions office supplies: the courses, their places and the applicants. This module
+// says who is eligible for what, and who ranks above whom.
+
+pub type Score = Decimal(4)
+
+// The category that every applicant belongs to. All others are reserved.
+pub const open_category: Str = "merit"
+
+// An applicant needs at least `count` of these subjects.
+pub data Requirement { count: Size, subjects: List<Text> }
+
+pub data Course {
+  name: Text,
+  minimum_score: Score? = none,
+  requirements: List<Requirement> = [],
+  categories: List<Text> = [],  // in the order that their places are filled
+}
+
+// The share of one course's places that's set aside for one category.
+pub data Quota { course: Text, category: Text }
+
+pub data Applicant {
+  id: Text,
+  name: Text,
+  score: Score,
+  tie_break: Score = 0,
+  categories: List<Text> = [],
+  subjects: List<Text> = [],
+  choices: List<Text> = [],  // course codes, with the favourite first
+}
+
+pub fn Applicant.outranks(self, other: Applicant) -> Bool {
+  if @score != other.score { return @score > other.score }
+  if @tie_break != other.tie_break { return @tie_break > other.tie_break }
+  @id < other.id
+}
+
+// Where a course is among the choices, from 0. One that wasn't chosen comes after them all.
+pub fn Applicant.preference(self, course: Str) -> Int {
+  @choices.find_where(choice => choice == course) else @choices.size
+}
+
+pub fn Applicant.belongs_to(self, category: Str) -> Bool {
+  category == open_category or @categories.has(category)
+}
+
+pub fn Applicant.meets(self, requirement: Requirement) -> Bool {
+  requirement.subjects.count(subject => @subjects.has(subject)) >= requirement.count
+}
+
+pub fn Applicant.reaches_minimum(self, course: Course) -> Bool {
+  minimum = course.minimum_score else return true
+  @score >= minimum
+}
+
+pub fn Applicant.qualifies_for(self, course: Course) -> Bool {
+  @reaches_minimum(course) and course.requirements.all(requirement => @meets(requirement))
+}
+
+pub type Intake {
+  pub readonly courses: Map<Text, Course>,  // by code
+  pub readonly places: Map<Quota, Size>,
+  pub readonly applicants: List<Applicant>,  // best first, so an index here is called a rank
+}
+  claim every worse in 0..@applicants.size {
+    every better in 0..worse { not @applicants[worse].outranks(@applicants[better]) }
+  }
+
+pub fn Intake.new(
+  take courses: Map<Text, Course>,
+  take places: Map<Quota, Size>,
+  take applicants: List<Applicant>,
+) -> Intake {
+  applicants.sort_with((a, b) => a.outranks(b))
+  Intake { courses, places, applicants }
+}
+
+pub fn Intake.is_eligible(self, applicant: Applicant, quota: Quota) -> Bool {
+  course = @courses.get(quota.course) else return false
+  applicant.belongs_to(quota.category) and applicant.qualifies_for(course)
+}
+
+// Where a quota comes in the order that its course's places are filled.
+fn Intake.filling_order(self, quota: Quota) -> Int {
+  course = @courses.get(quota.course) else return 0
+  course.categories.find(quota.category) else course.categories.size
+}
+
+// Whether going from one quota to another is a move up. Within a course, a move to a category
+// that's filled earlier counts, since it frees a reserved place for someone who needs it.
+pub fn Intake.is_move_up(self, applicant: Applicant, from: Quota, to: Quota) -> Bool {
+  if to.course == from.course { return @filling_order(to) < @filling_order(from) }
+  applicant.preference(to.course) < applicant.preference(from.course)
+}
