@@ -1,0 +1,136 @@
+// Where one applicant stands, and what their replies and their deadlines do to that.
+import time { Date }
+import ./intake { Quota }
+
+pub type Status =
+  | pending(reply_by: Date)
+  | accepted  // and willing to move up
+  | kept      // accepted, and asked not to be moved
+
+// `replaced` has the courses that the applicant moved up from. A reply about one of those may have
+// crossed with the new letter, so accepting it accepts this offer.
+pub data Offer { quota: Quota, status: Status, replaced: List<Text> = [] }
+
+// An offer that wasn't answered. It's remembered in case a reply turns out to have come in time.
+pub data Lapse { course: Text, reply_by: Date, replaced: List<Text> = [] }
+
+pub data Standing {
+  offer: Offer? = none,
+  declined: List<Text> = [],
+  lapsed: List<Lapse> = [],
+  has_withdrawn: Bool = false,
+}
+
+pub type Answer = accept(course: Text) | keep(course: Text) | decline(course: Text) | withdraw
+
+pub type Outcome =
+  | applied
+  | back_in_line  // it came in time, but was only recorded after the offer had lapsed
+  | too_late
+  | offer_closed
+  | needs_withdrawal
+  | had_withdrawn
+
+pub fn Standing.holds(self, quota: Quota) -> Bool { @offer is some(offer) and offer.quota == quota }
+
+pub fn Standing.has_accepted(self) -> Bool {
+  @offer is some(offer) and offer.status is :accepted | :kept
+}
+
+// Whether the applicant has declined this course, or let an offer of it lapse.
+pub fn Standing.has_closed(self, course: Str) -> Bool {
+  @declined.has(course) or @lapsed.any(lapse => lapse.course == course)
+}
+
+// Applies a reply that was received on the given day.
+pub fn Standing.answer(edit self, answer: Answer, received: Date) -> Outcome {
+  // No reply gives anyone a place, or changes which place they hold.
+  claim if @offer is some(offer) { (old self).holds(offer.quota) }
+
+  // A withdrawal is the only reply that costs an accepted place.
+  claim if (old self).has_accepted() and answer is not :withdraw { @has_accepted() }
+  claim @has_withdrawn == (old @has_withdrawn or answer is :withdraw)
+
+  // An offer is only lost by withdrawing, or by declining that very course.
+  claim if old @offer is some(offer) and @offer is none {
+    answer is :withdraw or (answer is :decline(course) and course == offer.quota.course)
+  }
+
+  if @has_withdrawn { return :had_withdrawn }
+  match answer {
+    :accept(course) => @accept(course, received, wants_to_stay: false)
+    :keep(course) => @accept(course, received, wants_to_stay: true)
+    :decline(course) => @decline(course)
+    :withdraw => {
+      @offer = none
+      @has_withdrawn = true
+      :applied
+    }
+  }
+}
+
+fn Standing.accept(edit self, course: Str, received: Date, wants_to_stay: Bool) -> Outcome {
+  if @declined.has(course) { return :offer_closed }
+  if edit @offer is some(offer) and (offer.quota.course == course or offer.replaced.has(course)) {
+    if offer.status is :pending(reply_by) and received > reply_by { return :too_late }
+    offer.status = if wants_to_stay or offer.status is :kept { :kept } else { :accepted }
+    return :applied
+  }
+
+  at = @lapsed.find_last_where(lapse => lapse.course == course or lapse.replaced.has(course))
+    else return :offer_closed
+  if received > @lapsed[at].reply_by { return :too_late }
+
+  // The place may be someone else's by now, so the most that we can give back is the turn.
+  _ = @lapsed.remove(at)
+  :back_in_line
+}
+
+fn Standing.decline(edit self, course: Str) -> Outcome {
+  if @offer is some(offer) and offer.quota.course == course {
+    if @has_accepted() { return :needs_withdrawal }
+    @offer = none
+  }
+
+  @declined.push_unique(course)
+  :applied
+}
+
+// Ends an unanswered offer whose deadline has passed, and returns it.
+pub fn Standing.lapse_if_overdue(edit self, today: Date) -> Lapse? {
+  claim (result is not none)
+    == (old @offer is some(offer) and offer.status is :pending(reply_by) and reply_by < today)
+  claim if result is none { self == old self } else { @offer is none }
+  claim @has_withdrawn == old @has_withdrawn
+
+  offer = try @offer
+  :pending(reply_by) = offer.status else return none
+  if today <= reply_by { return none }
+
+  lapse = Lapse { course: offer.quota.course, reply_by, replaced: offer.replaced }
+  @lapsed.push(lapse)
+  @offer = none
+  lapse
+}
+
+// Gives the applicant a place in this quota, instead of any that they hold.
+pub fn Standing.move_to(edit self, quota: Quota, reply_by: Date) {
+  claim @holds(quota)
+
+  // An acceptance moves with the student, so that no later deadline can cost them their place.
+  claim @has_accepted() == (old self).has_accepted()
+
+  edit offer = @offer else {
+    @offer = Offer { quota, status: :pending(reply_by) }
+    return
+  }
+
+  if offer.quota.course != quota.course {
+    offer.replaced.push(offer.quota.course)
+    if offer.status is :pending(promised) and promised < reply_by {
+      offer.status = :pending(reply_by)
+    }
+  }
+
+  offer.quota = quota
+}

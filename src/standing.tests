@@ -1,0 +1,90 @@
+import ./helpers { merit, september }
+
+fn offered_law() -> Standing {
+  var standing = Standing {}
+  standing.move_to(merit("LAW"), september(8))
+  standing
+}
+
+test "an offer can be accepted on its last day, and not after" {
+  var prompt = offered_law(), late = offered_law()
+  expect prompt.answer(:accept("LAW"), september(8)) == :applied and prompt.has_accepted()
+  expect late.answer(:accept("LAW"), september(9)) == :too_late and late == offered_law()
+}
+
+test "an offer lapses the day after its deadline, unless it was accepted" {
+  var silent = offered_law(), accepted = offered_law()
+  expect silent.lapse_if_overdue(september(8)) is none
+  expect silent.lapse_if_overdue(september(9)) is not none
+  expect silent.offer is none and silent.has_closed("LAW") and not silent.has_closed("ECO")
+
+  _ = accepted.answer(:accept("LAW"), september(2))
+  expect accepted.lapse_if_overdue(september(30)) is none
+}
+
+test "declining closes that course for good" {
+  var standing = offered_law()
+  expect standing.answer(:decline("LAW"), september(2)) == :applied
+  expect standing.answer(:accept("LAW"), september(3)) == :offer_closed
+  expect standing == Standing { declined: ["LAW"] }
+}
+
+test "an accepted place can't be declined, only withdrawn from" {
+  var standing = offered_law()
+  _ = standing.answer(:accept("LAW"), september(2))
+  expect standing.answer(:decline("LAW"), september(3)) == :needs_withdrawal
+  expect standing.holds(merit("LAW")) and not standing.has_closed("LAW")
+  expect standing.answer(:withdraw, september(4)) == :applied
+  expect standing.answer(:accept("LAW"), september(5)) == :had_withdrawn
+  expect standing == Standing { has_withdrawn: true }
+}
+
+test "a later acceptance doesn't undo a request to stay" {
+  var standing = offered_law()
+  _ = standing.answer(:keep("LAW"), september(2))
+  _ = standing.answer(:accept("LAW"), september(3))
+  expect standing.offer?.status == :kept
+}
+
+test "an acceptance that crossed with a move up accepts the new place" {
+  var standing = offered_law()
+  standing.move_to(merit("MED"), september(12))
+  expect standing.answer(:accept("LAW"), september(7)) == :applied
+  expect standing.has_accepted() and standing.holds(merit("MED"))
+}
+
+test "a decline that crossed with a move up leaves the new offer open" {
+  var standing = offered_law()
+  standing.move_to(merit("MED"), september(12))
+  expect standing.answer(:decline("LAW"), september(7)) == :applied
+  expect standing.answer(:accept("LAW"), september(8)) == :offer_closed
+  expect standing.offer?.status == :pending(september(12)) and standing.has_closed("LAW")
+}
+
+test "accepting a lapsed offer doesn't accept a later one for another course" {
+  var standing = offered_law()
+  _ = standing.lapse_if_overdue(september(9))
+  standing.move_to(merit("ECO"), september(16))
+  expect standing.answer(:accept("LAW"), september(10)) == :too_late
+  expect standing.has_closed("LAW") and not standing.has_accepted()
+}
+
+test "an acceptance that came in time, but was recorded late, reopens the course" {
+  var standing = offered_law()
+  standing.move_to(merit("MED"), september(8))
+  _ = standing.lapse_if_overdue(september(9))
+  expect standing.answer(:accept(each("LAW", "MED")), september(8)) == :back_in_line
+  expect standing == Standing {}
+}
+
+test "a move up never shortens the time to reply" {
+  var standing = offered_law()
+  standing.move_to(merit("MED"), september(5))
+  expect standing.offer?.status == :pending(september(8))
+}
+
+test "a change of category sends no letter, so it keeps the deadline" {
+  var standing = offered_law()
+  standing.move_to(Quota { course: "LAW", category: "catchment" }, september(20))
+  expect standing.offer?.status == :pending(september(8))
+}
