@@ -1,7 +1,24 @@
 // Helpers for the tests of several modules.
 import time { Date }
-import ./intake { Quota }
+import ./intake { Applicant, Course, Intake, Quota, Score }
 
 pub fn september(day: Int) -> Date { Date.of(2026, 9, day) else panic("September has 30 days") }
 
 pub fn merit(course: Str) -> Quota { Quota { course, category: "merit" } }
+
+pub fn catchment(course: Str) -> Quota { Quota { course, category: "catchment" } }
+
+// The choices are separated by spaces.
+pub fn applicant(id: Str, score: Score, choices: Str) -> Applicant {
+  Applicant { id, name: "Student {id}", score, choices: choices.words().map(word => copy word) }
+}
+
+pub fn local(id: Str, score: Score, choices: Str) -> Applicant {
+  Applicant { ..applicant(id, score, choices), categories: ["catchment"] }
+}
+
+// An intake whose courses have no requirements.
+pub fn intake_of(take places: List<(Quota, Size)>, take applicants: List<Applicant>) -> Intake {
+  courses = Map.of(places, ((quota, _)) => (quota.course, Course { name: quota.course }))
+  Intake(courses, Map.of_pairs(places), applicants)
+}

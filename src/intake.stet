@@ -9,12 +9,7 @@ pub const open_category: Str = "merit"
 // An applicant needs at least `count` of these subjects.
 pub data Requirement { count: Size, subjects: List<Text> }
 
-pub data Course {
-  name: Text,
-  minimum_score: Score? = none,
-  requirements: List<Requirement> = [],
-  categories: List<Text> = [],  // in the order that their places are filled
-}
+pub data Course { name: Text, minimum_score: Score? = none, requirements: List<Requirement> = [] }
 
 // The share of one course's places that's set aside for one category.
 pub data Quota { course: Text, category: Text }
@@ -58,8 +53,8 @@ pub fn Applicant.qualifies_for(self, course: Course) -> Bool {
 }
 
 pub type Intake {
-  pub readonly courses: Map<Text, Course>,  // by code
-  pub readonly places: Map<Quota, Size>,
+  pub readonly courses: Map<Text, Course>,   // by code
+  pub readonly places: Map<Quota, Size>,     // a course's categories are filled in this order
   pub readonly applicants: List<Applicant>,  // best first, so an index here is called a rank
 }
   claim every worse in 0..@applicants.size {
@@ -77,14 +72,10 @@ pub fn Intake.new(
 
 pub fn Intake.is_eligible(self, applicant: Applicant, quota: Quota) -> Bool {
   course = @courses.get(quota.course) else return false
-  applicant.belongs_to(quota.category) and applicant.qualifies_for(course)
+  @places.has(quota) and applicant.belongs_to(quota.category) and applicant.qualifies_for(course)
 }
 
-// Where a quota comes in the order that its course's places are filled.
-fn Intake.filling_order(self, quota: Quota) -> Int {
-  course = @courses.get(quota.course) else return 0
-  course.categories.find(quota.category) else course.categories.size
-}
+fn Intake.filling_order(self, quota: Quota) -> Int { @places.position(quota) else @places.size }
 
 // Whether going from one quota to another is a move up. Within a course, a move to a category
 // that's filled earlier counts, since it frees a reserved place for someone who needs it.

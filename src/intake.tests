@@ -2,7 +2,10 @@ fn scoring(id: Str, score: Score, tie_break: Score = 0) -> Applicant {
   Applicant { id, name: id, score, tie_break }
 }
 
-fn with_law(course: Course) -> Intake { Intake(Map.of_pairs([("LAW", course)]), Map(), []) }
+fn with_law(course: Course) -> Intake {
+  places = Map.of(["merit", "catchment", "elds"], category => (law(category), Size(1)))
+  Intake(Map.of_pairs([("LAW", course)]), places, [])
+}
 
 fn law(category: Str) -> Quota { Quota { course: "LAW", category } }
 
@@ -35,7 +38,7 @@ test "a reserved place is only for its category" {
 }
 
 test "a move up is to a higher choice, or to a category that's filled earlier" {
-  intake = with_law(Course { name: "Law", categories: ["merit", "catchment"] })
+  intake = with_law(Course { name: "Law" })
   ada = Applicant { ..scoring("A", 60), choices: ["LAW", "ECO"] }
   economics = Quota { course: "ECO", category: "merit" }
   expect intake.is_move_up(ada, economics, law("catchment"))

@@ -31,6 +31,8 @@ pub type Outcome =
   | needs_withdrawal
   | had_withdrawn
 
+pub fn Standing.quota(self) -> Quota? { @offer?.quota }
+
 pub fn Standing.holds(self, quota: Quota) -> Bool { @offer is some(offer) and offer.quota == quota }
 
 pub fn Standing.has_accepted(self) -> Bool {
