@@ -25,69 +25,253 @@ pub fn wants(intake: Intake, applicant: Applicant, standing: Standing, quota: Qu
     and would_move(intake, applicant, standing.quota(), quota)
 }
 
-pub data Queue {
-  vacant: Size,
-  waiting: List<Size>,  // ranks, with the best last
-}
-
 // A quota has more standing offers than places, which means that the office has cut its places.
 pub data Overfull { quota: Quota }
 
-// Returns each quota's vacancies, and who wants them. `standings` is in order of rank.
-pub fn queues(intake: Intake, standings: [Standing]) -> Map<Quota, Queue> {
-  require standings.size == intake.applicants.size
+pub spec fn places_in(intake: Intake, quota: Quota) -> Int { intake.places.get(quota) else 0 }
 
-  var found = Map<Quota, Queue>()
-  for quota, places in intake.places { found[quota] = Queue { vacant: places, waiting: [] } }
+// Returns the quota in which each applicant holds a place.
+pub fn held_places(standings: [Standing]) -> List<Quota?> {
+  standings.map(standing => standing.quota())
+}
 
-  for standing in standings {
-    quota = standing.quota() else continue
-    edit queue = found.get(quota) else fail Overfull { quota }
-    if queue.vacant == 0 { fail Overfull { quota } }
-    queue.vacant -= 1
+pub fn vacant_places(intake: Intake, held: [Quota?]) -> Map<Quota, Size> {
+  claim if succeeds {
+    every quota: Quota { result.has(quota) == intake.places.has(quota) }
   }
 
-  for rank in reverse 0..standings.size {
-    for quota in wanted_quotas(intake, intake.applicants[rank], standings[rank]) {
-      found[quota].waiting.push(rank)
+  claim if succeeds {
+    every quota: Quota {
+      (result.get(quota) else 0) + held.count(it => it == quota) == places_in(intake, quota)
     }
   }
 
-  found
+  claim if fails Overfull { quota } { held.count(it => it == quota) > places_in(intake, quota) }
+
+  var vacant = copy intake.places
+  for place in held {
+    quota = place else continue
+    edit left = vacant.get(quota) else fail Overfull { quota }
+    if left == 0 { fail Overfull { quota } }
+    left -= 1
+  }
+
+  vacant
 }
 
 fn wanted_quotas(intake: Intake, applicant: Applicant, standing: Standing) -> List<Quota> {
-  var wanted = List<Quota>()
-  for course in applicant.choices {
-    wanted.push(Quota { course, category: open_category })
-    for category in applicant.categories { wanted.push(Quota { course, category }) }
+  claim every quota: Quota {
+    result.has(quota) == wants(intake, applicant, standing, quota)
   }
 
-  wanted.retain(quota => wants(intake, applicant, standing, quota))
-  wanted
+  var wanted = List<Quota>()
+  for at, course in applicant.choices {
+    invariant every quota: Quota {
+      if applicant.choices[..at].has(quota.course) and applicant.belongs_to(quota.category) {
+        wanted.has(quota)
+      }
+    }
+
+    wanted.push(Quota { course, category: open_category })
+    spec before = wanted
+    for done, category in applicant.categories {
+      invariant every quota in before { wanted.has(quota) }
+      invariant every quota: Quota {
+        if quota.course == course and applicant.categories[..done].has(quota.category) {
+          wanted.has(quota)
+        }
+      }
+
+      wanted.push(Quota { course, category })
+    }
+  }
+
+  wanted.filter(quota => wants(intake, applicant, standing, quota))
+}
+
+spec fn is_best_last(ranks: [Size]) -> Bool {
+  every later in 0..ranks.size {
+    every earlier in 0..later { ranks[later] <= ranks[earlier] }
+  }
+}
+
+// Returns the ranks of those who want each quota, with the best last.
+pub fn waiting_lists(intake: Intake, standings: [Standing]) -> Map<Quota, List<Size>> {
+  require standings.size == intake.applicants.size
+  claim every quota: Quota { result.has(quota) == intake.places.has(quota) }
+  claim every _, ranks in result { is_best_last(ranks) }
+  claim every quota, ranks in result {
+    every rank in ranks {
+      rank < standings.size and wants(intake, intake.applicants[rank], standings[rank], quota)
+    }
+  }
+
+  claim every quota, ranks in result {
+    every rank in 0..standings.size {
+      if wants(intake, intake.applicants[rank], standings[rank], quota) { ranks.has(rank) }
+    }
+  }
+
+  var lists = Map<Quota, List<Size>>()
+  for quota, _ in intake.places { lists[quota] = [] }
+  for rank in reverse 0..standings.size {
+    invariant every quota: Quota { lists.has(quota) == intake.places.has(quota) }
+    invariant every _, ranks in lists { is_best_last(ranks) }
+    invariant every quota, ranks in lists {
+      every other in ranks {
+        rank <= other < standings.size
+          and wants(intake, intake.applicants[other], standings[other], quota)
+      }
+    }
+
+    invariant every quota, ranks in lists {
+      every other in rank..standings.size {
+        if wants(intake, intake.applicants[other], standings[other], quota) { ranks.has(other) }
+      }
+    }
+
+    wanted = wanted_quotas(intake, intake.applicants[rank], standings[rank])
+    for done, next in wanted {
+      invariant every quota: Quota { lists.has(quota) == intake.places.has(quota) }
+      invariant every _, ranks in lists { is_best_last(ranks) }
+      invariant every quota, ranks in lists {
+        every other in ranks {
+          rank <= other < standings.size
+            and wants(intake, intake.applicants[other], standings[other], quota)
+        }
+      }
+
+      invariant every quota, ranks in lists {
+        every other in rank + 1..standings.size {
+          if wants(intake, intake.applicants[other], standings[other], quota) { ranks.has(other) }
+        }
+      }
+
+      invariant every quota, ranks in lists {
+        if wanted[..done].has(quota) { ranks.has(rank) }
+      }
+
+      lists[next].push(rank)
+    }
+  }
+
+  lists
+}
+
+// Whether the applicant of this rank wants a quota, once everyone holds what `held` says.
+pub spec fn still_wants(
+  intake: Intake,
+  standings: [Standing],
+  held: [Quota?],
+  rank: Int,
+  quota: Quota,
+) -> Bool {
+  require 0 <= rank < standings.size,
+    standings.size == held.size,
+    held.size == intake.applicants.size
+
+  is_in_line(intake, intake.applicants[rank], standings[rank], quota)
+    and would_move(intake, intake.applicants[rank], held[rank], quota)
 }
 
 // Returns the quota in which each applicant holds a place, once no vacancy is left that anyone
-// wants. Each vacancy goes to the best applicant in its queue who would still move to it. People
+// wants. Each vacancy goes to the best applicant on its list who would still move to it. People
 // only move up, so someone who is passed over never wants that quota later in the round.
 pub fn fill(intake: Intake, standings: [Standing]) -> List<Quota?> {
   require standings.size == intake.applicants.size
+  claim terminates
+  claim if succeeds { result.size == standings.size }
 
-  var held = standings.map(standing => standing.quota())
-  var open = queues(intake, standings), to_fill = open.keys()
-  while to_fill.last() is some(quota) {
-    edit queue = open[quota]
-    if queue.vacant == 0 or queue.waiting.is_empty() {
+  // It only fails if a quota was overfilled to begin with.
+  claim if fails Overfull { quota } {
+    standings.count(standing => standing.holds(quota)) > places_in(intake, quota)
+  }
+
+  // Everyone has what they had, or something that they wanted more.
+  claim if succeeds {
+    every rank, standing in standings {
+      result[rank] == standing.quota()
+        or (result[rank] is some(quota) and wants(intake, intake.applicants[rank], standing, quota))
+    }
+  }
+
+  // No quota is overfilled.
+  claim if succeeds {
+    every quota: Quota { result.count(it => it == quota) <= places_in(intake, quota) }
+  }
+
+  // Nobody still wants a vacancy that went to someone ranked below them.
+  claim if succeeds {
+    every rank, standing in standings {
+      if result[rank] is some(quota) and not standing.holds(quota) {
+        every better in 0..rank { not still_wants(intake, standings, result, better, quota) }
+      }
+    }
+  }
+
+  // Whatever anyone still wants is full.
+  claim if succeeds {
+    every quota: Quota {
+      every rank in 0..standings.size {
+        if still_wants(intake, standings, result, rank, quota) {
+          result.count(it => it == quota) == places_in(intake, quota)
+        }
+      }
+    }
+  }
+
+  var held = held_places(standings)
+  var vacant = vacant_places(intake, held), waiting = waiting_lists(intake, standings)
+  var to_fill = vacant.keys()
+  while to_fill.last() is some(next) {
+    decreases (waiting.values().sum(ranks => ranks.size), to_fill.size)
+    invariant held.size == standings.size
+    invariant every quota: Quota { vacant.has(quota) == intake.places.has(quota) }
+    invariant every quota: Quota { waiting.has(quota) == intake.places.has(quota) }
+    invariant every quota: Quota {
+      (vacant.get(quota) else 0) + held.count(it => it == quota) == places_in(intake, quota)
+    }
+
+    invariant every _, ranks in waiting { is_best_last(ranks) }
+    invariant every quota, ranks in waiting {
+      every rank in ranks {
+        rank < standings.size
+          and is_in_line(intake, intake.applicants[rank], standings[rank], quota)
+      }
+    }
+
+    invariant every quota, ranks in waiting {
+      every rank in 0..standings.size {
+        if still_wants(intake, standings, held, rank, quota) { ranks.has(rank) }
+      }
+    }
+
+    invariant every quota, ranks in waiting {
+      to_fill.has(quota) or ranks.is_empty() or vacant.get(quota) == 0
+    }
+
+    invariant every rank, standing in standings {
+      held[rank] == standing.quota()
+        or (held[rank] is some(quota) and wants(intake, intake.applicants[rank], standing, quota))
+    }
+
+    invariant every rank, standing in standings {
+      if held[rank] is some(quota) and not standing.holds(quota) {
+        every better in 0..rank { not still_wants(intake, standings, held, better, quota) }
+      }
+    }
+
+    if vacant[next] == 0 or waiting[next].is_empty() {
       _ = to_fill.pop()
       continue
     }
 
-    rank = queue.waiting.pop() else panic("the queue isn't empty")
-    if not would_move(intake, intake.applicants[rank], held[rank], quota) { continue }
+    best = waiting[next].pop() else panic("the list isn't empty")
+    if not would_move(intake, intake.applicants[best], held[best], next) { continue }
 
-    queue.vacant -= 1
-    if replace(edit held[rank], quota) is some(vacated) {
-      open[vacated].vacant += 1
+    vacant[next] -= 1
+    if replace(edit held[best], next) is some(vacated) {
+      vacant[vacated] += 1
       to_fill.push(vacated)
     }
   }
