@@ -1,0 +1,205 @@
+import random
+import ./helpers { applicant, intake_of, merit, september }
+import ./intake { Applicant, Course, Requirement, Score }
+
+fn week_from(day: Int) -> Dates {
+  Dates { today: september(day), reply_by: september(day + 7) }
+}
+
+fn event(id: Str, change: Change) -> Event { Event { applicant: id, change } }
+
+test "a missed deadline is passed down the lists in the same round" {
+  intake = intake_of(
+    [(merit("MED"), 1), (merit("LAW"), 1)],
+    [applicant("A", 90, "MED"), applicant("B", 80, "MED LAW"), applicant("C", 70, "LAW")],
+  )
+  var standings = List.filled(3, Standing {})
+  expect play(intake, edit standings, [], week_from(1)).map(it => it.applicant) == ["A", "B"]
+
+  acceptance = Reply { rank: 1, answer: :accept("LAW"), received: september(2) }
+  expect play(intake, edit standings, [acceptance], week_from(9)) == [
+    event("B", :replied(:accept("LAW"), september(2), :applied)),
+    event("A", :lapsed("MED", september(8))),
+    event("B", :moved_up("LAW", Offer {
+      quota: merit("MED"),
+      status: :accepted,
+      replaced: ["LAW"],
+    })),
+    event("C", :offered(Offer { quota: merit("LAW"), status: :pending(september(16)) })),
+  ]
+  expect play(intake, edit standings, [], week_from(9)) == []
+}
+
+// The rest of this file plays whole seasons against a slow model, which shares no code with the
+// program and fills places another way: one move at a time, always by the best applicant who can.
+
+const course_codes: List<Text> = ["MED", "LAW", "ECO"]
+const category_names: List<Text> = ["merit", "catchment", "elds"]
+
+type Seat { course: Int, category: Int }
+
+type Student {
+  score: Int,
+  is_in: List<Bool>,  // by category
+  has_biology: Bool,
+  choices: List<Int>,
+  seat: Seat? = none,
+  deadline: Int? = none,  // none once the offer is accepted
+  is_staying: Bool = false,
+  is_gone: Bool = false,
+  closed: List<Int> = [],
+}
+
+type Model { students: List<Student>, places: List<List<Int>> }
+
+// MED needs biology, and LAW needs a score of 2.
+fn Student.would_take(self, seat: Seat) -> Bool {
+  if @is_gone or @closed.has(seat.course) or not @is_in[seat.category] { return false }
+  if (seat.course == 0 and not @has_biology) or (seat.course == 1 and @score < 2) { return false }
+  new = @choices.find(seat.course) else return false
+  held = @seat else return true
+  if held.course == seat.course { return seat.category < held.category }
+  not @is_staying and @choices[..new].all(course => course != held.course)
+}
+
+fn Model.move_someone(edit self) -> Bool {
+  for at in 0..@students.size {
+    for course in copy @students[at].choices {
+      for category in 0..3 {
+        seat = Seat { course, category }
+        is_vacant = @students.count(it => it.seat == seat) < @places[course][category]
+        if is_vacant and @students[at].would_take(seat) {
+          @students[at].seat = seat
+          return true
+        }
+      }
+    }
+  }
+
+  false
+}
+
+fn Model.play(edit self, day: Int) {
+  for edit student in @students {
+    if student.seat is some(seat) and student.deadline is some(deadline) and deadline < day {
+      student.closed.push(seat.course)
+      student.seat = none
+    }
+  }
+
+  before = copy @students
+  while @move_someone() {}
+  for at, was in before {
+    has_new_course = @students[at].seat?.course != was.seat?.course
+    if has_new_course and (was.seat is none or was.deadline is not none) {
+      @students[at].deadline = day + 3
+    }
+  }
+}
+
+// Now and then the student answers the offer that they hold, or withdraws.
+fn Student.reply(edit self, edit rng: random.Rng, day: Int) -> Answer? {
+  dice = rng.below(12)
+  if dice == 0 {
+    @is_gone = true
+    @seat = none
+    return :withdraw
+  }
+
+  seat = try @seat
+  course = course_codes[seat.course]
+  if dice <= 3 {
+    if @deadline is not none {
+      @closed.push(seat.course)
+      @seat = none
+    }
+
+    return :decline(course)
+  }
+
+  if dice > 7 { return none }
+  if day <= (@deadline else day) {
+    @deadline = none
+    if dice == 7 { @is_staying = true }
+  }
+
+  if dice == 7 { :keep(course) } else { :accept(course) }
+}
+
+fn random_model(edit rng: random.Rng) -> Model {
+  var students = List<Student>()
+  for _ in 0..rng.below(20) {
+    var choices: List<Int> = [0, 1, 2]
+    rng.shuffle(edit choices)
+    choices.truncate(1 + rng.below(3))
+    is_in: List<Bool> = [true, rng.below(2) == 0, rng.below(3) == 0]
+    students.push(Student { score: rng.below(8), is_in, has_biology: rng.below(4) > 0, choices })
+  }
+
+  students.sort_by(student => -student.score)
+  Model { students, places: List.filled_by(3, _ => List.filled_by(3, _ => Int(rng.below(3)))) }
+}
+
+fn Seat.quota(self) -> Quota {
+  Quota { course: course_codes[@course], category: category_names[@category] }
+}
+
+fn Model.intake(self) -> Intake {
+  biology = Requirement { count: 1, subjects: ["biology"] }
+  courses = Map.of_pairs([
+    (copy "MED", Course { name: "Medicine", requirements: [biology] }),
+    (copy "LAW", Course { name: "Law", minimum_score: 2 }),
+    (copy "ECO", Course { name: "Economics" }),
+  ])
+  var places = Map<Quota, Size>(), applicants = List<Applicant>()
+  for course in 0..3 {
+    for category in 0..3 {
+      places[Seat { course, category }.quota()] = @places[course][category]
+    }
+  }
+
+  for at, student in reverse @students {
+    var categories = List<Text>()
+    for category in 1..3 {
+      if student.is_in[category] { categories.push(category_names[category]) }
+    }
+
+    applicants.push(Applicant {
+      id: at.zero_pad(2),
+      name: "Student",
+      score: Score.units(student.score * 10_000),
+      categories,
+      subjects: if student.has_biology { ["biology"] } else { [] },
+      choices: student.choices.map(course => course_codes[course]),
+    })
+  }
+
+  Intake(courses, places, applicants)
+}
+
+test "a season matches the model after every round" (seed: u64) {
+  var rng = random.new(seed)
+  var model = random_model(edit rng), day = 1
+  var standings = List.filled(model.students.size, Standing {})
+  for _ in 0..6 {
+    var replies = List<Reply>()
+    for rank in 0..model.students.size {
+      for received in max(1, day - 1)..=day {
+        answer = model.students[rank].reply(edit rng, received) else continue
+        replies.push(Reply { rank, answer, received: september(received) })
+      }
+    }
+
+    if rng.below(3) == 0 { model.places[rng.below(3)][rng.below(3)] += 1 }
+    model.play(day)
+    dates = Dates { today: september(day), reply_by: september(day + 3) }
+    _ = play(model.intake(), edit standings, replies, dates)
+    for rank, student in model.students {
+      expect standings[rank].quota() == student.seat.map(seat => seat.quota())
+      expect standings[rank].has_accepted()
+        == (student.seat is not none and student.deadline is none)
+    }
+
+    day += 1 + rng.below(4)
+  }
+}
