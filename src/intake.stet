@@ -60,17 +60,32 @@ pub type Intake {
   claim every worse in 0..@applicants.size {
     every better in 0..worse { not @applicants[worse].outranks(@applicants[better]) }
   }
+  // Nobody ranks above someone with a higher score.
+  claim every worse in 0..@applicants.size {
+    every better in 0..worse { @applicants[better].score >= @applicants[worse].score }
+  }
 
 pub fn Intake.new(
   take courses: Map<Text, Course>,
   take places: Map<Quota, Size>,
   take applicants: List<Applicant>,
 ) -> Intake {
+  claim is_permutation(result.applicants, old applicants)
+
   applicants.sort_with((a, b) => a.outranks(b))
   Intake { courses, places, applicants }
 }
 
 pub fn Intake.is_eligible(self, applicant: Applicant, quota: Quota) -> Bool {
+  claim result
+    == (@places.has(quota)
+      and (quota.category == "merit" or applicant.categories.has(quota.category))
+      and @courses.get(quota.course) is some(asked)
+      and not (asked.minimum_score is some(minimum) and applicant.score < minimum)
+      and every needed in asked.requirements {
+        needed.subjects.count(subject => applicant.subjects.has(subject)) >= needed.count
+      })
+
   course = @courses.get(quota.course) else return false
   @places.has(quota) and applicant.belongs_to(quota.category) and applicant.qualifies_for(course)
 }

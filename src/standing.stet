@@ -58,6 +58,15 @@ pub fn Standing.answer(edit self, answer: Answer, received: Date) -> Outcome {
     answer is :withdraw or (answer is :decline(course) and course == offer.quota.course)
   }
 
+  // Accepting an open offer in time secures it.
+  claim if old @offer is some(offer)
+      and offer.status is :pending(reply_by)
+      and received <= reply_by {
+    if answer is :accept(course) | :keep(course) and course == offer.quota.course {
+      @has_accepted() or @has_withdrawn or @declined.has(course)
+    }
+  }
+
   if @has_withdrawn { return :had_withdrawn }
   match answer {
     :accept(course) => @accept(course, received, wants_to_stay: false)

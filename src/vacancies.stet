@@ -21,6 +21,20 @@ fn would_move(intake: Intake, applicant: Applicant, held: Quota?, quota: Quota) 
 
 // Whether an applicant is eligible for a place in this quota, and still wants it.
 pub fn wants(intake: Intake, applicant: Applicant, standing: Standing, quota: Quota) -> Bool {
+  // Someone who is eligible wants each choice that they haven't closed, unless they've withdrawn,
+  // asked to stay where they are, or hold a place that they ranked as high.
+  claim every at, course in applicant.choices {
+    if course == quota.course
+        and intake.is_eligible(applicant, quota)
+        and not standing.has_withdrawn
+        and not standing.declined.has(course)
+        and standing.lapsed.all(lapse => lapse.course != course)
+        and not (standing.offer is some(offer)
+          and (offer.status is :kept or applicant.choices[..at + 1].has(offer.quota.course))) {
+      result
+    }
+  }
+
   is_in_line(intake, applicant, standing, quota)
     and would_move(intake, applicant, standing.quota(), quota)
 }
