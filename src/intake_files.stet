@@ -1,0 +1,130 @@
+// Reads courses.csv, places.csv and applicants.csv. Ids and course codes are kept in upper case,
+// and categories and subjects in lower case, so that it doesn't matter how they were typed.
+import unicode
+import ./intake { Applicant, Course, Intake, Quota, Requirement, Score, open_category }
+import ./sheet { BadRow, Row }
+
+// It stops at the first file that has mistakes, since they'd show up again in the next.
+pub fn read_intake(courses_csv: Str, places_csv: Str, applicants_csv: Str) -> Intake {
+  courses = read_courses(courses_csv)
+  places = read_places(places_csv, courses)
+  applicants = read_applicants(applicants_csv, courses, places)
+  Intake(courses, places, applicants)
+}
+
+fn read_courses(text: Str) -> Map<Text, Course> {
+  var courses = Map<Text, Course>()
+  sheet.each_row("courses.csv", text, ["code", "name", "minimum_score", "subjects"], row => {
+    code = row.text("code").upper_ascii()
+    if courses.has(code) { fail BadRow { message: "{code} is listed twice" } }
+    courses[code] = Course {
+      name: row.text("name"),
+      minimum_score: read_score(row, "minimum_score"),
+      requirements: row.items("subjects").map(item => read_requirement(item)),
+    }
+  })
+
+  courses
+}
+
+// Reads "English", "Physics|Chemistry" or "2 of History|Government|Economics".
+fn read_requirement(text: Str) -> Requirement {
+  var count = 1, names = unicode.name_key(text)
+  if names.cut_text(" of ") is (digits, some(rest)) and digits.to_int() is some(number) {
+    (count, names) = (number, copy rest)
+  }
+
+  subjects = Set.of(sheet.items(names, '|')).keys()
+  if not 1 <= count <= subjects.size {
+    fail BadRow { message: "\"{text}\" asks for {count} of {subjects.size} subjects" }
+  }
+
+  Requirement { count, subjects }
+}
+
+fn read_score(row: Row, column: Str) -> Score? {
+  cell = try row.optional(column)
+  if Score.read(cell) is some(score) and score >= 0 { return score }
+  fail BadRow { message: "{column} is \"{cell}\", not a number from 0 up with at most 4 decimals" }
+}
+
+fn course_code(cell: Str, courses: Map<Text, Course>) -> Text {
+  code = cell.upper_ascii()
+  if not courses.has(code) { fail BadRow { message: "{code} isn't in courses.csv" } }
+  code
+}
+
+fn read_places(text: Str, courses: Map<Text, Course>) -> Map<Quota, Size> {
+  var places = Map<Quota, Size>()
+  sheet.each_row("places.csv", text, ["course", "category", "places"], row => {
+    course = course_code(row.text("course"), courses)
+    quota = Quota { course, category: unicode.name_key(row.text("category")) }
+    if places.has(quota) {
+      fail BadRow { message: "{course} {quota.category} is listed twice" }
+    }
+
+    cell = row.text("places")
+    places[quota] = Size.of(cell.to_int() else -1)
+      else fail BadRow { message: "places is \"{cell}\", not a whole number from 0 up" }
+  })
+
+  listed = Set.of(places.map((quota, _) => quota.course))
+  for code, _ in courses {
+    if not listed.has(code) { fail sheet.mistake("places.csv has no row for {code}") }
+  }
+
+  places
+}
+
+fn read_applicants(
+  text: Str,
+  courses: Map<Text, Course>,
+  places: Map<Quota, Size>,
+) -> List<Applicant> {
+  known_categories = Set.of(places.map((quota, _) => quota.category))
+  columns = ["id", "name", "score", "tie_break", "categories", "subjects", "choices"]
+  var applicants = List<Applicant>(), ids = Set<Text>()
+  sheet.each_row("applicants.csv", text, columns, row => {
+    id = row.text("id").upper_ascii()
+    if not ids.add(id) { fail BadRow { message: "{id} is listed twice" } }
+    applicants.push(Applicant {
+      id,
+      name: row.text("name"),
+      score: read_score(row, "score") else fail BadRow { message: "score is empty" },
+      tie_break: read_score(row, "tie_break") else 0,
+      categories: read_categories(row, known_categories),
+      subjects: row.items("subjects").map(subject => unicode.name_key(subject)),
+      choices: read_choices(row, courses),
+    })
+  })
+
+  applicants
+}
+
+// A misspelled category is refused, since it would cost the applicant a reserved place.
+fn read_categories(row: Row, known: Set<Text>) -> List<Text> {
+  var categories = List<Text>()
+  for item in row.items("categories") {
+    category = unicode.name_key(item)
+    if category == open_category { continue }
+    if not known.has(category) {
+      fail BadRow { message: "{category} isn't a category in places.csv" }
+    }
+
+    categories.push_unique(category)
+  }
+
+  categories
+}
+
+fn read_choices(row: Row, courses: Map<Text, Course>) -> List<Text> {
+  var choices = List<Text>()
+  for item in row.items("choices") {
+    code = course_code(item, courses)
+    if choices.has(code) { fail BadRow { message: "{code} is chosen twice" } }
+    choices.push(code)
+  }
+
+  if choices.is_empty() { fail BadRow { message: "choices is empty" } }
+  choices
+}

@@ -1,0 +1,111 @@
+import ./helpers { catchment, merit }
+import ./sheet { Mistakes }
+
+const courses_header = "code,name,minimum_score,subjects\n"
+const places_header = "course,category,places\n"
+const applicants_header = "id,name,score,tie_break,categories,subjects,choices\n"
+
+const law = "LAW,Law,60.5,English; 2 of History|Government|Yoruba\n"
+const law_places = "LAW,merit,2\nLAW,catchment,1\n"
+
+fn read_rows(courses: Str, places: Str, applicants: Str) -> Intake {
+  read_intake(courses_header + courses, places_header + places, applicants_header + applicants)
+}
+
+fn mistakes_in(courses: Str = law, places: Str = law_places, applicants: Str = "") -> List<Text> {
+  _ = read_rows(courses, places, applicants) catch e { return e.messages }
+  []
+}
+
+test "the three files make an intake" {
+  intake = read_rows(law, law_places, "U1,Ada Obi,71.25,280,catchment,English;Yoruba,LAW\n")
+  expect intake.courses["LAW"] == Course {
+    name: "Law",
+    minimum_score: 60.5,
+    requirements: [
+      Requirement { count: 1, subjects: ["english"] },
+      Requirement { count: 2, subjects: ["history", "government", "yoruba"] },
+    ],
+  }
+
+  expect intake.places.keys() == [merit("LAW"), catchment("LAW")]
+  expect intake.places.values() == [2, 1]
+  expect intake.applicants == [
+    Applicant {
+      id: "U1",
+      name: "Ada Obi",
+      score: 71.25,
+      tie_break: 280,
+      categories: ["catchment"],
+      subjects: ["english", "yoruba"],
+      choices: ["LAW"],
+    },
+  ]
+}
+
+test "a spreadsheet's habits don't matter" {
+  tidy = read_rows(law, law_places, "U1,Ada,70,,catchment,English;Yoruba,LAW\n")
+  untidy = "\u{feff}Phone, ID ,Name,Score,Tie_Break,Categories,Subjects,Choices\r\n"
+    + "0803, u1 ,Ada,70.0,,Merit; CATCHMENT,\"ENGLISH, yoruba;\",law\r\n,,,,,,,\r\n"
+  expect read_intake(courses_header + law, places_header + law_places, untidy).applicants
+    == tidy.applicants
+}
+
+test "every mistake among the applicants is reported, with its line" {
+  rows = """
+    U1,Ada,70,,,,LAW
+    u1,Ada,70,,,,LAW
+    U2,,70,,,,LAW
+    U3,Bola,,,,,LAW
+    U4,Chidi,-1,,,,LAW
+    U5,Dayo,70,1.23456,,,LAW
+    U6,Efe,70,,catchmnet,,LAW
+    U7,Femi,70,,,,LAW;MED
+    U8,Gozie,70,,,,LAW;law
+    U9,Hauwa,70,,,,;
+    U10,"Ife\nOba",70,,,,LAW
+    U11,Jide
+    """
+  expect mistakes_in(applicants: rows) == [
+    "applicants.csv line 3: U1 is listed twice",
+    "applicants.csv line 4: name is empty",
+    "applicants.csv line 5: score is empty",
+    "applicants.csv line 6: score is \"-1\", not a number from 0 up with at most 4 decimals",
+    "applicants.csv line 7: tie_break is \"1.23456\", not a number from 0 up with at most 4 decimals",
+    "applicants.csv line 8: catchmnet isn't a category in places.csv",
+    "applicants.csv line 9: MED isn't in courses.csv",
+    "applicants.csv line 10: LAW is chosen twice",
+    "applicants.csv line 11: choices is empty",
+    "applicants.csv line 12: name has a line break or another control character in it",
+    "applicants.csv line 14: a row has a different number of cells than the header",
+  ]
+}
+
+test "mistakes in the courses and their places" {
+  expect mistakes_in(courses: law + law) == ["courses.csv line 3: LAW is listed twice"]
+  expect mistakes_in(courses: "LAW,Law,,2 of Art|art\n")
+    == ["courses.csv line 2: \"2 of Art|art\" asks for 2 of 1 subjects"]
+  expect mistakes_in(places: "") == ["places.csv has no row for LAW"]
+  expect mistakes_in(places: "LAW,merit,1\nLAW,Merit,1\nLAW,elds,-1\nLAW,staff,1.5\nMED,merit,1")
+    == [
+      "places.csv line 3: LAW merit is listed twice",
+      "places.csv line 4: places is \"-1\", not a whole number from 0 up",
+      "places.csv line 5: places is \"1.5\", not a whole number from 0 up",
+      "places.csv line 6: MED isn't in courses.csv",
+    ]
+}
+
+test "a misspelled heading is refused" {
+  expect read_intake("code,name,minimum,subjects\n", "", "") fails Mistakes {
+    messages: ["courses.csv has no column called minimum_score"],
+  }
+}
+
+test "a damaged file is read or refused, and never crashes the reader" (at: u16, byte: u8?) {
+  var files =
+    [law, law_places, "U1,Ada,71.25,280,catchment,English;Yoruba,LAW\n"].map(it => copy it.bytes)
+  edit file = files[each(0..3)]
+  index = Int(at) % file.size
+  if byte is some(new) { file[index] = new } else { file.truncate(index) }
+  _ = mistakes_in(files[0].utf8_lossy(), files[1].utf8_lossy(), files[2].utf8_lossy())
+}

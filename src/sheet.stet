@@ -1,0 +1,58 @@
+// Reads the rows of a CSV file that the office keeps, and collects every mistake in it.
+import csv
+import unicode
+
+// Something that the office has to put right. Each message says where it is.
+pub data Mistakes { messages: List<Text> }
+
+pub data BadRow { message: Text }
+
+pub type Row { reader: read csv.Reader }
+
+pub fn mistake(take message: Text) -> Mistakes { Mistakes { messages: [message] } }
+
+// Calls `read` on each row that isn't blank. All of `columns` have to be in the header, even those
+// whose cells may be empty, or a misspelled heading would silently drop a whole column.
+pub fn each_row(file: Str, text: Str, columns: [Str], read: fn(Row) fails BadRow) {
+  var messages = List<Text>()
+  {
+    var reader = csv.named_reader(text, ',')
+    reader.rename_columns(name => name.trim().lower_ascii())
+    for column in columns {
+      if not reader.names.has(column) { fail mistake("{file} has no column called {column}") }
+    }
+
+    while reader.next() {
+      if reader.row.all(cell => cell.is_blank()) { continue }
+      read(Row { reader }) catch e { messages.push("{file} line {reader.line}: {e.message}") }
+    }
+  } catch csv.ParseError(e) {
+    messages.push("{file} line {e.line}: {e.kind.message()}")
+  }
+
+  if not messages.is_empty() { fail Mistakes { messages } }
+}
+
+// Cells end up in letters and on terminals, so control characters are refused.
+pub fn Row.optional(self, column: Str) -> Str? {
+  cell = unicode.trim(@reader.get(column) else panic("each_row checked the columns"))
+  if cell.chars.any(char => char.is_unsafe_to_print()) {
+    fail BadRow { message: "{column} has a line break or another control character in it" }
+  }
+
+  if cell.is_empty() { none } else { cell }
+}
+
+pub fn Row.text(self, column: Str) -> Str {
+  @optional(column) else fail BadRow { message: "{column} is empty" }
+}
+
+// The items of a cell that's a list, separated by semicolons or commas.
+pub fn Row.items(self, column: Str) -> List<Text> {
+  cell = @optional(column) else return []
+  items(cell.replace(",", ";"), ';')
+}
+
+pub fn items(text: Str, separator: u8) -> List<Text> {
+  text.split(separator).map(item => copy unicode.trim(item)).filter(item => not item.is_empty())
+}
