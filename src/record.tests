@@ -1,0 +1,81 @@
+import ./helpers { applicant, catchment, intake_of, merit, september }
+import ./intake { Applicant }
+
+fn on(day: Int) -> Dates {
+  Dates { today: september(day), reply_by: september(day + 7) }
+}
+
+fn law_for(take applicants: List<Applicant>) -> Intake {
+  intake_of([(merit("LAW"), 1), (merit("ECO"), 0)], applicants)
+}
+
+fn ada_and_bola() -> Intake {
+  law_for([applicant("ADA", 80, "LAW"), applicant("BOLA", 70, "LAW")])
+}
+
+fn after_first_round() -> Record {
+  var record = Record {}
+  expect record.add_round(ada_and_bola(), [], on(2))
+  record
+}
+
+fn refusal(intake: Intake, day: Int = 3) -> Text {
+  var record = after_first_round()
+  _ = record.add_round(intake, [], on(day)) catch e { return e.messages.join("\n") }
+  ""
+}
+
+test "a round in which nothing happens isn't recorded" {
+  var record = after_first_round()
+  expect not record.add_round(ada_and_bola(), [], on(3))
+  expect record == after_first_round() and record.standings.keys() == ["ADA"]
+}
+
+test "an offer stays with its holder when the ranking changes" {
+  var record = after_first_round()
+  corrected = law_for([
+    applicant("ADA", 50, "LAW"),
+    applicant("BOLA", 70, "LAW"),
+    applicant("LATE", 99, "LAW"),
+  ])
+  expect not record.add_round(corrected, [], on(3))
+  expect record.ranked_standings(corrected).map(it => it.quota()) == [none, none, merit("LAW")]
+}
+
+test "a lapse that's undone is forgotten in the record too" {
+  var record = after_first_round()
+  expect record.add_round(ada_and_bola(), [], on(10))
+  found = Reply { rank: 0, answer: :accept("LAW"), received: september(9) }
+  expect record.add_round(ada_and_bola(), [found], on(11))
+  expect record.standings["ADA"] == Standing {} and record.standings["BOLA"].holds(merit("LAW"))
+}
+
+test "an edit that would take an offer away is refused" {
+  expect refusal(law_for([])) == "applicants.csv has to list ADA, who holds an offer of LAW"
+  expect refusal(law_for([applicant("ADA", 80, "ECO")]))
+    == "applicants.csv has to list LAW among the choices of ADA, who holds an offer of it"
+
+  places = each((merit("LAW"), Size(0)), (catchment("LAW"), Size(5)))
+  expect refusal(intake_of([places], [applicant("ADA", 80, "LAW")]))
+    == "places.csv has to give LAW merit at least 1 place, for its standing offers"
+}
+
+test "rounds can't go back in time" {
+  expect refusal(ada_and_bola(), 1)
+    == "a round can't be dated before the latest one, which was on 2026-09-02"
+}
+
+test "a record reads back as it was saved" (record: Record) {
+  expect json.decode_saved<Record>(json.encode(record)) == record
+}
+
+test "a place can be cut in the round that frees it" {
+  var record = after_first_round()
+  smaller = intake_of([(merit("LAW"), 0)], ada_and_bola().applicants)
+  expect record.add_round(
+    smaller,
+    [Reply { rank: 0, answer: :withdraw, received: september(3) }],
+    on(3),
+  )
+  expect record.ranked_standings(smaller).all(standing => standing.offer is none)
+}
