@@ -1,0 +1,81 @@
+// Reads replies.csv. A row that looks mistyped stops the round, because skipping it could let an
+// offer lapse that its holder has accepted, and that can't be undone.
+import time { Date }
+import ./intake { Intake }
+import ./record { Record }
+import ./round { Reply }
+import ./sheet { BadRow, Row }
+import ./standing { Answer }
+
+// Returns the replies that no round has dealt with yet, oldest first. So the office can either
+// keep adding to the file, or replace it for each round.
+pub fn read_new_replies(text: Str, intake: Intake, record: Record, today: Date) -> List<Reply> {
+  var ranks = Map<Text, Size>()
+  for rank, applicant in intake.applicants { ranks[applicant.id] = rank }
+
+  first_offered = first_offer_dates(record)
+  var seen = replies_dealt_with(record), replies = List<Reply>()
+  sheet.each_row("replies.csv", text, ["id", "date", "reply", "course"], row => {
+    id = row.text("id").upper_ascii()
+    answer = read_answer(row)
+    received = read_date(row)
+    if seen.has((id, answer, received)) { return }
+
+    rank = ranks.get(id) else fail BadRow { message: "{id} isn't in applicants.csv" }
+    if received > today {
+      fail BadRow { message: "{received} is after the date of this round" }
+    }
+
+    if answer is :accept(course) | :keep(course) | :decline(course) {
+      if not (first_offered.get((id, course)) is some(offered) and offered <= received) {
+        fail BadRow { message: "{id} hadn't been offered {course} by {received}" }
+      }
+    }
+
+    _ = seen.add((id, answer, received))
+    replies.push(Reply { rank, answer, received })
+  })
+
+  replies.sorted_by(reply => reply.received)
+}
+
+fn read_answer(row: Row) -> Answer {
+  match row.text("reply").lower_ascii() {
+    "accept" => :accept(row.text("course").upper_ascii())
+    "keep" => :keep(row.text("course").upper_ascii())
+    "decline" => :decline(row.text("course").upper_ascii())
+    "withdraw" => :withdraw
+    other => fail BadRow { message: "reply is \"{other}\", not accept, keep, decline or withdraw" }
+  }
+}
+
+fn read_date(row: Row) -> Date {
+  cell = row.text("date")
+  Date.parse(cell) else fail BadRow { message: "date is \"{cell}\", not a date such as 2026-09-21" }
+}
+
+fn replies_dealt_with(record: Record) -> Set<(Text, Answer, Date)> {
+  var replies = Set<(Text, Answer, Date)>()
+  for round in record.rounds {
+    for event in round.events {
+      :replied(answer, received, _) = event.change else continue
+      _ = replies.add((event.applicant, answer, received))
+    }
+  }
+
+  replies
+}
+
+// By applicant and course.
+fn first_offer_dates(record: Record) -> Map<(Text, Text), Date> {
+  var dates = Map<(Text, Text), Date>()
+  for round in record.rounds {
+    for event in round.events {
+      if event.change is :offered(offer) | :moved_up(_, offer) {
+        _ = dates.get_or_insert((event.applicant, offer.quota.course), round.date)
+      }
+    }
+  }
+
+  dates
+}
