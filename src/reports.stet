@@ -1,0 +1,59 @@
+// What the office gets from a round: a summary, and lists for its spreadsheets.
+import csv
+import ./intake { Intake }
+import ./record { Round }
+import ./round { Event }
+import ./standing { Standing }
+import ./wording
+
+pub fn summary(intake: Intake, number: Int, round: Round) -> Text {
+  events = round.events
+  counts = [
+    events.count(it => it.change is :replied(..)).with_noun("reply", "replies"),
+    events.count(it => it.change is :lapsed(..)).with_noun("lapsed offer", "lapsed offers"),
+    events.count(it => it.change is :offered(_)).with_noun("new offer", "new offers"),
+    events.count(it => it.change is :moved_up(..)).with_noun("move up", "moves up"),
+  ]
+  var text = "Round {number}, {wording.long_date(round.date)}: {counts.join(", ")}.\n"
+
+  // The sender of such a reply expects something that hasn't happened.
+  for event in events {
+    if event.change is :replied(_, _, outcome) and outcome != :applied {
+      text.add("Follow up: {event.applicant} {wording.change(intake, event.change)}.\n")
+    }
+  }
+
+  text
+}
+
+pub fn changes(intake: Intake, events: [Event]) -> Text {
+  events.map(event => "{event.applicant}: {wording.change(intake, event.change)}.\n").join("")
+}
+
+// Every standing offer, best applicant first.
+pub fn offers_csv(intake: Intake, standings: [Standing]) -> Text {
+  var sheet = csv.Writer.for_people(',')
+  sheet.write_row(["id", "name", "score", "course", "category", "status", "reply_by"])
+  for rank, standing in standings {
+    offer = standing.offer else continue
+    applicant = intake.applicants[rank]
+    sheet.write_row([
+      applicant.id,
+      applicant.name,
+      wording.score(applicant.score),
+      offer.quota.course,
+      offer.quota.category,
+      match offer.status {
+        :pending(_) => "pending"
+        :accepted => "accepted"
+        :kept => "kept"
+      },
+      if offer.status is :pending(reply_by) { "{reply_by}" } else { "" },
+    ])
+  }
+
+  for_excel(sheet.take_text())
+}
+
+// Without a byte-order mark, Excel garbles the accents in names such as Adébáyọ̀.
+fn for_excel(text: Str) -> Text { "\u{feff}{text}" }

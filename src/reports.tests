@@ -1,0 +1,47 @@
+import ./helpers { applicant, intake_of, merit, september }
+import ./intake { Applicant }
+import ./standing { Offer }
+
+fn law() -> Intake {
+  formula = Applicant { ..applicant("C", 60, "LAW"), name: "=1+1" }
+  intake_of([(merit("LAW"), 2)], [applicant("A", 80.5, "LAW"), applicant("B", 70, "LAW"), formula])
+}
+
+const pending = Offer { quota: merit("LAW"), status: :pending(september(16)) }
+
+fn second_round() -> Round {
+  Round {
+    date: september(9),
+    events: [
+      Event { applicant: "A", change: :replied(:accept("LAW"), september(2), :applied) },
+      Event { applicant: "B", change: :replied(:keep("LAW"), september(9), :too_late) },
+      Event { applicant: "B", change: :lapsed("LAW", september(8)) },
+      Event { applicant: "C", change: :offered(pending) },
+    ],
+  }
+}
+
+test "the summary counts what happened, and lists the replies that need following up" {
+  expect summary(law(), 2, second_round()).lines() == [
+    "Round 2, 9 September 2026: 2 replies, 1 lapsed offer, 1 new offer, 0 moves up.",
+    "Follow up: B accepted LAW (LAW) and asked not to be moved on 9 September 2026, but that was after the deadline.",
+  ]
+}
+
+test "the changes are listed in the order that they happened" {
+  expect changes(law(), second_round().events[2..]).lines() == [
+    "B: the offer of LAW (LAW) lapsed, as it wasn't accepted by 8 September 2026.",
+    "C: offered LAW (LAW) in the merit category.",
+  ]
+}
+
+test "the list of offers has only those that stand, and no name can run as a formula" {
+  accepted = Standing { offer: Offer { ..pending, status: :accepted } }
+  expect offers_csv(law(), [accepted, Standing {}, Standing { offer: pending }])
+    == [
+      "\u{feff}id,name,score,course,category,status,reply_by",
+      "A,Student A,80.5,LAW,merit,accepted,",
+      `"C","'=1+1","60","LAW","merit","pending","2026-09-16"`,
+      "",
+    ].join("\r\n")
+}

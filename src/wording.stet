@@ -1,0 +1,59 @@
+// The phrases that letters, reports and explanations share.
+import time { Date }
+import zone
+import ./intake { Intake, Score }
+import ./round { Change }
+import ./standing { Answer, Outcome, Status }
+
+pub fn long_date(date: Date) -> Text { zone.format("%-d %B %Y", date.start_of_day()) }
+
+pub fn score(value: Score) -> Text { value.text().without_trailing_zeros() }
+
+// Past rounds may name a course that the office has since removed, and then there's only its code.
+pub fn course(intake: Intake, code: Str) -> Text {
+  found = intake.courses.get(code) else return code
+  "{found.name} ({code})"
+}
+
+pub fn status(value: Status) -> Text {
+  match value {
+    :pending(reply_by) => "awaiting a reply by {long_date(reply_by)}"
+    :accepted => "accepted"
+    :kept => "accepted, with a request not to be moved"
+  }
+}
+
+// Says what happened, without naming the applicant.
+pub fn change(intake: Intake, value: Change) -> Text {
+  match value {
+    :replied(answer, received, outcome) =>
+      "{reply(intake, answer)} on {long_date(received)}{remark(outcome)}"
+    :lapsed(code, reply_by) =>
+      "the offer of {course(intake, code)} lapsed, as it wasn't accepted by {long_date(reply_by)}"
+    :offered(offer) =>
+      "offered {course(intake, offer.quota.course)} in the {offer.quota.category} category"
+    :moved_up(from, offer) =>
+      "moved up from {course(intake, from)} to {course(intake, offer.quota.course)}"
+        + " in the {offer.quota.category} category"
+    :changed_category(quota) =>
+      "the place in {course(intake, quota.course)} is now in the {quota.category} category"
+  }
+}
+
+fn reply(intake: Intake, answer: Answer) -> Text {
+  match answer {
+    :accept(code) => "accepted {course(intake, code)}"
+    :keep(code) => "accepted {course(intake, code)} and asked not to be moved"
+    :decline(code) => "declined {course(intake, code)}"
+    :withdraw => "withdrew"
+  }
+}
+
+table remark(outcome: Outcome) -> Str {
+  :applied          => ""
+  :back_in_line     => ", in time, but this was recorded after the offer had lapsed: back in line for it"
+  :too_late         => ", but that was after the deadline"
+  :offer_closed     => ", but that offer no longer stood"
+  :needs_withdrawal => ", but an accepted place is only given up by withdrawing, so it stands"
+  :had_withdrawn    => ", but had already withdrawn"
+}
