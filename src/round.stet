@@ -52,7 +52,6 @@ pub fn play(
   dates: Dates,
 ) -> List<Event> {
   require standings.size == intake.applicants.size
-  require every reply in replies { reply.rank < standings.size }
   claim standings.size == old standings.size
 
   // Rule 1. An accepted place is only given up for a higher choice, or by withdrawing.

@@ -1,0 +1,1 @@
+id,date,reply,course
