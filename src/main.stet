@@ -3,6 +3,7 @@
 import cli
 import io
 import time { Date }
+import ./letters
 import ./office { Paper }
 import ./replies_file
 import ./reports
@@ -68,7 +69,9 @@ fn run_round(folder: Path, options: RoundOptions) -> Text {
   }
 
   standings = record.ranked_standings(intake)
+  letterhead = office.read_optional_file(folder, "letterhead.txt") else ""
   office.save_round(folder, record, [
+    Paper { name: "letters.txt", text: letters.write_all(intake, standings, latest, letterhead) },
     Paper { name: "changes.txt", text: "{summary}\n{changes}" },
     Paper { name: "offers.csv", text: reports.offers_csv(intake, standings) },
   ])

@@ -67,6 +67,17 @@ test "the second round follows the chains that a withdrawal and a missed deadlin
   })
 }
 
+test "only those with a new course get a letter, under the letterhead" with scenarios {
+  after_a_week(() => {
+    write_file("uni/letterhead.txt", "UNIVERSITY OF EXAMPLE\n")
+    _ = run_command(second_round)
+    lines = lines_of("uni/round-2/letters.txt")
+    expect lines.count(line => line.ends_with("UNIVERSITY OF EXAMPLE")) == 4
+    expect lines.filter(line => line.starts_with("Applicant"))
+      == ["Applicant U02", "Applicant U03", "Applicant U07", "Applicant U08"]
+  })
+}
+
 test "running a round again changes nothing" with scenarios {
   after_a_week(() => {
     _ = run_command(second_round)

@@ -30,7 +30,7 @@ pub fn read_file(folder: Path, name: Str) -> Text {
   }
 }
 
-fn read_optional_file(folder: Path, name: Str) -> Text? {
+pub fn read_optional_file(folder: Path, name: Str) -> Text? {
   read_file(folder, name) catch io.Error { reason: :missing, .. } { none }
 }
 

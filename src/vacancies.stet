@@ -73,7 +73,7 @@ pub fn vacant_places(intake: Intake, held: [Quota?]) -> Map<Quota, Size> {
   vacant
 }
 
-fn wanted_quotas(intake: Intake, applicant: Applicant, standing: Standing) -> List<Quota> {
+pub fn wanted_quotas(intake: Intake, applicant: Applicant, standing: Standing) -> List<Quota> {
   claim every quota: Quota {
     result.has(quota) == wants(intake, applicant, standing, quota)
   }

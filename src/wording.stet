@@ -1,6 +1,8 @@
 // The phrases that letters, reports and explanations share.
 import time { Date }
+import unicode
 import zone
+import unicode/wrapping
 import ./intake { Intake, Score }
 import ./round { Change }
 import ./standing { Answer, Outcome, Status }
@@ -51,9 +53,15 @@ fn reply(intake: Intake, answer: Answer) -> Text {
 
 table remark(outcome: Outcome) -> Str {
   :applied          => ""
-  :back_in_line     => ", in time, but this was recorded after the offer had lapsed: back in line for it"
+  :back_in_line     => ", but the offer lapsed before this was recorded, so is back in line for it"
   :too_late         => ", but that was after the deadline"
   :offer_closed     => ", but that offer no longer stood"
   :needs_withdrawal => ", but an accepted place is only given up by withdrawing, so it stands"
   :had_withdrawn    => ", but had already withdrawn"
+}
+
+// Wraps prose to the width of a letter, and ends it with a line break.
+pub fn paragraph(text: Str, indent: Str = "") -> Text {
+  rows = wrapping.at_spaces(text, F64(76 - indent.size), word => F64(unicode.display_width(word)))
+  rows.map(row => "{indent}{row}\n").join("")
 }

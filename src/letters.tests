@@ -1,0 +1,68 @@
+import ./helpers { applicant, intake_of, merit, september }
+import ./intake { Quota }
+import ./record { Record }
+import ./round { Dates, Reply }
+
+fn three_courses(law_places: Size) -> Intake {
+  places: List<(Quota, Size)> = [(merit("MED"), 0), (merit("LAW"), law_places), (merit("ECO"), 1)]
+  intake_of(places, [applicant("A", 80, "MED LAW ECO")])
+}
+
+fn letters_of_round(edit record: Record, intake: Intake, replies: [Reply], day: Int) -> Text {
+  expect record.add_round(intake, replies, Dates {
+    today: september(day),
+    reply_by: september(day + 7),
+  })
+
+  round = record.rounds.last() else panic("a round was added")
+  write_all(intake, record.ranked_standings(intake), round, "")
+}
+
+test "a first offer says how to answer, and by when" {
+  var record = Record {}
+  expect letters_of_round(edit record, three_courses(0), [], 1) == """
+    1 September 2026
+
+    Student A
+    Applicant A
+
+    Dear Student A,
+
+    OFFER OF ADMISSION: ECO (ECO)
+
+    We are pleased to offer you a place in ECO (ECO), in the merit category.
+
+    You are still in line for MED (MED) and LAW (LAW), which you ranked higher.
+    If a place reaches you, we will move you to it and write again.
+
+    Your reply must reach us by 8 September 2026, or this offer will lapse.
+    Please answer with one of these:
+
+      accept ECO
+          to take this place
+      keep ECO
+          to take this place, and never be moved from it
+      decline ECO
+          to turn this course down, and stay in line for your other choices
+      withdraw
+          to give up this offer and all your choices
+
+    Yours sincerely,
+    The Admissions Office
+
+    """
+}
+
+test "a move up asks for a reply only if the first offer wasn't accepted" {
+  var record = Record {}
+  _ = letters_of_round(edit record, three_courses(0), [], 1)
+  has_accepted = each(false, true)
+  acceptance = Reply { rank: 0, answer: :accept("ECO"), received: september(2) }
+  replies: List<Reply> = if has_accepted { [acceptance] } else { [] }
+  letter = letters_of_round(edit record, three_courses(1), replies, 3).replace("\n", " ")
+  expect letter.contains("OFFER OF ADMISSION: LAW (LAW)")
+  expect letter.contains("You ranked this course above ECO (ECO), so it replaces that offer")
+  expect letter.contains("still in line for MED (MED), which")
+  expect letter.contains("you don't need to reply") == has_accepted
+  expect letter.contains("must reach us by 10 September 2026") == not has_accepted
+}
