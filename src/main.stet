@@ -14,6 +14,7 @@ import ./sheet { Mistakes }
 // applicants.csv and replies.csv.
 type Command =
   | round(folder: cli.File, RoundOptions)  // apply the new replies, and make the next offers
+  | cutoffs(folder: cli.File)              // print the current cutoff scores
 
 data RoundOptions {
   reply_by: Date,  // the last day to answer this round's offers
@@ -74,14 +75,23 @@ fn run_round(folder: Path, options: RoundOptions) -> Text {
     Paper { name: "letters.txt", text: letters.write_all(intake, standings, latest, letterhead) },
     Paper { name: "changes.txt", text: "{summary}\n{changes}" },
     Paper { name: "offers.csv", text: reports.offers_csv(intake, standings) },
+    Paper { name: "cutoffs.csv", text: reports.cutoffs_csv(intake, standings) },
   ])
   office.mark_latest_round(folder, record)
   "{summary}Saved in {office.round_name(number)}.\n"
 }
 
+fn show_cutoffs(folder: Path) -> Text {
+  _lock = io.lock("{folder}/", shared: true)
+  intake = office.read_intake(folder)
+  record = office.read_record(folder)
+  "{reports.as_of(record)}\n\n{reports.cutoffs_table(intake, record.ranked_standings(intake))}"
+}
+
 fn run(command: Command) {
   io.write_stdout(match command {
     :round(folder, options) => run_round(folder.path(), options)
+    :cutoffs(folder) => show_cutoffs(folder.path())
   })
 }
 

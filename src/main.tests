@@ -78,6 +78,24 @@ test "only those with a new course get a letter, under the letterhead" with scen
   })
 }
 
+test "the cutoffs are printed, and saved with each round" with scenarios {
+  after_a_week(() => {
+    _ = run_command(second_round)
+    expect run_command("cutoffs uni").stdout.lines() == [
+      "As of round 2, 9 September 2026.",
+      "",
+      "course  category   cutoff  places  offers  accepted  waiting",
+      "MED     merit       84.25       1       1         1        1",
+      "MED     catchment    76.5       1       1         1        0",
+      "PHM     merit          79       1       1         1        1",
+      "PHM     elds           64       1       1         0        0",
+      "BCH     merit          64       2       2         1        0",
+    ]
+    expect lines_of("uni/round-1/cutoffs.csv")[1] == "MED,merit,88.5,1,1,0,2"
+    expect lines_of("uni/round-2/cutoffs.csv")[1] == "MED,merit,84.25,1,1,1,1"
+  })
+}
+
 test "running a round again changes nothing" with scenarios {
   after_a_week(() => {
     _ = run_command(second_round)
@@ -153,6 +171,7 @@ test "a wrong command line exits with 2" with scenarios {
 table Concurrent | arguments: Str {
   round          | "round uni --date 2026-09-09 --reply-by 2026-09-16"
   other_round    | "round uni --date 2026-09-10 --reply-by 2026-09-20"
+  cutoffs        | "cutoffs uni"
 }
 
 test "two commands at once act as if one ran after the other" (
@@ -163,5 +182,8 @@ test "two commands at once act as if one ran after the other" (
 }
 
 test "whatever fails, a round is saved whole or not at all" with scenarios {
-  after_a_week(() => check_all_or_nothing(second_round, reads: ["{second_round} --dry-run"]))
+  after_a_week(() => check_all_or_nothing(second_round, reads: [
+    "cutoffs uni",
+    "{second_round} --dry-run",
+  ]))
 }

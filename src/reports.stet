@@ -1,7 +1,9 @@
 // What the office gets from a round: a summary, and lists for its spreadsheets.
 import csv
+import unicode
+import ./cutoffs
 import ./intake { Intake }
-import ./record { Round }
+import ./record { Record, Round }
 import ./round { Event }
 import ./standing { Standing }
 import ./wording
@@ -24,6 +26,11 @@ pub fn summary(intake: Intake, number: Int, round: Round) -> Text {
   }
 
   text
+}
+
+pub fn as_of(record: Record) -> Text {
+  latest = record.rounds.last() else return "No round has been run yet."
+  "As of round {record.rounds.size}, {wording.long_date(latest.date)}."
 }
 
 pub fn changes(intake: Intake, events: [Event]) -> Text {
@@ -52,6 +59,36 @@ pub fn offers_csv(intake: Intake, standings: [Standing]) -> Text {
     ])
   }
 
+  for_excel(sheet.take_text())
+}
+
+fn cutoff_rows(intake: Intake, standings: [Standing]) -> List<List<Text>> {
+  var rows: List<List<Text>> = [
+    ["course", "category", "cutoff", "places", "offers", "accepted", "waiting"],
+  ]
+  for quota, tally in cutoffs.tallies(intake, standings) {
+    rows.push([
+      quota.course,
+      quota.category,
+      tally.cutoff(intake).map(score => wording.score(score)) else "none",
+      "{tally.places}",
+      "{tally.holders.size}",
+      "{tally.holders.count(rank => standings[rank].has_accepted())}",
+      "{tally.waiting.size}",
+    ])
+  }
+
+  rows
+}
+
+pub fn cutoffs_table(intake: Intake, standings: [Standing]) -> Text {
+  alignments: List<unicode.Align> = [:left, :left, :right, :right, :right, :right, :right]
+  unicode.format_table(cutoff_rows(intake, standings), alignments)
+}
+
+pub fn cutoffs_csv(intake: Intake, standings: [Standing]) -> Text {
+  var sheet = csv.Writer.for_people(',')
+  for row in cutoff_rows(intake, standings) { sheet.write_row(row) }
   for_excel(sheet.take_text())
 }
 
