@@ -3,6 +3,7 @@
 import cli
 import io
 import time { Date }
+import ./explanation
 import ./letters
 import ./office { Paper }
 import ./replies_file
@@ -15,6 +16,7 @@ import ./sheet { Mistakes }
 type Command =
   | round(folder: cli.File, RoundOptions)  // apply the new replies, and make the next offers
   | cutoffs(folder: cli.File)              // print the current cutoff scores
+  | explain(folder: cli.File, id: Text)    // tell an applicant where they stand, and why
 
 data RoundOptions {
   reply_by: Date,  // the last day to answer this round's offers
@@ -88,10 +90,20 @@ fn show_cutoffs(folder: Path) -> Text {
   "{reports.as_of(record)}\n\n{reports.cutoffs_table(intake, record.ranked_standings(intake))}"
 }
 
+fn explain(folder: Path, typed_id: Str) -> Text {
+  _lock = io.lock("{folder}/", shared: true)
+  intake = office.read_intake(folder)
+  id = typed_id.trim().upper_ascii()
+  rank = intake.applicants.find_where(applicant => applicant.id == id)
+    else fail sheet.mistake("{id} isn't in applicants.csv")
+  explanation.explain(intake, office.read_record(folder), rank)
+}
+
 fn run(command: Command) {
   io.write_stdout(match command {
     :round(folder, options) => run_round(folder.path(), options)
     :cutoffs(folder) => show_cutoffs(folder.path())
+    :explain(folder, id) => explain(folder.path(), id)
   })
 }
 

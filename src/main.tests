@@ -96,6 +96,17 @@ test "the cutoffs are printed, and saved with each round" with scenarios {
   })
 }
 
+test "an applicant can ask for an explanation" with scenarios {
+  after_a_week(() => {
+    _ = run_command(second_round)
+    explained = run_command("explain uni u03").stdout
+    expect explained.starts_with("Chiamaka Eze, applicant U03\nAs of round 2")
+    expect explained.contains("Not eligible: it needs physics")
+    expect explained.contains("Round 2: moved up from Biochemistry (BCH) to Pharmacy (PHM)")
+    expect run_command("explain uni U99") == refused("U99 isn't in applicants.csv")
+  })
+}
+
 test "running a round again changes nothing" with scenarios {
   after_a_week(() => {
     _ = run_command(second_round)
