@@ -58,20 +58,22 @@ fn run_round(folder: Path, options: RoundOptions) -> Text {
   var record = office.read_record(folder)
   replies_csv = office.read_file(folder, "replies.csv")
   replies = replies_file.read_new_replies(replies_csv, intake, record, dates.today)
-  if not record.add_round(intake, replies, dates) {
+  is_added = record.add_round(intake, replies, dates)
+  standings = record.ranked_standings(intake)
+  doubts = reports.doubts(intake, standings)
+  if not is_added {
     if not options.dry_run { office.mark_latest_round(folder, record) }
-    return "There are no new replies, lapses or offers, so no round was added.\n"
+    return "There are no new replies, lapses or offers, so no round was added.\n{doubts}"
   }
 
   number = record.rounds.size
   latest = record.rounds.last() else panic("a round was just added")
-  summary = reports.summary(intake, number, latest)
+  summary = reports.summary(intake, number, latest) + doubts
   changes = reports.changes(intake, latest.events)
   if options.dry_run {
     return "{summary}\n{changes}\nThat was a dry run, so nothing was saved.\n"
   }
 
-  standings = record.ranked_standings(intake)
   letterhead = office.read_optional_file(folder, "letterhead.txt") else ""
   office.save_round(folder, record, [
     Paper { name: "letters.txt", text: letters.write_all(intake, standings, latest, letterhead) },

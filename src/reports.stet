@@ -2,7 +2,7 @@
 import csv
 import unicode
 import ./cutoffs
-import ./intake { Intake }
+import ./intake { Intake, open_category }
 import ./record { Record, Round }
 import ./round { Event }
 import ./standing { Standing }
@@ -26,6 +26,37 @@ pub fn summary(intake: Intake, number: Int, round: Round) -> Text {
   }
 
   text
+}
+
+// Points out what may be a slip in the office's files, but could also be right.
+pub fn doubts(intake: Intake, standings: [Standing]) -> Text {
+  var subjects = Set<Text>(), categories = Set.of([copy open_category]), notes = List<Text>()
+  for applicant in intake.applicants {
+    subjects.extend(applicant.subjects)
+    categories.extend(applicant.categories)
+  }
+
+  for _, course in intake.courses {
+    for subject in course.requirements.flat_map(requirement => requirement.subjects) {
+      if not subjects.has(subject) { notes.push_unique("no applicant has the subject {subject}") }
+    }
+  }
+
+  for quota, places in intake.places {
+    if places > 0 and not categories.has(quota.category) {
+      notes.push_unique("no applicant is in the category {quota.category}")
+    }
+  }
+
+  for rank, standing in standings {
+    quota = standing.quota() else continue
+    applicant = intake.applicants[rank]
+    if not intake.is_eligible(applicant, quota) {
+      notes.push("{applicant.id} keeps a place in {quota.course}, but is no longer eligible for it")
+    }
+  }
+
+  notes.map(note => "Check: {note}.\n").join("")
 }
 
 pub fn as_of(record: Record) -> Text {

@@ -1,5 +1,5 @@
-import ./helpers { applicant, intake_of, merit, september }
-import ./intake { Applicant }
+import ./helpers { applicant, catchment, intake_of, merit, september }
+import ./intake { Applicant, Course, Requirement }
 import ./standing { Offer }
 
 fn law() -> Intake {
@@ -44,4 +44,17 @@ test "the list of offers has only those that stand, and no name can run as a for
       `"C","'=1+1","60","LAW","merit","pending","2026-09-16"`,
       "",
     ].join("\r\n")
+}
+
+test "what may be a misspelling is pointed out, and so is a holder who is no longer eligible" {
+  expect doubts(law(), [Standing { offer: pending }, Standing {}, Standing {}]) == ""
+
+  course = Course { name: "Law", requirements: [Requirement { count: 1, subjects: ["englsh"] }] }
+  places = Map.of([merit("LAW"), catchment("LAW")], quota => (quota, Size(1)))
+  intake = Intake(Map.of_pairs([("LAW", course)]), places, [applicant("A", 80, "LAW")])
+  expect doubts(intake, [Standing { offer: pending }]).lines() == [
+    "Check: no applicant has the subject englsh.",
+    "Check: no applicant is in the category catchment.",
+    "Check: A keeps a place in LAW, but is no longer eligible for it.",
+  ]
 }
