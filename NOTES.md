@@ -11,6 +11,8 @@ The spec is a short brief. These are the choices made where it's silent, for the
   Only a withdrawal takes someone out altogether.
 - **Can an accepted place be declined?** No, since the spec lets it go only for a higher choice or
   by withdrawal. Such a reply is reported, and the place stands.
+- **What if the office records an acceptance too late?** If the place has gone to someone else,
+  giving it back would break rule 1 or 2, so the applicant only gets their turn in line back.
 - **Do unfilled reserved places go to other applicants?** Not by themselves, since that can't be
   undone. The office moves them to another category between rounds when it's ready to.
 - **Is there one ranking, or one for each course?** One, by a score that the office works out.
@@ -27,3 +29,26 @@ The spec is a short brief. These are the choices made where it's silent, for the
 6. An offer that I haven't answered stands until its deadline has passed, unless I move up.
 7. A round happens whole or not at all: there's no letter without a record of its offer, and no
    offer without its letter.
+
+## Other rules
+- A reply that arrives on the day of the deadline is in time. A move up never shortens a deadline.
+- An offer that hasn't been answered moves up too. Accepting the earlier offer then accepts the new
+  one, and declining the earlier one leaves the new one open.
+- An acceptance that arrived in time, but is recorded after the offer has lapsed, puts the applicant
+  back in line for that course. It displaces nobody.
+- `decline` and `keep` are final. Replies are applied by date, and in the file's order within a day.
+- Rows of replies.csv with the same id, date, reply and course are one reply, in whichever round.
+- A reply stops the round if it names an unknown applicant, is dated after the round, or is about a
+  course that hadn't been offered by its date. `withdraw` ignores the course column.
+- The holder of a reserved place moves to a category that's filled earlier when their turn comes,
+  even after `keep`, and gets no letter for it. Until then they count as waiting for that category.
+- Each subject requirement is checked by itself, so one subject can count toward two of them.
+- A score is 0 or more, with at most four decimals. Ids that break a tie are compared as text.
+- A holder who is no longer eligible after a correction keeps the place, and each round says so.
+- A round is refused if a holder has been removed from applicants.csv, if their course has been
+  removed from their choices, or if a category has fewer places than the offers that still stand
+  after the round's replies and lapses.
+- A round can't be dated before the latest one, and only a dry run can be dated after today.
+- A round in which nothing happens isn't saved.
+- `cutoffs` and `explain` use the latest round's offers and the office's files as they are now. They
+  don't read replies.csv.
