@@ -61,7 +61,8 @@ To undo the latest round before its letters go out, delete its folder and latest
 ## What's proved, and what's tested
 These are proved of a round, for any applicants, places, standing offers and replies:
 - A student who begins it with an accepted place and doesn't withdraw ends it with an accepted place,
-  in that course or one that they ranked higher.
+  in that course or one that they ranked higher. So does one whose reply accepts their open offer in
+  time, unless they also decline it or withdraw.
 - No category of any course ends with more standing offers than places.
 - Nobody gets a place that a better-ranked, eligible applicant still wants, and nobody ranks above
   someone with a higher score.

@@ -43,6 +43,21 @@ spec fn is_overdue(offer: Offer, today: Date) -> Bool {
   offer.status is :pending(reply_by) and reply_by < today
 }
 
+// Whether these replies accept an open offer in time, and don't also turn it down.
+spec fn accepts_in_time(replies: [Reply], rank: Int, was: Standing) -> Bool {
+  offer = was.offer else return false
+  :pending(reply_by) = offer.status else return false
+  course = offer.quota.course
+  if was.has_withdrawn or was.declined.has(course) { return false }
+  if withdraws(replies, rank) or declines(replies, rank, course) { return false }
+  any reply in replies {
+    reply.rank == rank
+      and reply.received <= reply_by
+      and reply.answer is :accept(named) | :keep(named)
+      and named == course
+  }
+}
+
 // Plays a round on the standings, which are in order of rank, and returns what happened. The
 // replies are applied in the order that they're given.
 pub fn play(
@@ -57,6 +72,14 @@ pub fn play(
   // Rule 1. An accepted place is only given up for a higher choice, or by withdrawing.
   claim every rank, was in old standings {
     if was.has_accepted() and was.offer is some(offer) and not withdraws(replies, rank) {
+      standings[rank].has_accepted()
+        and holds_at_least(intake.applicants[rank], standings[rank], offer.quota.course)
+    }
+  }
+
+  // That includes a place that was accepted in time, however late the round that reads the reply.
+  claim every rank, was in old standings {
+    if was.offer is some(offer) and accepts_in_time(replies, rank, was) {
       standings[rank].has_accepted()
         and holds_at_least(intake.applicants[rank], standings[rank], offer.quota.course)
     }
@@ -132,9 +155,24 @@ fn apply_replies(intake: Intake, edit standings: List<Standing>, replies: [Reply
   claim standings.size == old standings.size
   claim every rank, now in standings { only_replied(replies, rank, (old standings)[rank], now) }
 
+  claim every rank, was in old standings {
+    if accepts_in_time(replies, rank, was) { standings[rank].has_accepted() }
+  }
+
   var events = List<Event>()
   for done, reply in replies {
     invariant standings.size == old standings.size
+    invariant every rank, was in old standings {
+      if accepts_in_time(replies[..done], rank, was) { standings[rank].has_accepted() }
+    }
+
+    invariant every rank, was in old standings {
+      (was.has_withdrawn or withdraws(replies[..done], rank) or not standings[rank].has_withdrawn)
+        and every course in standings[rank].declined {
+          was.declined.has(course) or declines(replies[..done], rank, course)
+        }
+    }
+
     invariant every rank, now in standings {
       only_replied(replies[..done], rank, (old standings)[rank], now)
     }
