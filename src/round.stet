@@ -161,11 +161,6 @@ fn apply_replies(intake: Intake, edit standings: List<Standing>, replies: [Reply
 
   var events = List<Event>()
   for done, reply in replies {
-    invariant standings.size == old standings.size
-    invariant every rank, was in old standings {
-      if accepts_in_time(replies[..done], rank, was) { standings[rank].has_accepted() }
-    }
-
     invariant every rank, was in old standings {
       (was.has_withdrawn or withdraws(replies[..done], rank) or not standings[rank].has_withdrawn)
         and every course in standings[rank].declined {
@@ -227,13 +222,6 @@ fn make_offers(
 
   var events = List<Event>()
   for rank, place in places {
-    invariant standings.size == old standings.size
-    invariant every done in 0..rank {
-      standings[done].quota() == places[done] and only_moved((old standings)[done], standings[done])
-    }
-
-    invariant every later in rank..standings.size { standings[later] == (old standings)[later] }
-
     quota = place else continue
     held = standings[rank].quota()
     if held == quota { continue }

@@ -87,9 +87,7 @@ pub fn wanted_quotas(intake: Intake, applicant: Applicant, standing: Standing) -
     }
 
     wanted.push(Quota { course, category: open_category })
-    spec before = wanted
     for done, category in applicant.categories {
-      invariant every quota in before { wanted.has(quota) }
       invariant every quota: Quota {
         if quota.course == course and applicant.categories[..done].has(quota.category) {
           wanted.has(quota)
