@@ -1,8 +1,9 @@
 // One round: apply the new replies, end the overdue offers, and then fill the vacancies.
 import time { Date }
-import ./intake { Applicant, Intake, Quota }
+import ./intake { Intake, Quota }
+import ./rules { Turn, accepts_in_time, declines, is_overdue, withdraws }
 import ./standing { Answer, Offer, Outcome, Standing }
-import ./vacancies { places_in, wants }
+import ./vacancies
 
 pub data Dates { today: Date, reply_by: Date }
 
@@ -18,46 +19,6 @@ pub type Change =
 
 pub data Event { applicant: Text, change: Change }
 
-// Whether the applicant listed `course` above `other`.
-spec fn listed_above(applicant: Applicant, course: Text, other: Text) -> Bool {
-  applicant.choices.find(course) is some(at) and not applicant.choices[..at + 1].has(other)
-}
-
-// Whether the applicant holds a place on this course, or on one that they listed above it.
-spec fn holds_at_least(applicant: Applicant, standing: Standing, course: Text) -> Bool {
-  standing.offer is some(offer)
-    and (offer.quota.course == course or listed_above(applicant, offer.quota.course, course))
-}
-
-spec fn withdraws(replies: [Reply], rank: Int) -> Bool {
-  any reply in replies { reply.rank == rank and reply.answer is :withdraw }
-}
-
-spec fn declines(replies: [Reply], rank: Int, course: Text) -> Bool {
-  any reply in replies {
-    reply.rank == rank and reply.answer is :decline(named) and named == course
-  }
-}
-
-spec fn is_overdue(offer: Offer, today: Date) -> Bool {
-  offer.status is :pending(reply_by) and reply_by < today
-}
-
-// Whether these replies accept an open offer in time, and don't also turn it down.
-spec fn accepts_in_time(replies: [Reply], rank: Int, was: Standing) -> Bool {
-  offer = was.offer else return false
-  :pending(reply_by) = offer.status else return false
-  course = offer.quota.course
-  if was.has_withdrawn or was.declined.has(course) { return false }
-  if withdraws(replies, rank) or declines(replies, rank, course) { return false }
-  any reply in replies {
-    reply.rank == rank
-      and reply.received <= reply_by
-      and reply.answer is :accept(named) | :keep(named)
-      and named == course
-  }
-}
-
 // Plays a round on the standings, which are in order of rank, and returns what happened. The
 // replies are applied in the order that they're given.
 pub fn play(
@@ -69,72 +30,21 @@ pub fn play(
   require standings.size == intake.applicants.size
   claim standings.size == old standings.size
 
-  // Rule 1. An accepted place is only given up for a higher choice, or by withdrawing.
   claim every rank, was in old standings {
-    if was.has_accepted() and was.offer is some(offer) and not withdraws(replies, rank) {
-      standings[rank].has_accepted()
-        and holds_at_least(intake.applicants[rank], standings[rank], offer.quota.course)
-    }
+    choices = intake.applicants[rank].choices
+    Turn { choices, replies, rank, dates, was, now: standings[rank] }.is_right()
   }
 
-  // That includes a place that was accepted in time, however late the round that reads the reply.
-  claim every rank, was in old standings {
-    if was.offer is some(offer) and accepts_in_time(replies, rank, was) {
-      standings[rank].has_accepted()
-        and holds_at_least(intake.applicants[rank], standings[rank], offer.quota.course)
-    }
-  }
-
-  // Rule 2. Standing offers never exceed the places.
+  claim if succeeds { rules.is_within_places(intake, standings) }
   claim if succeeds {
-    every quota: Quota {
-      standings.count(it => it.holds(quota)) <= places_in(intake, quota)
-    }
+    rules.nobody_is_passed_over(intake, old standings, standings)
   }
 
-  // Rule 3. Nobody is given a place that someone ranked above them still wants.
   claim if succeeds {
-    every rank, now in standings {
-      if now.offer is some(offer) and not (old standings)[rank].holds(offer.quota) {
-        every better in 0..rank {
-          not wants(intake, intake.applicants[better], standings[better], offer.quota)
-        }
-      }
-    }
+    rules.new_holders_are_eligible(intake, old standings, standings)
   }
 
-  // Rule 4. Every new place is one that its holder chose and is eligible for.
-  claim if succeeds {
-    every rank, now in standings {
-      if now.offer is some(offer) and not (old standings)[rank].holds(offer.quota) {
-        intake.applicants[rank].choices.has(offer.quota.course)
-          and intake.is_eligible(intake.applicants[rank], offer.quota)
-          and not now.has_withdrawn
-          and not now.has_closed(offer.quota.course)
-      }
-    }
-  }
-
-  // Rule 5. No place that someone wants is left empty.
-  claim if succeeds {
-    every quota: Quota {
-      every rank, now in standings {
-        if wants(intake, intake.applicants[rank], now, quota) {
-          standings.count(it => it.holds(quota)) == places_in(intake, quota)
-        }
-      }
-    }
-  }
-
-  // Rule 6. An offer that isn't overdue is only lost by declining it or by withdrawing.
-  claim every rank, was in old standings {
-    if was.offer is some(offer)
-        and not is_overdue(offer, dates.today)
-        and not withdraws(replies, rank)
-        and not declines(replies, rank, offer.quota.course) {
-      holds_at_least(intake.applicants[rank], standings[rank], offer.quota.course)
-    }
-  }
+  claim if succeeds { rules.wanted_places_are_full(intake, standings) }
 
   var events = apply_replies(intake, edit standings, replies)
   events += end_overdue_offers(intake, edit standings, dates.today)

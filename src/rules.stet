@@ -1,0 +1,122 @@
+// The rules in NOTES.md, worded for the prover. None of this runs. `was` and `now` are standings
+// before and after a round, and `rank` picks one applicant's replies out of that round's.
+import time { Date }
+import ./intake { Intake, Quota }
+import ./round { Dates, Reply }
+import ./standing { Offer, Standing }
+import ./vacancies { places_in, wants }
+
+// Whether `course` is listed above `other`.
+pub spec fn listed_above(choices: [Text], course: Text, other: Text) -> Bool {
+  choices.find(course) is some(at) and not choices[..at + 1].has(other)
+}
+
+// Whether the applicant holds a place on this course, or on one that they listed above it.
+pub spec fn holds_at_least(choices: [Text], standing: Standing, course: Text) -> Bool {
+  standing.offer is some(offer)
+    and (offer.quota.course == course or listed_above(choices, offer.quota.course, course))
+}
+
+pub spec fn withdraws(replies: [Reply], rank: Int) -> Bool {
+  any reply in replies { reply.rank == rank and reply.answer is :withdraw }
+}
+
+pub spec fn declines(replies: [Reply], rank: Int, course: Text) -> Bool {
+  any reply in replies {
+    reply.rank == rank and reply.answer is :decline(named) and named == course
+  }
+}
+
+pub spec fn is_overdue(offer: Offer, today: Date) -> Bool {
+  offer.status is :pending(reply_by) and reply_by < today
+}
+
+// Whether these replies accept an open offer in time, and don't also turn it down.
+pub spec fn accepts_in_time(replies: [Reply], rank: Int, was: Standing) -> Bool {
+  offer = was.offer else return false
+  :pending(reply_by) = offer.status else return false
+  course = offer.quota.course
+  if was.has_withdrawn or was.declined.has(course) { return false }
+  if withdraws(replies, rank) or declines(replies, rank, course) { return false }
+  any reply in replies {
+    reply.rank == rank
+      and reply.received <= reply_by
+      and reply.answer is :accept(named) | :keep(named)
+      and named == course
+  }
+}
+
+// What a round does to one applicant.
+pub spec data Turn {
+  choices: List<Text>,
+  replies: List<Reply>,
+  rank: Int,
+  dates: Dates,
+  was: Standing,
+  now: Standing,
+}
+
+// Every rule that's about one applicant.
+pub spec fn Turn.is_right(self) -> Bool { @accepted_place_is_safe() and @open_offer_is_safe() }
+
+// Rule 1. An accepted place is only given up for a higher choice, or by withdrawing. That includes
+// a place that was accepted in time, however late the round that reads the reply.
+pub spec fn Turn.accepted_place_is_safe(self) -> Bool {
+  offer = @was.offer else return true
+  if withdraws(@replies, @rank) { return true }
+  if @was.has_accepted() or accepts_in_time(@replies, @rank, @was) {
+    @now.has_accepted() and holds_at_least(@choices, @now, offer.quota.course)
+  }
+}
+
+// Rule 6. An offer that isn't overdue is only lost by declining it or by withdrawing.
+pub spec fn Turn.open_offer_is_safe(self) -> Bool {
+  offer = @was.offer else return true
+  if withdraws(@replies, @rank) or declines(@replies, @rank, offer.quota.course) { return true }
+  is_overdue(offer, @dates.today) or holds_at_least(@choices, @now, offer.quota.course)
+}
+
+// Rule 2. Standing offers never exceed the places.
+pub spec fn is_within_places(intake: Intake, now: [Standing]) -> Bool {
+  every quota: Quota { now.count(it => it.holds(quota)) <= places_in(intake, quota) }
+}
+
+// Rule 3. Nobody is given a place that someone ranked above them still wants.
+pub spec fn nobody_is_passed_over(intake: Intake, was: [Standing], now: [Standing]) -> Bool {
+  require was.size == intake.applicants.size, now.size == was.size
+
+  every rank, standing in now {
+    if standing.offer is some(offer) and not was[rank].holds(offer.quota) {
+      every better in 0..rank {
+        not wants(intake, intake.applicants[better], now[better], offer.quota)
+      }
+    }
+  }
+}
+
+// Rule 4. Every new place is one that its holder chose and is eligible for.
+pub spec fn new_holders_are_eligible(intake: Intake, was: [Standing], now: [Standing]) -> Bool {
+  require was.size == intake.applicants.size, now.size == was.size
+
+  every rank, standing in now {
+    if standing.offer is some(offer) and not was[rank].holds(offer.quota) {
+      intake.applicants[rank].choices.has(offer.quota.course)
+        and intake.is_eligible(intake.applicants[rank], offer.quota)
+        and not standing.has_withdrawn
+        and not standing.has_closed(offer.quota.course)
+    }
+  }
+}
+
+// Rule 5. No place that someone wants is left empty.
+pub spec fn wanted_places_are_full(intake: Intake, now: [Standing]) -> Bool {
+  require now.size == intake.applicants.size
+
+  every quota: Quota {
+    every rank, standing in now {
+      if wants(intake, intake.applicants[rank], standing, quota) {
+        now.count(it => it.holds(quota)) == places_in(intake, quota)
+      }
+    }
+  }
+}
