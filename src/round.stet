@@ -1,7 +1,7 @@
 // One round: apply the new replies, end the overdue offers, and then fill the vacancies.
 import time { Date }
 import ./intake { Intake, Quota }
-import ./rules { Turn, accepts_in_time, declines, is_overdue, withdraws }
+import ./rules { Turn, declines, is_accepted, is_overdue, withdraws }
 import ./standing { Answer, Offer, Outcome, Standing }
 import ./vacancies
 
@@ -52,32 +52,44 @@ pub fn play(
   events + make_offers(intake, edit standings, places, dates.reply_by)
 }
 
-// What an applicant's replies may do to their standing.
-spec fn only_replied(replies: [Reply], rank: Int, was: Standing, now: Standing) -> Bool {
+// What an applicant's replies do to their offer.
+spec fn offer_follows(replies: [Reply], rank: Int, was: Standing, now: Standing) -> Bool {
   before = was.offer else return now.offer is none
-  after = now.offer
-    else return withdraws(replies, rank)
-      or (not was.has_accepted() and declines(replies, rank, before.quota.course))
-  after.quota == before.quota and (after.status == before.status or now.has_accepted())
+  if was.has_withdrawn { return now == was }
+  is_lost = withdraws(replies, rank)
+    or (declines(replies, rank, before.quota.course) and not is_accepted(replies, rank, was))
+  after = now.offer else return is_lost
+  not is_lost
+    and after.quota == before.quota
+    and after.replaced == before.replaced
+    and now.has_accepted() == is_accepted(replies, rank, was)
+    and (after.status == before.status or now.has_accepted())
+}
+
+// What an applicant's replies do to the courses that they've turned down.
+spec fn refusals_follow(replies: [Reply], rank: Int, was: Standing, now: Standing) -> Bool {
+  now.has_withdrawn == (was.has_withdrawn or withdraws(replies, rank)) and every course: Text {
+    if now.declined.has(course) {
+      was.declined.has(course) or declines(replies, rank, course)
+    } else {
+      not was.declined.has(course)
+        and (not declines(replies, rank, course)
+          or now.has_withdrawn
+          or (now.has_accepted() and now.quota()?.course == course))
+    }
+  }
+}
+
+spec fn only_replied(replies: [Reply], rank: Int, was: Standing, now: Standing) -> Bool {
+  offer_follows(replies, rank, was, now) and refusals_follow(replies, rank, was, now)
 }
 
 fn apply_replies(intake: Intake, edit standings: List<Standing>, replies: [Reply]) -> List<Event> {
   claim standings.size == old standings.size
   claim every rank, now in standings { only_replied(replies, rank, (old standings)[rank], now) }
 
-  claim every rank, was in old standings {
-    if accepts_in_time(replies, rank, was) { standings[rank].has_accepted() }
-  }
-
   var events = List<Event>()
   for done, reply in replies {
-    invariant every rank, was in old standings {
-      (was.has_withdrawn or withdraws(replies[..done], rank) or not standings[rank].has_withdrawn)
-        and every course in standings[rank].declined {
-          was.declined.has(course) or declines(replies[..done], rank, course)
-        }
-    }
-
     invariant every rank, now in standings {
       only_replied(replies[..done], rank, (old standings)[rank], now)
     }

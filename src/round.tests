@@ -30,6 +30,25 @@ test "a missed deadline is passed down the lists in the same round" {
   expect play(intake, edit standings, [], week_from(9)) == []
 }
 
+// A was offered LAW on 1 September, and then MED on the 3rd, before answering. B waits for MED.
+fn after_a_move_up() -> (Intake, List<Standing>) {
+  applicants: List<Applicant> = [applicant("A", 90, "ART MED LAW"), applicant("B", 80, "MED")]
+  var standings = List.filled(2, Standing {})
+  _ = play(intake_of([(merit("LAW"), 1)], applicants), edit standings, [], week_from(1))
+  intake = intake_of([(merit("MED"), 1), (merit("LAW"), 1)], applicants)
+  _ = play(intake, edit standings, [], week_from(3))
+  (intake, standings)
+}
+
+fn from_a(answer: Answer, day: Int) -> Reply { Reply { rank: 0, answer, received: september(day) } }
+
+test "accepting the earlier course in time secures the new one, however late it's read" {
+  var (intake, standings) = after_a_move_up()
+  replies = [from_a(:accept("LAW"), 10), from_a(:decline("MED"), 10)]
+  _ = play(intake, edit standings, replies, week_from(20))
+  expect standings[0].holds(merit("MED")) and standings[0].has_accepted()
+}
+
 // The rest of this file plays whole seasons against a slow model, which shares no code with the
 // program and fills places another way: one move at a time, always by the best applicant who can.
 

@@ -31,19 +31,30 @@ pub spec fn is_overdue(offer: Offer, today: Date) -> Bool {
   offer.status is :pending(reply_by) and reply_by < today
 }
 
-// Whether these replies accept an open offer in time, and don't also turn it down.
+// Whether a reply that names this course is about this offer, which may have moved up since.
+pub spec fn answers_to(offer: Offer, course: Text) -> Bool {
+  offer.quota.course == course or offer.replaced.has(course)
+}
+
+// Whether a reply accepts the open offer by its deadline, and before the applicant has declined
+// either the offer or the course that the reply names.
 pub spec fn accepts_in_time(replies: [Reply], rank: Int, was: Standing) -> Bool {
   offer = was.offer else return false
   :pending(reply_by) = offer.status else return false
-  course = offer.quota.course
-  if was.has_withdrawn or was.declined.has(course) { return false }
-  if withdraws(replies, rank) or declines(replies, rank, course) { return false }
-  any reply in replies {
+  any at, reply in replies {
     reply.rank == rank
       and reply.received <= reply_by
       and reply.answer is :accept(named) | :keep(named)
-      and named == course
+      and answers_to(offer, named)
+      and not was.declined.has(named)
+      and not declines(replies[..at], rank, named)
+      and not declines(replies[..at], rank, offer.quota.course)
   }
+}
+
+// Whether the offer has been accepted, earlier or by these replies.
+pub spec fn is_accepted(replies: [Reply], rank: Int, was: Standing) -> Bool {
+  was.has_accepted() or (not was.has_withdrawn and accepts_in_time(replies, rank, was))
 }
 
 // What a round does to one applicant.
@@ -57,16 +68,23 @@ pub spec data Turn {
 }
 
 // Every rule that's about one applicant.
-pub spec fn Turn.is_right(self) -> Bool { @accepted_place_is_safe() and @open_offer_is_safe() }
+pub spec fn Turn.is_right(self) -> Bool {
+  @accepted_place_is_safe() and @acceptance_is_real() and @open_offer_is_safe()
+}
 
 // Rule 1. An accepted place is only given up for a higher choice, or by withdrawing. That includes
 // a place that was accepted in time, however late the round that reads the reply.
 pub spec fn Turn.accepted_place_is_safe(self) -> Bool {
   offer = @was.offer else return true
   if withdraws(@replies, @rank) { return true }
-  if @was.has_accepted() or accepts_in_time(@replies, @rank, @was) {
+  if is_accepted(@replies, @rank, @was) {
     @now.has_accepted() and holds_at_least(@choices, @now, offer.quota.course)
   }
+}
+
+// Nobody is taken to have accepted who didn't, or who did too late.
+pub spec fn Turn.acceptance_is_real(self) -> Bool {
+  if @now.has_accepted() { is_accepted(@replies, @rank, @was) }
 }
 
 // Rule 6. An offer that isn't overdue is only lost by declining it or by withdrawing.
