@@ -1,7 +1,7 @@
 // One round: apply the new replies, end the overdue offers, and then fill the vacancies.
 import time { Date }
 import ./intake { Intake, Quota }
-import ./rules { Turn, declines, is_accepted, is_overdue, withdraws }
+import ./rules { Turn, asks_to_stay, declines, is_accepted, is_kept, is_overdue, withdraws }
 import ./standing { Answer, Offer, Outcome, Standing }
 import ./vacancies
 
@@ -62,7 +62,9 @@ spec fn offer_follows(replies: [Reply], rank: Int, was: Standing, now: Standing)
   not is_lost
     and after.quota == before.quota
     and after.replaced == before.replaced
+    and now.declined.has(before.quota.course) == was.declined.has(before.quota.course)
     and now.has_accepted() == is_accepted(replies, rank, was)
+    and is_kept(now) == (is_kept(was) or asks_to_stay(replies, rank, was))
     and (after.status == before.status or now.has_accepted())
 }
 
@@ -125,7 +127,7 @@ fn end_overdue_offers(intake: Intake, edit standings: List<Standing>, today: Dat
 spec fn only_moved(was: Standing, now: Standing) -> Bool {
   now == Standing { ..was, offer: now.offer }
     and now.has_accepted() == was.has_accepted()
-    and (now.offer?.status == :kept) == (was.offer?.status == :kept)
+    and is_kept(now) == is_kept(was)
 }
 
 // Someone may move several times as the chains are followed, but only hears where they end up.

@@ -49,6 +49,14 @@ test "accepting the earlier course in time secures the new one, however late it'
   expect standings[0].holds(merit("MED")) and standings[0].has_accepted()
 }
 
+test "a `keep` holds from the round that reads it, in the course that the student has by then" {
+  var (intake, standings) = after_a_move_up()
+  wider = intake_of([(merit("ART"), 1), (merit("MED"), 1)], intake.applicants)
+  _ = play(wider, edit standings, [from_a(:keep(each("LAW", "MED")), 4)], week_from(5))
+  expect standings[0].holds(merit("MED"))
+  expect play(wider, edit standings, [], week_from(20)) == []
+}
+
 // The rest of this file plays whole seasons against a slow model, which shares no code with the
 // program and fills places another way: one move at a time, always by the best applicant who can.
 

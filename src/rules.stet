@@ -57,6 +57,24 @@ pub spec fn is_accepted(replies: [Reply], rank: Int, was: Standing) -> Bool {
   was.has_accepted() or (not was.has_withdrawn and accepts_in_time(replies, rank, was))
 }
 
+// Whether a `keep` is about this offer, and finds it accepted, if only by that very reply.
+pub spec fn asks_to_stay(replies: [Reply], rank: Int, was: Standing) -> Bool {
+  offer = was.offer else return false
+  if was.has_withdrawn { return false }
+  any at, reply in replies {
+    reply.rank == rank
+      and reply.answer is :keep(named)
+      and answers_to(offer, named)
+      and not was.declined.has(named)
+      and (named == offer.quota.course or not declines(replies[..at], rank, named))
+      and is_accepted(replies[..at + 1], rank, was)
+  }
+}
+
+pub spec fn is_kept(standing: Standing) -> Bool {
+  standing.offer is some(offer) and offer.status is :kept
+}
+
 // What a round does to one applicant.
 pub spec data Turn {
   choices: List<Text>,
@@ -69,7 +87,10 @@ pub spec data Turn {
 
 // Every rule that's about one applicant.
 pub spec fn Turn.is_right(self) -> Bool {
-  @accepted_place_is_safe() and @acceptance_is_real() and @open_offer_is_safe()
+  @accepted_place_is_safe()
+    and @acceptance_is_real()
+    and @kept_place_stays()
+    and @open_offer_is_safe()
 }
 
 // Rule 1. An accepted place is only given up for a higher choice, or by withdrawing. That includes
@@ -85,6 +106,13 @@ pub spec fn Turn.accepted_place_is_safe(self) -> Bool {
 // Nobody is taken to have accepted who didn't, or who did too late.
 pub spec fn Turn.acceptance_is_real(self) -> Bool {
   if @now.has_accepted() { is_accepted(@replies, @rank, @was) }
+}
+
+// Someone who has replied `keep` stays in that course unless they withdraw, and nobody else is held
+// back.
+pub spec fn Turn.kept_place_stays(self) -> Bool {
+  if not (is_kept(@was) or asks_to_stay(@replies, @rank, @was)) { return not is_kept(@now) }
+  withdraws(@replies, @rank) or (is_kept(@now) and @now.quota()?.course == @was.quota()?.course)
 }
 
 // Rule 6. An offer that isn't overdue is only lost by declining it or by withdrawing.
