@@ -1,8 +1,8 @@
 // One round: apply the new replies, end the overdue offers, and then fill the vacancies.
 import time { Date }
 import ./intake { Intake, Quota }
-import ./rules { Turn, asks_to_stay, declines, is_accepted, is_kept, is_overdue, withdraws }
-import ./standing { Answer, Offer, Outcome, Standing }
+import ./rules { Turn, asks_to_stay, declines, is_accepted, is_kept, withdraws }
+import ./standing { Answer, Lapse, Offer, Outcome, Standing }
 import ./vacancies
 
 pub data Dates { today: Date, reply_by: Date }
@@ -62,28 +62,21 @@ spec fn offer_follows(replies: [Reply], rank: Int, was: Standing, now: Standing)
   not is_lost
     and after.quota == before.quota
     and after.replaced == before.replaced
-    and now.declined.has(before.quota.course) == was.declined.has(before.quota.course)
     and now.has_accepted() == is_accepted(replies, rank, was)
     and is_kept(now) == (is_kept(was) or asks_to_stay(replies, rank, was))
     and (after.status == before.status or now.has_accepted())
 }
 
-// What an applicant's replies do to the courses that they've turned down.
-spec fn refusals_follow(replies: [Reply], rank: Int, was: Standing, now: Standing) -> Bool {
-  now.has_withdrawn == (was.has_withdrawn or withdraws(replies, rank)) and every course: Text {
-    if now.declined.has(course) {
-      was.declined.has(course) or declines(replies, rank, course)
-    } else {
-      not was.declined.has(course)
-        and (not declines(replies, rank, course)
-          or now.has_withdrawn
-          or (now.has_accepted() and now.quota()?.course == course))
-    }
-  }
+spec fn lapses_follow(replies: [Reply], rank: Int, was: Standing, now: Standing) -> Bool {
+  (every lapse in now.lapsed { was.lapsed.has(lapse) })
+    and every lapse in was.lapsed { now.lapsed.has(lapse) or rules.reopens(replies, rank, lapse) }
 }
 
 spec fn only_replied(replies: [Reply], rank: Int, was: Standing, now: Standing) -> Bool {
-  offer_follows(replies, rank, was, now) and refusals_follow(replies, rank, was, now)
+  offer_follows(replies, rank, was, now)
+    and now.has_withdrawn == (was.has_withdrawn or withdraws(replies, rank))
+    and rules.declines_follow(replies, rank, was, now)
+    and lapses_follow(replies, rank, was, now)
 }
 
 fn apply_replies(intake: Intake, edit standings: List<Standing>, replies: [Reply]) -> List<Event> {
@@ -107,8 +100,10 @@ fn apply_replies(intake: Intake, edit standings: List<Standing>, replies: [Reply
 fn end_overdue_offers(intake: Intake, edit standings: List<Standing>, today: Date) -> List<Event> {
   claim standings.size == old standings.size
   claim every rank, was in old standings {
-    if was.offer is some(offer) and is_overdue(offer, today) {
-      standings[rank].offer is none
+    if was.offer is some(offer) and offer.status is :pending(reply_by) and reply_by < today {
+      lapse = Lapse { course: offer.quota.course, reply_by, replaced: offer.replaced }
+      standings[rank] == Standing { ..was, offer: none, lapsed: standings[rank].lapsed }
+        and standings[rank].lapsed == was.lapsed + [lapse]
     } else {
       standings[rank] == was
     }

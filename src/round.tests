@@ -57,6 +57,16 @@ test "a `keep` holds from the round that reads it, in the course that the studen
   expect play(wider, edit standings, [], week_from(20)) == []
 }
 
+test "a decline, a withdrawal and a missed deadline each pass the place on for good" {
+  var (intake, standings) = after_a_move_up()
+  replies = each(List<Reply>(), [from_a(:decline("MED"), 4)], [from_a(:withdraw, 4)])
+  _ = play(intake, edit standings, replies, week_from(if replies.is_empty() { 11 } else { 5 }))
+  expect standings[1].holds(merit("MED"))
+
+  wider = intake_of([(merit("MED"), 2), (merit("LAW"), 1)], intake.applicants)
+  expect play(wider, edit standings, [], week_from(12)) == []
+}
+
 // The rest of this file plays whole seasons against a slow model, which shares no code with the
 // program and fills places another way: one move at a time, always by the best applicant who can.
 

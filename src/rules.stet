@@ -3,7 +3,7 @@
 import time { Date }
 import ./intake { Intake, Quota }
 import ./round { Dates, Reply }
-import ./standing { Offer, Standing }
+import ./standing { Lapse, Offer, Standing }
 import ./vacancies { places_in, wants }
 
 // Whether `course` is listed above `other`.
@@ -75,6 +75,24 @@ pub spec fn is_kept(standing: Standing) -> Bool {
   standing.offer is some(offer) and offer.status is :kept
 }
 
+// Whether an acceptance that's only now being read came in time for an offer that has lapsed.
+pub spec fn reopens(replies: [Reply], rank: Int, lapse: Lapse) -> Bool {
+  any reply in replies {
+    reply.rank == rank
+      and reply.received <= lapse.reply_by
+      and reply.answer is :accept(named) | :keep(named)
+      and (named == lapse.course or lapse.replaced.has(named))
+  }
+}
+
+// Whether the applicant holds no place that they've given up. That's so before the first round, and
+// stays so. Only a record that was edited by hand could say otherwise.
+pub spec fn is_consistent(standing: Standing) -> Bool {
+  if standing.offer is some(offer) {
+    not standing.has_withdrawn and not standing.has_closed(offer.quota.course)
+  }
+}
+
 // What a round does to one applicant.
 pub spec data Turn {
   choices: List<Text>,
@@ -91,6 +109,11 @@ pub spec fn Turn.is_right(self) -> Bool {
     and @acceptance_is_real()
     and @kept_place_stays()
     and @open_offer_is_safe()
+    and @withdrawal_is_final()
+    and @refused_place_is_freed()
+    and @declines_are_remembered()
+    and @lapses_are_remembered()
+    and if is_consistent(@was) { is_consistent(@now) }
 }
 
 // Rule 1. An accepted place is only given up for a higher choice, or by withdrawing. That includes
@@ -120,6 +143,53 @@ pub spec fn Turn.open_offer_is_safe(self) -> Bool {
   offer = @was.offer else return true
   if withdraws(@replies, @rank) or declines(@replies, @rank, offer.quota.course) { return true }
   is_overdue(offer, @dates.today) or holds_at_least(@choices, @now, offer.quota.course)
+}
+
+// Rules 3 to 5 go by who has withdrawn, declined or let an offer lapse. So the next rules say both
+// that each of those takes effect, and that nobody is counted out for any other reason.
+
+pub spec fn Turn.withdrawal_is_final(self) -> Bool {
+  @now.has_withdrawn == (@was.has_withdrawn or withdraws(@replies, @rank))
+    and if @now.has_withdrawn and is_consistent(@was) { @now.offer is none }
+}
+
+// Declining an open offer, or missing its deadline, frees the place and closes the course.
+pub spec fn Turn.refused_place_is_freed(self) -> Bool {
+  offer = @was.offer else return true
+  course = offer.quota.course
+  if @now.has_withdrawn or is_accepted(@replies, @rank, @was) { return true }
+  if declines(@replies, @rank, course) or is_overdue(offer, @dates.today) {
+    @now.quota()?.course != course and @now.has_closed(course)
+  }
+}
+
+pub spec fn Turn.declines_are_remembered(self) -> Bool {
+  declines_follow(@replies, @rank, @was, @now)
+}
+
+// A decline counts for good, unless it's of a place that has been accepted.
+pub spec fn declines_follow(replies: [Reply], rank: Int, was: Standing, now: Standing) -> Bool {
+  every course: Text {
+    is_refused = is_accepted(replies, rank, was) and was.quota()?.course == course
+    is_new = declines(replies, rank, course) and not is_refused
+    if now.declined.has(course) {
+      was.declined.has(course) or is_new
+    } else {
+      not was.declined.has(course) and (not is_new or now.has_withdrawn)
+    }
+  }
+}
+
+// Only an overdue offer that wasn't accepted lapses, and only a timely acceptance undoes that.
+pub spec fn Turn.lapses_are_remembered(self) -> Bool {
+  (every lapse in @was.lapsed { @now.lapsed.has(lapse) or reopens(@replies, @rank, lapse) })
+    and every lapse in @now.lapsed {
+      @was.lapsed.has(lapse)
+        or (@was.offer is some(offer)
+          and offer.quota.course == lapse.course
+          and is_overdue(offer, @dates.today)
+          and not is_accepted(@replies, @rank, @was))
+    }
 }
 
 // Rule 2. Standing offers never exceed the places.
