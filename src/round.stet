@@ -1,7 +1,7 @@
 // One round: apply the new replies, end the overdue offers, and then fill the vacancies.
 import time { Date }
 import ./intake { Intake, Quota }
-import ./rules { Turn, asks_to_stay, declines, is_accepted, is_kept, withdraws }
+import ./rules { Turn, answers_to, asks_to_stay, declines, is_accepted, is_kept, withdraws }
 import ./standing { Answer, Lapse, Offer, Outcome, Standing }
 import ./vacancies
 
@@ -119,10 +119,15 @@ fn end_overdue_offers(intake: Intake, edit standings: List<Standing>, today: Dat
   events
 }
 
-spec fn only_moved(was: Standing, now: Standing) -> Bool {
-  now == Standing { ..was, offer: now.offer }
-    and now.has_accepted() == was.has_accepted()
-    and is_kept(now) == is_kept(was)
+spec fn only_moved(was: Standing, now: Standing, reply_by: Date) -> Bool {
+  if now != (Standing { ..was, offer: now.offer }) { return false }
+  after = now.offer else return was.offer is none
+  before = was.offer else return after.status == :pending(reply_by)
+  is_extended = after.quota.course != before.quota.course and rules.is_overdue(before, reply_by)
+  after.status == (if is_extended { :pending(reply_by) } else { before.status })
+    and every course: Text {
+      if answers_to(before, course) { answers_to(after, course) }
+    }
 }
 
 // Someone may move several times as the chains are followed, but only hears where they end up.
@@ -136,7 +141,7 @@ fn make_offers(
   proved require every rank, place in places { place is not none or standings[rank].offer is none }
   claim standings.size == old standings.size
   claim every rank, now in standings {
-    now.quota() == places[rank] and only_moved((old standings)[rank], now)
+    now.quota() == places[rank] and only_moved((old standings)[rank], now, reply_by)
   }
 
   var events = List<Event>()

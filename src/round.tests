@@ -67,6 +67,13 @@ test "a decline, a withdrawal and a missed deadline each pass the place on for g
   expect play(wider, edit standings, [], week_from(12)) == []
 }
 
+test "a round with an earlier deadline doesn't shorten an open offer's" {
+  var (intake, standings) = after_a_move_up()
+  wider = intake_of([(merit("ART"), each(Size(0), 1)), (merit("MED"), 1)], intake.applicants)
+  _ = play(wider, edit standings, [], Dates { today: september(4), reply_by: september(5) })
+  expect standings[0].offer?.status == :pending(september(10))
+}
+
 // The rest of this file plays whole seasons against a slow model, which shares no code with the
 // program and fills places another way: one move at a time, always by the best applicant who can.
 

@@ -109,6 +109,7 @@ pub spec fn Turn.is_right(self) -> Bool {
     and @acceptance_is_real()
     and @kept_place_stays()
     and @open_offer_is_safe()
+    and @deadline_is_fair()
     and @withdrawal_is_final()
     and @refused_place_is_freed()
     and @declines_are_remembered()
@@ -138,11 +139,28 @@ pub spec fn Turn.kept_place_stays(self) -> Bool {
   withdraws(@replies, @rank) or (is_kept(@now) and @now.quota()?.course == @was.quota()?.course)
 }
 
-// Rule 6. An offer that isn't overdue is only lost by declining it or by withdrawing.
+// Rule 6. An offer that isn't overdue is only lost by declining it or by withdrawing. Even if it
+// moves up, its deadline isn't brought forward, and a reply to an earlier letter is still about it.
 pub spec fn Turn.open_offer_is_safe(self) -> Bool {
   offer = @was.offer else return true
   if withdraws(@replies, @rank) or declines(@replies, @rank, offer.quota.course) { return true }
-  is_overdue(offer, @dates.today) or holds_at_least(@choices, @now, offer.quota.course)
+  if is_overdue(offer, @dates.today) { return true }
+  latest = @now.offer else return false
+  holds_at_least(@choices, @now, offer.quota.course)
+    and (every course: Text {
+      if answers_to(offer, course) { answers_to(latest, course) }
+    })
+    and if offer.status is :pending(promised) { not is_overdue(latest, promised) }
+}
+
+// A letter gives the round's deadline, or a later one that was already promised. Without a letter,
+// the deadline doesn't change.
+pub spec fn Turn.deadline_is_fair(self) -> Bool {
+  offer = @now.offer else return true
+  :pending(reply_by) = offer.status else return true
+  is_unchanged = @was.offer is some(earlier) and earlier.status == offer.status
+  if @was.quota()?.course == offer.quota.course { return is_unchanged }
+  reply_by == @dates.reply_by or (reply_by > @dates.reply_by and is_unchanged)
 }
 
 // Rules 3 to 5 go by who has withdrawn, declined or let an offer lapse. So the next rules say both
