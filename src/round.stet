@@ -3,7 +3,7 @@ import time { Date }
 import ./intake { Intake, Quota }
 import ./rules { Turn, answers_to, asks_to_stay, declines, is_accepted, is_kept, withdraws }
 import ./standing { Answer, Lapse, Offer, Outcome, Standing }
-import ./vacancies
+import ./vacancies { Overfull }
 
 pub data Dates { today: Date, reply_by: Date }
 
@@ -46,8 +46,30 @@ pub fn play(
 
   claim if succeeds { rules.wanted_places_are_full(intake, standings) }
 
+  // It fails just when it would otherwise have to take an offer away, and names such a quota.
+  claim if fails Overfull { quota } {
+    rules.is_cut_too_far(intake, old standings, replies, dates.today, quota)
+  } else {
+    every quota: Quota {
+      not rules.is_cut_too_far(intake, old standings, replies, dates.today, quota)
+    }
+  }
+
+  // So it succeeds if there are still places for all the offers that it began with.
+  claim if rules.is_within_places(intake, old standings) { succeeds }
+
   var events = apply_replies(intake, edit standings, replies)
   events += end_overdue_offers(intake, edit standings, dates.today)
+  prove every rank, was in old standings {
+    standings[rank].quota()
+      == if rules.still_stands(replies, rank, was, dates.today) { was.quota() } else { none }
+  }
+
+  prove every quota: Quota {
+    rules.is_cut_too_far(intake, old standings, replies, dates.today, quota)
+      == (standings.count(it => it.holds(quota)) > vacancies.places_in(intake, quota))
+  }
+
   places = vacancies.fill(intake, standings)
   events + make_offers(intake, edit standings, places, dates.reply_by)
 }

@@ -215,6 +215,28 @@ pub spec fn is_within_places(intake: Intake, now: [Standing]) -> Bool {
   every quota: Quota { now.count(it => it.holds(quota)) <= places_in(intake, quota) }
 }
 
+// Whether an offer outlasts the round's replies and its own deadline.
+pub spec fn still_stands(replies: [Reply], rank: Int, was: Standing, today: Date) -> Bool {
+  offer = was.offer else return false
+  if was.has_withdrawn { return not is_overdue(offer, today) }
+  if withdraws(replies, rank) { return false }
+  is_accepted(replies, rank, was)
+    or not (declines(replies, rank, offer.quota.course) or is_overdue(offer, today))
+}
+
+// Whether the office has cut a quota's places below the offers that still stand.
+pub spec fn is_cut_too_far(
+  intake: Intake,
+  was: [Standing],
+  replies: [Reply],
+  today: Date,
+  quota: Quota,
+) -> Bool {
+  offers = range_list(0, was.size)
+    .count(rank => was[rank].holds(quota) and still_stands(replies, rank, was[rank], today))
+  offers > places_in(intake, quota)
+}
+
 // Rule 3. Nobody is given a place that someone ranked above them still wants.
 pub spec fn nobody_is_passed_over(intake: Intake, was: [Standing], now: [Standing]) -> Bool {
   require was.size == intake.applicants.size, now.size == was.size

@@ -194,9 +194,15 @@ pub fn fill(intake: Intake, standings: [Standing]) -> List<Quota?> {
   claim terminates
   claim if succeeds { result.size == standings.size }
 
-  // It only fails if a quota was overfilled to begin with.
+  // It fails just if a quota was overfilled to begin with.
   claim if fails Overfull { quota } {
     standings.count(standing => standing.holds(quota)) > places_in(intake, quota)
+  }
+
+  claim if succeeds {
+    every quota: Quota {
+      standings.count(standing => standing.holds(quota)) <= places_in(intake, quota)
+    }
   }
 
   // Everyone has what they had, or something that they wanted more.
