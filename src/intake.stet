@@ -52,6 +52,10 @@ pub fn Applicant.qualifies_for(self, course: Course) -> Bool {
   @reaches_minimum(course) and course.requirements.all(requirement => @meets(requirement))
 }
 
+pub spec fn ids_differ(applicants: [Applicant]) -> Bool {
+  applicants.all_distinct(applicant => applicant.id)
+}
+
 pub type Intake {
   pub readonly courses: Map<Text, Course>,   // by code
   pub readonly places: Map<Quota, Size>,     // a course's categories are filled in this order
@@ -64,12 +68,24 @@ pub type Intake {
   claim every worse in 0..@applicants.size {
     every better in 0..worse { @applicants[better].score >= @applicants[worse].score }
   }
+  // Equal scores go by the tie-break score, and then by id.
+  claim every worse, below in @applicants {
+    every above in @applicants[..worse] {
+      if above.score == below.score {
+        above.tie_break > below.tie_break
+          or (above.tie_break == below.tie_break and above.id < below.id)
+      }
+    }
+  }
+  // The record goes by id, so two applicants who shared one would share an offer.
+  claim ids_differ(@applicants)
 
 pub fn Intake.new(
   take courses: Map<Text, Course>,
   take places: Map<Quota, Size>,
   take applicants: List<Applicant>,
 ) -> Intake {
+  proved require ids_differ(applicants)
   claim is_permutation(result.applicants, old applicants)
 
   applicants.sort_with((a, b) => a.outranks(b))

@@ -1,7 +1,7 @@
 // Reads courses.csv, places.csv and applicants.csv. Ids and course codes are kept in upper case,
 // and categories and subjects in lower case, so that it doesn't matter how they were typed.
 import unicode
-import ./intake { Applicant, Course, Intake, Quota, Requirement, Score, open_category }
+import ./intake { Applicant, Course, Intake, Quota, Requirement, Score, ids_differ, open_category }
 import ./sheet { BadRow, Row }
 
 // It stops at the first file that has mistakes, since they'd show up again in the next.
@@ -81,10 +81,15 @@ fn read_applicants(
   courses: Map<Text, Course>,
   places: Map<Quota, Size>,
 ) -> List<Applicant> {
+  claim if succeeds { ids_differ(result) }
+
   known_categories = Set.of(places.map((quota, _) => quota.category))
   columns = ["id", "name", "score", "tie_break", "categories", "subjects", "choices"]
   var applicants = List<Applicant>(), ids = Set<Text>()
   sheet.each_row("applicants.csv", text, columns, row => {
+    invariant ids_differ(applicants)
+    invariant every applicant in applicants { ids.has(applicant.id) }
+
     id = row.text("id").upper_ascii()
     if not ids.add(id) { fail BadRow { message: "{id} is listed twice" } }
     applicants.push(Applicant {

@@ -35,6 +35,20 @@ pub fn wants(intake: Intake, applicant: Applicant, standing: Standing, quota: Qu
     }
   }
 
+  // A holder wants their own course in another category just if that one is filled earlier.
+  claim if standing.offer is some(offer)
+      and offer.quota.course == quota.course
+      and applicant.choices.has(quota.course)
+      and intake.is_eligible(applicant, quota)
+      and not standing.has_withdrawn
+      and not standing.has_closed(quota.course) {
+    every at, listed in intake.places.keys() {
+      if listed == quota {
+        result == not intake.places.keys()[..at + 1].has(offer.quota)
+      }
+    }
+  }
+
   is_in_line(intake, applicant, standing, quota)
     and would_move(intake, applicant, standing.quota(), quota)
 }
