@@ -2,10 +2,12 @@
 // the office may correct scores or add applicants between rounds.
 import json { Json }
 import time { Date }
-import ./intake { Intake }
+import ./intake { Intake, Quota }
 import ./round { Dates, Event, Reply }
+import ./rules { Turn }
 import ./sheet { Mistakes }
 import ./standing { Standing }
+import ./vacancies { places_in }
 
 pub data Round { date: Date, events: List<Event> }
 
@@ -16,9 +18,38 @@ pub data Record {
 
 pub Record is Json { is_saved = true }
 
+pub spec fn Record.standing_of(self, id: Text) -> Standing { @standings.get(id) else Standing {} }
+
+pub spec fn Record.by_rank(self, intake: Intake) -> [Standing] {
+  intake.applicants.map(applicant => @standing_of(applicant.id))
+}
+
+// Counts the whole record, whoever is on the office's list now.
+pub spec fn Record.offers_in(self, quota: Quota) -> Int {
+  @standings.keys().count(id => @standing_of(id).holds(quota))
+}
+
+pub spec fn is_listed(intake: Intake, id: Text) -> Bool {
+  any applicant in intake.applicants { applicant.id == id }
+}
+
+// Whether everyone who holds an offer is still an applicant, with that course among their choices.
+pub spec fn Record.holders_are_listed(self, intake: Intake) -> Bool {
+  every id, standing in @standings {
+    if standing.offer is some(offer) {
+      any applicant in intake.applicants {
+        applicant.id == id and applicant.choices.has(offer.quota.course)
+      }
+    }
+  }
+}
+
 // Returns every applicant's standing in order of rank. It fails if the office's files have been
 // edited in a way that would take someone's offer away.
 pub fn Record.ranked_standings(self, intake: Intake) -> List<Standing> {
+  claim succeeds == @holders_are_listed(intake)
+  claim if succeeds { result == @by_rank(intake) }
+
   choices = Map.of(intake.applicants, applicant => (applicant.id[..], applicant.choices[..]))
   var messages = List<Text>()
   for id, standing in @standings {
@@ -46,6 +77,52 @@ pub fn Record.ranked_standings(self, intake: Intake) -> List<Standing> {
 pub fn Record.add_round(edit self, intake: Intake, replies: [Reply], dates: Dates) -> Bool {
   claim if fails or not result { identical(self, old self) }
 
+  claim if succeeds and result {
+    @rounds.size == (old @rounds).size + 1
+      and (old @rounds).is_prefix_of(@rounds)
+      and @rounds.last()?.date == dates.today
+  }
+
+  // Each applicant's standing is carried on under their own id, whatever their rank is now.
+  claim if succeeds {
+    every rank, applicant in intake.applicants {
+      was = (old self).standing_of(applicant.id)
+      now = @standing_of(applicant.id)
+      Turn { choices: applicant.choices, replies, rank, dates, was, now }.is_right()
+    }
+  }
+
+  // Someone who has been taken off the list holds no offer, and is remembered in case they return.
+  claim every id: Text {
+    if succeeds and not is_listed(intake, id) {
+      @standing_of(id) == (old self).standing_of(id) and @standing_of(id).offer is none
+    }
+  }
+
+  claim if succeeds {
+    every quota: Quota { @offers_in(quota) <= places_in(intake, quota) }
+  } by {
+    no_offer_is_missed(self, intake)
+  }
+
+  claim if succeeds {
+    rules.nobody_is_passed_over(intake, (old self).by_rank(intake), @by_rank(intake))
+  }
+
+  claim if succeeds {
+    rules.new_holders_are_eligible(intake, (old self).by_rank(intake), @by_rank(intake))
+  }
+
+  claim if succeeds { rules.wanted_places_are_full(intake, @by_rank(intake)) }
+
+  // These are the only reasons to refuse a round.
+  claim fails
+    == ((old @rounds).last() is some(latest) and dates.today < latest.date
+      or not (old self).holders_are_listed(intake)
+      or any quota: Quota {
+        rules.is_cut_too_far(intake, (old self).by_rank(intake), replies, dates.today, quota)
+      })
+
   if @rounds.last() is some(latest) and dates.today < latest.date {
     fail sheet.mistake("a round can't be dated before the latest one, which was on {latest.date}")
   }
@@ -60,6 +137,11 @@ pub fn Record.add_round(edit self, intake: Intake, replies: [Reply], dates: Date
   if events.is_empty() { return false }
 
   for rank, standing in standings {
+    invariant every done in 0..rank { @standing_of(intake.applicants[done].id) == standings[done] }
+    invariant every id: Text {
+      is_listed(intake, id) or @standing_of(id) == (old self).standing_of(id)
+    }
+
     if standing != (Standing {}) or @standings.has(intake.applicants[rank].id) {
       @standings[intake.applicants[rank].id] = standing
     }
@@ -67,4 +149,19 @@ pub fn Record.add_round(edit self, intake: Intake, replies: [Reply], dates: Date
 
   @rounds.push(Round { date: dates.today, events })
   true
+}
+
+// If every holder is on the list, then counting by rank misses no offer.
+proof fn no_offer_is_missed(record: Record, intake: Intake) {
+  require every id: Text {
+    is_listed(intake, id) or record.standing_of(id).offer is none
+  }
+
+  claim every quota: Quota {
+    record.offers_in(quota) <= record.by_rank(intake).count(it => it.holds(quota))
+  } by {
+    holders = record.standings.keys().filter(id => record.standing_of(id).holds(quota))
+    ids = intake.applicants.map(applicant => applicant.id)
+    pigeonhole(holders, id => id, ids.filter(id => record.standing_of(id).holds(quota)))
+  }
 }

@@ -1,5 +1,6 @@
 import ./helpers { applicant, catchment, intake_of, merit, september }
 import ./intake { Applicant }
+import ./standing { Answer }
 
 fn on(day: Int) -> Dates {
   Dates { today: september(day), reply_by: september(day + 7) }
@@ -40,6 +41,15 @@ test "an offer stays with its holder when the ranking changes" {
   ])
   expect not record.add_round(corrected, [], on(3))
   expect record.ranked_standings(corrected).map(it => it.quota()) == [none, none, merit("LAW")]
+}
+
+test "someone who is taken off the list and put back is still remembered" {
+  var record = after_first_round()
+  reply = Reply { rank: 0, answer: each(Answer.withdraw, :decline("LAW")), received: september(3) }
+  expect record.add_round(ada_and_bola(), [reply], on(3))
+  expect record.add_round(law_for([applicant("BOLA", 70, "LAW")]), [], on(11))
+  expect not record.add_round(ada_and_bola(), [], on(12))
+  expect record.standings["ADA"].offer is none
 }
 
 test "a lapse that's undone is forgotten in the record too" {
