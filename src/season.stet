@@ -1,0 +1,140 @@
+// What a student can rely on from any one round to any later one. The command plays a single round
+// each time that it's run, so it doesn't call this module, which is here for its claims.
+import time { Date }
+import ./intake { Intake, Quota }
+import ./record { Record }
+import ./round { Dates, Reply }
+import ./rules { answers_to, holds_at_least, is_consistent, is_kept, is_overdue }
+import ./standing { Standing }
+import ./vacancies { places_in }
+
+// One run of the round command. The office may have changed anything in the intake since the last.
+pub data Run { intake: Intake, replies: List<Reply>, dates: Dates }
+
+spec fn Run.is_from(self, reply: Reply, id: Text) -> Bool {
+  @intake.applicants.get(reply.rank) is some(sender) and sender.id == id
+}
+
+spec fn withdraws(runs: [Run], id: Text) -> Bool {
+  any run in runs {
+    any reply in run.replies { run.is_from(reply, id) and reply.answer is :withdraw }
+  }
+}
+
+spec fn declines_any(runs: [Run], id: Text) -> Bool {
+  any run in runs {
+    any reply in run.replies { run.is_from(reply, id) and reply.answer is :decline(_) }
+  }
+}
+
+spec fn are_dated_by(runs: [Run], day: Date) -> Bool {
+  every run in runs { run.dates.today <= day }
+}
+
+// Whether an acceptance of this course came by the deadline, and was read no later than the first
+// round after it.
+spec fn accepts_by(runs: [Run], id: Text, course: Text, deadline: Date) -> Bool {
+  any at, run in runs {
+    are_dated_by(runs[..at], deadline) and any reply in run.replies {
+      run.is_from(reply, id)
+        and reply.received <= deadline
+        and reply.answer is :accept(named) | :keep(named)
+        and named == course
+    }
+  }
+}
+
+// Whether the student holds this course or a higher choice, so long as their choices haven't been
+// edited. If they have, then each move was up by the choices of its own round.
+spec fn has_not_moved_down(runs: [Run], id: Text, course: Text, now: Standing) -> Bool {
+  now.offer is not none and every choices: List<Text> {
+    if every run in runs {
+      every applicant in run.intake.applicants {
+        applicant.id != id or applicant.choices == choices
+      }
+    } {
+      holds_at_least(choices, now, course)
+    }
+  }
+}
+
+// Rule 1. An accepted place is only given up for a higher choice, and a kept one not even for that.
+spec fn accepted_place_is_safe(runs: [Run], id: Text, was: Standing, now: Standing) -> Bool {
+  offer = was.offer else return true
+  if withdraws(runs, id) or not was.has_accepted() { return true }
+  now.has_accepted()
+    and has_not_moved_down(runs, id, offer.quota.course, now)
+    and if is_kept(was) { is_kept(now) and now.quota()?.course == offer.quota.course }
+}
+
+// Rule 6. An open offer stands until its deadline, however often it moves up, and accepting it by
+// then secures it for good.
+spec fn open_offer_is_safe(runs: [Run], id: Text, was: Standing, now: Standing) -> Bool {
+  offer = was.offer else return true
+  :pending(deadline) = offer.status else return true
+  if withdraws(runs, id) or declines_any(runs, id) or not is_consistent(was) { return true }
+  course = offer.quota.course
+  if accepts_by(runs, id, course, deadline) {
+    now.has_accepted() and has_not_moved_down(runs, id, course, now)
+  } else if are_dated_by(runs, deadline) {
+    has_not_moved_down(runs, id, course, now)
+      and now.offer is some(latest)
+      and answers_to(latest, course)
+      and not is_overdue(latest, deadline)
+      and not now.declined.has(course)
+  }
+}
+
+// Nobody is ever again offered a course that they declined, or anything once they've withdrawn.
+spec fn refusals_are_final(runs: [Run], id: Text, was: Standing, now: Standing) -> Bool {
+  now.has_withdrawn == (was.has_withdrawn or withdraws(runs, id))
+    and (every course in was.declined { now.declined.has(course) })
+    and if is_consistent(was) { is_consistent(now) }
+}
+
+// Takes the record through some runs, and returns those that weren't refused.
+pub fn play(edit record: Record, runs: [Run]) -> List<Run> {
+  claim every id: Text {
+    was = (old record).standing_of(id)
+    now = record.standing_of(id)
+    accepted_place_is_safe(result, id, was, now)
+      and open_offer_is_safe(result, id, was, now)
+      and refusals_are_final(result, id, was, now)
+  }
+
+  // Rule 2. The standing offers never exceed the places that the latest round was given.
+  claim if result.last() is some(latest) {
+    every quota: Quota { record.offers_in(quota) <= places_in(latest.intake, quota) }
+  } else {
+    identical(record, old record)
+  }
+
+  var played = List<Run>()
+  for run in runs {
+    invariant every id: Text {
+      refusals_are_final(played, id, (old record).standing_of(id), record.standing_of(id))
+    }
+
+    invariant every id: Text {
+      accepted_place_is_safe(played, id, (old record).standing_of(id), record.standing_of(id))
+    }
+
+    invariant every id: Text {
+      open_offer_is_safe(played, id, (old record).standing_of(id), record.standing_of(id))
+    }
+
+    invariant if played.last() is some(latest) {
+      every quota: Quota { record.offers_in(quota) <= places_in(latest.intake, quota) }
+    } else {
+      identical(record, old record)
+    }
+
+    _ = record.add_round(run.intake, run.replies, run.dates) catch _ { continue }
+    played.push(run)
+  }
+
+  played
+}
+
+// The claims above suppose this of the record that they start from.
+pub proof fn starts_consistent(id: Text) { claim is_consistent(Record {}.standing_of(id)) }
