@@ -28,6 +28,18 @@ Command is cli.Cli
 
 RoundOptions is cli.Cli { reply_by as "--reply-by DATE", date as "--date DATE" }
 
+// Whatever the command, a record is only saved if it follows by the rules from what was just read.
+claim before office.save_round(_, now, _) {
+  last office.read_record returned was
+    and last office.read_intake returned intake
+    and last replies_file.read_new_replies returned replies
+    and last dates_of returned dates
+    and now.follows_from(was, intake, replies, dates)
+    and now.rounds.size == was.rounds.size + 1
+}
+
+claim never uses files except [files.read, io.lock, office.save_round, office.mark_latest_round]
+
 fn dates_of(options: RoundOptions) -> Dates {
   real_today = time.date(Clock.now() + 1h)  // Nigeria is an hour ahead of UTC all year.
   today = options.date else real_today
@@ -49,8 +61,6 @@ fn run_round(folder: Path, options: RoundOptions) -> Text {
   claim if options.dry_run {
     office.save_round never called and office.mark_latest_round never called
   }
-
-  claim never uses files except [files.read, io.lock, office.save_round, office.mark_latest_round]
 
   _lock = io.lock("{folder}/")
   dates = dates_of(options)

@@ -18,6 +18,11 @@ pub data Record {
 
 pub Record is Json { is_saved = true }
 
+// The next run reads just what this one saved.
+pub proof fn reads_back(record: Record) {
+  claim json.decode_saved<Record>(json.encode(record)) == record
+}
+
 pub spec fn Record.standing_of(self, id: Text) -> Standing { @standings.get(id) else Standing {} }
 
 pub spec fn Record.by_rank(self, intake: Intake) -> [Standing] {
@@ -42,6 +47,34 @@ pub spec fn Record.holders_are_listed(self, intake: Intake) -> Bool {
       }
     }
   }
+}
+
+// Whether a round that led from `was` to this record kept all the rules.
+pub spec fn Record.follows_from(
+  self,
+  was: Record,
+  intake: Intake,
+  replies: [Reply],
+  dates: Dates,
+) -> Bool {
+  // Each applicant's standing is carried on under their own id, whatever their rank is now.
+  is_right_for_each = every rank, applicant in intake.applicants {
+    (before, now) = (was.standing_of(applicant.id), @standing_of(applicant.id))
+    Turn { choices: applicant.choices, replies, rank, dates, was: before, now }.is_right()
+  }
+
+  // Someone who has been taken off the list holds no offer, and is remembered in case they return.
+  remembers_the_rest = every id: Text {
+    is_listed(intake, id)
+      or (@standing_of(id) == was.standing_of(id) and @standing_of(id).offer is none)
+  }
+
+  is_right_for_each
+    and remembers_the_rest
+    and (every quota: Quota { @offers_in(quota) <= places_in(intake, quota) })
+    and rules.nobody_is_passed_over(intake, was.by_rank(intake), @by_rank(intake))
+    and rules.new_holders_are_eligible(intake, was.by_rank(intake), @by_rank(intake))
+    and rules.wanted_places_are_full(intake, @by_rank(intake))
 }
 
 // Returns every applicant's standing in order of rank. It fails if the office's files have been
@@ -83,37 +116,9 @@ pub fn Record.add_round(edit self, intake: Intake, replies: [Reply], dates: Date
       and @rounds.last()?.date == dates.today
   }
 
-  // Each applicant's standing is carried on under their own id, whatever their rank is now.
-  claim if succeeds {
-    every rank, applicant in intake.applicants {
-      was = (old self).standing_of(applicant.id)
-      now = @standing_of(applicant.id)
-      Turn { choices: applicant.choices, replies, rank, dates, was, now }.is_right()
-    }
-  }
-
-  // Someone who has been taken off the list holds no offer, and is remembered in case they return.
-  claim every id: Text {
-    if succeeds and not is_listed(intake, id) {
-      @standing_of(id) == (old self).standing_of(id) and @standing_of(id).offer is none
-    }
-  }
-
-  claim if succeeds {
-    every quota: Quota { @offers_in(quota) <= places_in(intake, quota) }
-  } by {
+  claim if succeeds { @follows_from(old self, intake, replies, dates) } by {
     no_offer_is_missed(self, intake)
   }
-
-  claim if succeeds {
-    rules.nobody_is_passed_over(intake, (old self).by_rank(intake), @by_rank(intake))
-  }
-
-  claim if succeeds {
-    rules.new_holders_are_eligible(intake, (old self).by_rank(intake), @by_rank(intake))
-  }
-
-  claim if succeeds { rules.wanted_places_are_full(intake, @by_rank(intake)) }
 
   // These are the only reasons to refuse a round.
   claim fails

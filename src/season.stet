@@ -4,7 +4,7 @@ import time { Date }
 import ./intake { Intake, Quota }
 import ./record { Record }
 import ./round { Dates, Reply }
-import ./rules { answers_to, holds_at_least, is_consistent, is_kept, is_overdue }
+import ./rules { Turn, answers_to, holds_at_least, is_consistent, is_kept, is_overdue }
 import ./standing { Standing }
 import ./vacancies { places_in }
 
@@ -129,7 +129,16 @@ pub fn play(edit record: Record, runs: [Run]) -> List<Run> {
       identical(record, old record)
     }
 
+    spec before = record
     _ = record.add_round(run.intake, run.replies, run.dates) catch _ { continue }
+
+    // Without this step, the proof takes a long search.
+    prove every id: Text {
+      open_offer_is_safe(played + [run], id, (old record).standing_of(id), record.standing_of(id))
+    } by {
+      one_more_run(played, run, id, (old record).standing_of(id), before, record)
+    }
+
     played.push(run)
   }
 
@@ -138,3 +147,31 @@ pub fn play(edit record: Record, runs: [Run]) -> List<Run> {
 
 // The claims above suppose this of the record that they start from.
 pub proof fn starts_consistent(id: Text) { claim is_consistent(Record {}.standing_of(id)) }
+
+proof fn one_more_run(
+  runs: [Run],
+  run: Run,
+  id: Text,
+  first: Standing,
+  before: Record,
+  after: Record,
+) {
+  require after.follows_from(before, run.intake, run.replies, run.dates)
+  require refusals_are_final(runs, id, first, before.standing_of(id))
+  require open_offer_is_safe(runs, id, first, before.standing_of(id))
+  claim open_offer_is_safe(runs + [run], id, first, after.standing_of(id))
+
+  // This picks out the student's turn, since the proof otherwise takes a long search.
+  if run.intake.applicants.find_where(applicant => applicant.id == id) is some(rank) {
+    prove Turn {
+      choices: run.intake.applicants[rank].choices,
+      replies: run.replies,
+      rank,
+      dates: run.dates,
+      was: before.standing_of(id),
+      now: after.standing_of(id),
+    }.is_right()
+
+    prove every reply in run.replies { run.is_from(reply, id) == (reply.rank == rank) }
+  }
+}
