@@ -45,6 +45,9 @@ pub fn play(
   }
 
   claim if succeeds { rules.wanted_places_are_full(intake, standings) }
+  claim if succeeds {
+    rules.offers_are_announced(intake, old standings, standings, result)
+  }
 
   // Nothing changes without an event, so a round that has none needn't be saved.
   claim if succeeds and result.is_empty() { standings == old standings }
@@ -107,6 +110,7 @@ spec fn only_replied(replies: [Reply], rank: Int, was: Standing, now: Standing) 
 fn apply_replies(intake: Intake, edit standings: List<Standing>, replies: [Reply]) -> List<Event> {
   claim standings.size == old standings.size
   claim if result.is_empty() { standings == old standings }
+  claim every event in result { rules.announced(event) is none }
   claim every rank, now in standings { only_replied(replies, rank, (old standings)[rank], now) }
 
   var events = List<Event>()
@@ -126,6 +130,7 @@ fn apply_replies(intake: Intake, edit standings: List<Standing>, replies: [Reply
 fn end_overdue_offers(intake: Intake, edit standings: List<Standing>, today: Date) -> List<Event> {
   claim standings.size == old standings.size
   claim if result.is_empty() { standings == old standings }
+  claim every event in result { rules.announced(event) is none }
   claim every rank, was in old standings {
     if was.offer is some(offer) and offer.status is :pending(reply_by) and reply_by < today {
       lapse = Lapse { course: offer.quota.course, reply_by, replaced: offer.replaced }
@@ -164,10 +169,11 @@ fn make_offers(
   places: [Quota?],
   reply_by: Date,
 ) -> List<Event> {
-  proved require places.size == standings.size
+  proved require places.size == standings.size, standings.size == intake.applicants.size
   proved require every rank, place in places { place is not none or standings[rank].offer is none }
   claim standings.size == old standings.size
   claim if result.is_empty() { standings == old standings }
+  claim rules.offers_are_announced(intake, old standings, standings, result)
   claim every rank, now in standings {
     now.quota() == places[rank] and only_moved((old standings)[rank], now, reply_by)
   }

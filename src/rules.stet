@@ -2,7 +2,7 @@
 // before and after a round, and `rank` picks one applicant's replies out of that round's.
 import time { Date }
 import ./intake { Intake, Quota }
-import ./round { Dates, Reply }
+import ./round { Dates, Event, Reply }
 import ./standing { Lapse, Offer, Standing }
 import ./vacancies { places_in, wants }
 
@@ -272,6 +272,40 @@ pub spec fn wanted_places_are_full(intake: Intake, now: [Standing]) -> Bool {
     every rank, standing in now {
       if wants(intake, intake.applicants[rank], standing, quota) {
         now.count(it => it.holds(quota)) == places_in(intake, quota)
+      }
+    }
+  }
+}
+
+// The offer that an event's letter is about, if it gets one.
+pub spec fn announced(event: Event) -> Offer? {
+  if event.change is :offered(offer) | :moved_up(_, offer) { offer } else { none }
+}
+
+// Toward rule 7. Letters are written from the events, which announce each offer of a new course,
+// and nothing else.
+pub spec fn offers_are_announced(
+  intake: Intake,
+  was: [Standing],
+  now: [Standing],
+  events: [Event],
+) -> Bool {
+  require was.size == intake.applicants.size, now.size == was.size
+
+  none_is_missing = every rank, standing in now {
+    if standing.offer is some(offer) and was[rank].quota()?.course != offer.quota.course {
+      any event in events {
+        event.applicant == intake.applicants[rank].id and announced(event) == offer
+      }
+    }
+  }
+
+  none_is_missing and every event in events {
+    if announced(event) is some(offer) {
+      any rank, standing in now {
+        event.applicant == intake.applicants[rank].id
+          and standing.offer == offer
+          and was[rank].quota()?.course != offer.quota.course
       }
     }
   }
