@@ -38,6 +38,8 @@ The spec is a short brief. These are the choices made where it's silent, for the
   back in line for that course. It displaces nobody.
 - `decline` and `keep` are final. Replies are applied by date, and in the file's order within a day.
 - Rows of replies.csv with the same id, date, reply and course are one reply, in whichever round.
+  But if a course is offered again on the day of an `accept` or `keep` of it, and that row is in the
+  file at a later round, it counts once more, for the new offer.
 - A reply stops the round if it names an unknown applicant, is dated after the round, or is about a
   course that hadn't been offered by its date. `withdraw` ignores the course column.
 - The holder of a reserved place moves to a category that's filled earlier when their turn comes,

@@ -6,6 +6,8 @@ const courses: [u8] = embed "../example/courses.csv"
 const places: [u8] = embed "../example/places.csv"
 const applicants: [u8] = embed "../example/applicants.csv"
 
+const plain_courses = "code,name,minimum_score,subjects\nMED,MED,,\nLAW,LAW,,\nECO,ECO,,\n"
+const applicants_header = "id,name,score,tie_break,categories,subjects,choices\n"
 const no_replies = "id,date,reply,course\n"
 
 const week_of_replies = """
@@ -155,6 +157,28 @@ test "nothing lapses while the replies can't be read" with scenarios {
     }
 
     expect read_file("uni/round-2/record.json") is none
+  })
+}
+
+test "an acceptance of a new offer isn't taken for a repeat of one from earlier that day"
+    with scenarios {
+  with_office(() => {
+    write_file("uni/applicants.csv", "{applicants_header}A,Ada,80,,,,MED;LAW\n")
+    write_file("uni/courses.csv", plain_courses)
+    write_file("uni/places.csv", "course,category,places\nMED,merit,0\nLAW,merit,1\nECO,merit,0")
+    expect run_command(first_round).exit_code == 0
+    write_file("uni/places.csv", "course,category,places\nMED,merit,1\nLAW,merit,1\nECO,merit,0")
+    expect run_command(first_round).stdout.contains("1 move up")
+
+    // Ada would rather have LAW after all, so it's offered again, and she accepts again that day.
+    rows = "A,2026-09-09,decline,MED\nA,2026-09-09,accept,LAW\n"
+    write_file("uni/replies.csv", no_replies + rows)
+    expect run_command(second_round).stdout.contains("that offer no longer stood")
+    write_file("uni/replies.csv", "{no_replies}{each("", rows)}A,2026-09-09,accept,LAW\n")
+    last_round = "round uni --date 2026-09-20 --reply-by 2026-09-27"
+    expect run_command(last_round).exit_code == 0
+    expect lines_of("uni/round-4/offers.csv")[1..] == ["A,Ada,80,LAW,merit,accepted,"]
+    expect run_command(last_round).stdout.starts_with("There are no new replies")
   })
 }
 

@@ -58,8 +58,18 @@ fn replies_dealt_with(record: Record) -> Set<(Text, Answer, Date)> {
   var replies = Set<(Text, Answer, Date)>()
   for round in record.rounds {
     for event in round.events {
-      :replied(answer, received, _) = event.change else continue
-      _ = replies.add((event.applicant, answer, received))
+      match event.change {
+        :replied(answer, received, _) => _ = replies.add((event.applicant, answer, received))
+
+        // If a course is offered again, a row that accepts it that same day looks just like one
+        // from before the offer. Skipping it would let an offer lapse that its holder has accepted.
+        :offered(offer) | :moved_up(_, offer) => {
+          course = offer.quota.course
+          _ = replies.swap_remove((event.applicant, :accept(course), round.date))
+          _ = replies.swap_remove((event.applicant, :keep(course), round.date))
+        }
+        :lapsed(..) | :changed_category(_) => {}
+      }
     }
   }
 
