@@ -1,4 +1,4 @@
-import ./helpers { applicant, intake_of, merit, september }
+import ./helpers { applicant, catchment, intake_of, local, merit, september }
 import ./intake { Quota }
 import ./record { Record }
 import ./round { Dates, Reply }
@@ -65,4 +65,14 @@ test "a move up asks for a reply only if the first offer wasn't accepted" {
   expect letter.contains("still in line for MED (MED), which")
   expect letter.contains("you don't need to reply") == has_accepted
   expect letter.contains("must reach us by 10 September 2026") == not has_accepted
+}
+
+test "a change of category gets no letter, but the reserved place that it frees does" {
+  applicants: List<Applicant> = [local("A", 80, "LAW"), local("B", 70, "LAW")]
+  var record = Record {}
+  _ = letters_of_round(edit record, intake_of([(catchment("LAW"), 1)], applicants), [], 1)
+  wider = intake_of([(merit("LAW"), 1), (catchment("LAW"), 1)], applicants)
+  letters = letters_of_round(edit record, wider, [], 3)
+  expect record.standings["A"].holds(merit("LAW"))
+  expect letters.lines().filter(line => line.starts_with("Applicant")) == ["Applicant B"]
 }

@@ -198,6 +198,25 @@ test "a lost or damaged record is never taken for a fresh start" with scenarios 
   })
 }
 
+test "a round with nothing to offer doesn't stop the first real one" with scenarios {
+  with_office(() => {
+    write_file("uni/applicants.csv", applicants_header)
+    expect run_command(first_round).stdout.starts_with("There are no new replies")
+    write_file("uni/applicants.csv", applicants)
+    expect run_command(first_round).stdout.ends_with("Saved in round-1.\n")
+  })
+}
+
+test "a folder that's only named like a round is ignored, but a damaged marker isn't"
+    with scenarios {
+  after_a_week(() => {
+    write_file("uni/{each("round-07", "round-+7", "round-7 copy")}/notes.txt", "")
+    expect run_command(second_round).stdout.ends_with("Saved in round-2.\n")
+    write_file("uni/latest-round.txt", each("", "round-0"))
+    expect run_command(second_round) == refused("latest-round.txt doesn't name a round")
+  })
+}
+
 test "a wrong command line exits with 2" with scenarios {
   with_office(() => {
     expect run_command(each("", "round uni", "round uni --reply-by 2026-02-30")).exit_code == 2
@@ -271,6 +290,13 @@ fn Student.maybe_reply(edit self, edit rng: random.Rng, day: Int) {
     1..=2 => @send(day, "keep", course)
     3..=8 => @send(day, "accept", course)
     9..=13 => @send(day, "decline", course)
+
+    // The student turns down a move up, and asks for the first course back.
+    14..=25 => if @can_accept is [first, .., latest] {
+      (wanted, unwanted) = (copy first, copy latest)
+      @send(day, "decline", unwanted)
+      @send(day, if rng.below(2) == 0 { "accept" } else { "keep" }, wanted)
+    }
     else => {}
   }
 }

@@ -50,6 +50,25 @@ test "a reply is only dealt with once, even if its sender has since left the lis
     == [Reply { rank: 1, answer: :accept("LAW"), received: september(5) }]
 }
 
+// ADA is the only applicant left.
+fn add_round_on(edit record: Record, day: Int, rows: Str = "") {
+  intake = intake_of([(merit("LAW"), 1)], [applicant("ADA", 80, "LAW")])
+  dates = Dates { today: september(day), reply_by: september(day + 7) }
+  expect record.add_round(intake, read_rows(rows, record, intake), dates)
+}
+
+test "a reply to a course's first offer can still be read after its second" {
+  var record = after_first_round()
+  add_round_on(edit record, 10)
+  add_round_on(edit record, 11, "ADA,2026-09-08,accept,LAW")
+  expect record.standings["ADA"].offer?.status == :pending(september(18))
+
+  // The same row doesn't accept the second offer, but another that came in time does.
+  expect read_rows("ADA,2026-09-08,accept,LAW", record) == []
+  add_round_on(edit record, 12, "ADA,2026-09-09,keep,LAW")
+  expect record.standings["ADA"].has_accepted()
+}
+
 test "rows that look mistyped are all reported" {
   rows = """
     ADE,2026-09-03,accept,LAW
