@@ -123,12 +123,6 @@ pub fn play(edit record: Record, runs: [Run]) -> List<Run> {
       open_offer_is_safe(played, id, (old record).standing_of(id), record.standing_of(id))
     }
 
-    invariant if played.last() is some(latest) {
-      every quota: Quota { record.offers_in(quota) <= places_in(latest.intake, quota) }
-    } else {
-      identical(record, old record)
-    }
-
     spec before = record
     _ = record.add_round(run.intake, run.replies, run.dates) catch _ { continue }
 

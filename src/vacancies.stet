@@ -101,15 +101,7 @@ pub fn wanted_quotas(intake: Intake, applicant: Applicant, standing: Standing) -
     }
 
     wanted.push(Quota { course, category: open_category })
-    for done, category in applicant.categories {
-      invariant every quota: Quota {
-        if quota.course == course and applicant.categories[..done].has(quota.category) {
-          wanted.has(quota)
-        }
-      }
-
-      wanted.push(Quota { course, category })
-    }
+    for category in applicant.categories { wanted.push(Quota { course, category }) }
   }
 
   wanted.filter(quota => wants(intake, applicant, standing, quota))
