@@ -259,6 +259,7 @@ type Student {
   can_accept: List<Text> = [],   // the course, and those that the offer moved up from
   turned_down: List<Text> = [],  // declined, so never to be offered again
   has_withdrawn: Bool = false,
+  letter_to_answer: Text? = none,
   rows: List<(Int, Text, Text)> = [],  // the day, the reply and the course
 }
 
@@ -318,8 +319,12 @@ fn Student.read_letter(edit self, letter: Str, day: Int, reply_by: Int) {
   @course = course
   @can_accept.push(course)
   @ever_offered.push(course)
+  @letter_to_answer = course
+}
 
-  // Someone who tried to accept this course earlier today does so again at once.
+// Someone who tried to accept a course earlier on the day that it's offered does so again at once.
+fn Student.repeat_acceptance(edit self, day: Int) {
+  course = @letter_to_answer.take() else return
   for (sent, reply, named) in copy @rows {
     if sent == day and named == course and reply is "accept" | "keep" { @send(day, reply, named) }
   }
@@ -365,6 +370,7 @@ test "each student holds just what their letters and replies say, all season" (s
 
       var replies = copy no_replies
       for edit student in students {
+        student.repeat_acceptance(previous)
         for sent in [previous, day, day] { student.maybe_reply(edit rng, sent) }
         for (sent, reply, course) in student.rows[(rows_read.get(student.id) else 0)..] {
           replies.add("{student.id},{in_september(sent)},{reply},{course}\n")
