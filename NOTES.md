@@ -13,6 +13,11 @@ The spec is a short brief. These are the choices made where it's silent, for the
   by withdrawal. Such a reply is reported, and the place stands.
 - **What if the office records an acceptance too late?** If the place has gone to someone else,
   giving it back would break rule 1 or 2, so the applicant only gets their turn in line back.
+- **What if a `keep` crosses with a move up?** The student stays in the new course, not the one that
+  they named, since the old place has been passed on by then.
+- **Can one row of replies.csv count twice?** Only if its course is offered again on the day of an
+  `accept` or `keep`. A second acceptance that day looks just like the first, and skipping it would
+  let an accepted offer lapse. So if the first row stays in the file, it accepts the new offer.
 - **Do unfilled reserved places go to other applicants?** Not by themselves, since that can't be
   undone. The office moves them to another category between rounds when it's ready to.
 - **Is there one ranking, or one for each course?** One, by a score that the office works out.
@@ -29,6 +34,10 @@ The spec is a short brief. These are the choices made where it's silent, for the
 6. An offer that I haven't answered stands until its deadline has passed, unless I move up.
 7. A round happens whole or not at all: there's no letter without a record of its offer, and no
    offer without its letter.
+8. Once a round has read my `keep`, I stay in my course unless I withdraw.
+9. My deadline is never brought forward.
+10. A place that I decline before accepting it, let lapse or withdraw from is freed. A decline and a
+    withdrawal are remembered for good.
 
 ## Other rules
 - A reply that arrives on the day of the deadline is in time. A move up never shortens a deadline.
@@ -38,8 +47,7 @@ The spec is a short brief. These are the choices made where it's silent, for the
   back in line for that course. It displaces nobody.
 - `decline` and `keep` are final. Replies are applied by date, and in the file's order within a day.
 - Rows of replies.csv with the same id, date, reply and course are one reply, in whichever round.
-  But if a course is offered again on the day of an `accept` or `keep` of it, and that row is in the
-  file at a later round, it counts once more, for the new offer.
+  The exception is an acceptance of a course that's offered again that day, as above.
 - A reply stops the round if it names an unknown applicant, is dated after the round, or is about a
   course that hadn't been offered by its date. `withdraw` ignores the course column.
 - The holder of a reserved place moves to a category that's filled earlier when their turn comes,

@@ -59,21 +59,46 @@ A folder such as round-2, which has to stay where it is, with:
 To undo the latest round before its letters go out, delete its folder and latest-round.txt.
 
 ## What's proved, and what's tested
-These are proved of a round, for any applicants, places, standing offers and replies:
-- A student who begins it with an accepted place and doesn't withdraw ends it with an accepted place,
-  in that course or one that they ranked higher. So does one whose reply accepts their open offer in
-  time, unless they also decline it or withdraw.
+**Of each round,** for any record, applicants, places and replies (src/rules.stet):
+- A student who has accepted a place and doesn't withdraw keeps an accepted place, in that course or
+  one that they ranked higher. After `keep`, it's the course that they held when the reply was read.
+- An acceptance by the deadline of an offer that still stands counts, even if it names the course
+  from before a move up, unless the student declined first or withdraws. No other reply accepts one.
+- An offer whose deadline hasn't passed is only lost by declining it, withdrawing or moving up. Its
+  deadline is never brought forward, and a newly offered course has at least the round's.
+- A withdrawal frees the student's place, as does declining an open offer or missing its deadline.
+  Each is remembered, and nobody is marked as withdrawn, declined, lapsed or staying without cause.
 - No category of any course ends with more standing offers than places.
-- Nobody gets a place that a better-ranked, eligible applicant still wants, and nobody ranks above
-  someone with a higher score.
+- Nobody gets a place that a better-ranked, eligible applicant still wants. Ranks go by score, then
+  tie-break, then id, and no two applicants share an id.
 - Every new place is in a course that its holder chose and qualifies for, and in their category.
-- No place is left empty while an eligible applicant wants it.
-- An offer whose deadline hasn't passed is only lost by declining it, withdrawing or moving up.
+- No place is left empty while an eligible applicant wants it. That includes someone who holds the
+  same course in a category that's filled later.
+- The round's record lists each newly offered course, and no other, as an offer or a move up.
+- Once its files and dates have been read, a round is refused just if it's dated before the latest
+  one, a holder or their course is gone from applicants.csv, or places were cut below the offers
+  that outlast its replies and lapses.
 
-It's also proved that a dry run saves nothing.
+**Across any number of rounds,** whatever the office edits between them (src/season.stet):
+- A student who has accepted and never withdraws always holds an accepted place. It's never a lower
+  choice, so long as their choices aren't edited, and after `keep` it's always the same course.
+- For a student who doesn't decline anything or withdraw, an open offer stands until its deadline,
+  however often it moves up. Accepting by then secures it, if the reply is recorded before the first
+  round that's dated after the deadline.
+- Nobody is offered a course again after declining it, or anything after withdrawing.
+- The standing offers never exceed the places that the latest round was given.
 
-The rest is only tested: reading the files, picking out the new replies, carrying offers from one
-round to the next, breaking ties, moves between a course's categories, and the letters, cutoffs and
-explanations. The tests compare random seasons with a slow model, kill the program and cut its power
+**Of the command:** it only saves a record that follows, by the rules of a round, from the record,
+applicants and replies that it has just read. A record's JSON reads back as the same record. A dry
+run saves nothing.
+
+The proofs start from what has been read, and stop at the record. They suppose that nobody edits a
+record.json by hand, and say nothing of a run that crashes or runs out of memory.
+
+**The rest is only tested:** reading the CSV files, picking out the new replies and matching them to
+applicants, checking the dates, finding the latest round's folder, saving a round whole or not at
+all, giving back the turn for an acceptance that was recorded late, and all that's printed: letters,
+reports, cutoffs and explanations. The tests compare random seasons with a slow model, play others
+through the files with students who know only their letters, kill the program and cut its power
 while it saves, run two commands at once, and check the rules against the files from a season of
 100,000 applicants, where a round takes about half a second.
