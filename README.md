@@ -85,7 +85,8 @@ To undo the latest round before its letters go out, delete its folder and latest
 - For a student who doesn't decline anything or withdraw, an open offer stands until its deadline,
   however often it moves up. Accepting by then secures it, if the reply is recorded before the first
   round that's dated after the deadline.
-- Nobody is offered a course again after declining it, or anything after withdrawing.
+- Nobody is offered anything after withdrawing, or a course again after declining it. Declining a
+  place that has been accepted doesn't count.
 - The standing offers never exceed the places that the latest round was given.
 
 **Of the command:** it only saves a record that follows, by the rules of a round, from the record,

@@ -154,11 +154,15 @@ fn end_overdue_offers(intake: Intake, edit standings: List<Standing>, today: Dat
 spec fn only_moved(was: Standing, now: Standing, reply_by: Date) -> Bool {
   if now != (Standing { ..was, offer: now.offer }) { return false }
   after = now.offer else return was.offer is none
-  before = was.offer else return after.status == :pending(reply_by)
+  before = was.offer else return after.status == :pending(reply_by) and after.replaced.is_empty()
   is_extended = after.quota.course != before.quota.course and rules.is_overdue(before, reply_by)
   after.status == (if is_extended { :pending(reply_by) } else { before.status })
     and every course: Text {
-      if answers_to(before, course) { answers_to(after, course) }
+      if answers_to(before, course) {
+        answers_to(after, course)
+      } else {
+        not after.replaced.has(course)
+      }
     }
 }
 

@@ -127,9 +127,16 @@ pub spec fn Turn.accepted_place_is_safe(self) -> Bool {
   }
 }
 
-// Nobody is taken to have accepted who didn't, or who did too late.
+// Nobody is taken to have accepted who didn't, or who did too late. An offer answers to another
+// course only if it moved up from there.
 pub spec fn Turn.acceptance_is_real(self) -> Bool {
-  if @now.has_accepted() { is_accepted(@replies, @rank, @was) }
+  latest = @now.offer else return true
+  if @now.has_accepted() and not is_accepted(@replies, @rank, @was) { return false }
+  offer = @was.offer else return latest.replaced.is_empty()
+  if not still_stands(@replies, @rank, @was, @dates.today) { return latest.replaced.is_empty() }
+  every course: Text {
+    if latest.replaced.has(course) { answers_to(offer, course) }
+  }
 }
 
 // Someone who has replied `keep` stays in that course unless they withdraw, and nobody else is held
