@@ -183,6 +183,44 @@ test "an acceptance of a new offer isn't taken for a repeat of one from earlier 
   })
 }
 
+// Ada is offered LAW on 1 September, and moves up to MED on the 3rd, with a reply due by the 10th.
+fn after_a_move_up(scene: fn()) {
+  with_office(() => {
+    write_file("uni/applicants.csv", "{applicants_header}A,Ada,80,,,,MED;LAW\n")
+    write_file("uni/courses.csv", plain_courses)
+    write_file("uni/places.csv", "course,category,places\nMED,merit,0\nLAW,merit,1\nECO,merit,0")
+    expect run_command(first_round).exit_code == 0
+    write_file("uni/places.csv", "course,category,places\nMED,merit,1\nLAW,merit,1\nECO,merit,0")
+    expect round_on(3).stdout.contains("1 move up")
+    scene()
+  })
+}
+
+// Runs a round on a day in September, with a week to reply.
+fn round_on(day: Int) -> CommandResult {
+  run_command("round uni --date {in_september(day)} --reply-by {in_september(day + 7)}")
+}
+
+test "an acceptance that's recorded late gives back the turn for the course that it had moved up to"
+    with scenarios {
+  after_a_move_up(() => {
+    // MED lapses and LAW is offered again, which may then lapse too.
+    expect round_on(11).stdout.contains("1 lapsed offer, 1 new offer")
+    has_lapsed_twice = each(false, true)
+    if has_lapsed_twice { expect round_on(19).stdout.contains("1 lapsed offer") }
+
+    rows = "A,Ada,80,,,,MED;LAW\nB,Bola,70,,,,MED\n"
+    write_file("uni/applicants.csv", applicants_header + rows)
+    write_file("uni/replies.csv", "{no_replies}A,2026-09-02,accept,LAW\n")
+    expect round_on(if has_lapsed_twice { 20 } else { 12 }).exit_code == 0
+    if has_lapsed_twice {
+      expect lines_of("uni/round-5/offers.csv")[1..] == ["A,Ada,80,MED,merit,pending,2026-09-27"]
+    } else {
+      expect lines_of("uni/round-4/offers.csv")[1..] == ["A,Ada,80,MED,merit,accepted,"]
+    }
+  })
+}
+
 test "a lost or damaged record is never taken for a fresh start" with scenarios {
   after_a_week(() => {
     write_file("uni/latest-round.txt", "round-2\n")
