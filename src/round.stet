@@ -105,6 +105,7 @@ spec fn only_replied(replies: [Reply], rank: Int, was: Standing, now: Standing) 
     and now.has_withdrawn == (was.has_withdrawn or withdraws(replies, rank))
     and rules.declines_follow(replies, rank, was, now)
     and lapses_follow(replies, rank, was, now)
+    and rules.no_lapse_was_accepted(replies, rank, now)
 }
 
 fn apply_replies(intake: Intake, edit standings: List<Standing>, replies: [Reply]) -> List<Event> {

@@ -114,6 +114,7 @@ pub spec fn Turn.is_right(self) -> Bool {
     and @refused_place_is_freed()
     and @declines_are_remembered()
     and @lapses_are_remembered()
+    and @timely_acceptance_keeps_the_turn()
     and if is_consistent(@was) { is_consistent(@now) }
 }
 
@@ -212,9 +213,27 @@ pub spec fn Turn.lapses_are_remembered(self) -> Bool {
       @was.lapsed.has(lapse)
         or (@was.offer is some(offer)
           and offer.quota.course == lapse.course
+          and offer.status == :pending(lapse.reply_by)
+          and offer.replaced == lapse.replaced
           and is_overdue(offer, @dates.today)
           and not is_accepted(@replies, @rank, @was))
     }
+}
+
+// However late an acceptance is read, no offer that it came in time for is left counted as lapsed.
+pub spec fn Turn.timely_acceptance_keeps_the_turn(self) -> Bool {
+  no_lapse_was_accepted(@replies, @rank, @now)
+}
+
+// An acceptance doesn't count if the applicant has withdrawn, or declined the course that it names.
+pub spec fn no_lapse_was_accepted(replies: [Reply], rank: Int, now: Standing) -> Bool {
+  every reply in replies {
+    if reply.rank == rank and reply.answer is :accept(named) | :keep(named) {
+      now.has_withdrawn or now.declined.has(named) or every lapse in now.lapsed {
+        reply.received > lapse.reply_by or (named != lapse.course and not lapse.replaced.has(named))
+      }
+    }
+  }
 }
 
 // Rule 2. Standing offers never exceed the places.
