@@ -44,7 +44,8 @@ The spec is a short brief. These are the choices made where it's silent, for the
 - An offer that hasn't been answered moves up too. Accepting the earlier offer then accepts the new
   one, and declining the earlier one leaves the new one open.
 - An acceptance that arrived in time, but is recorded after the offer has lapsed, puts the applicant
-  back in line for that course. It displaces nobody.
+  back in line for that course, or for the one that the offer had moved up to. It displaces nobody.
+  If the course that it names has been offered again meanwhile, it accepts that offer as well.
 - `decline` and `keep` are final. Replies are applied by date, and in the file's order within a day.
 - Rows of replies.csv with the same id, date, reply and course are one reply, in whichever round.
   The exception is an acceptance of a course that's offered again that day, as above.

@@ -68,6 +68,8 @@ To undo the latest round before its letters go out, delete its folder and latest
   deadline is never brought forward, and a newly offered course has at least the round's.
 - A withdrawal frees the student's place, as does declining an open offer or missing its deadline.
   Each is remembered, and nobody is marked as withdrawn, declined, lapsed or staying without cause.
+- However late an acceptance is recorded, no offer that it came in time for stays lapsed, unless
+  the student has withdrawn, or declined the course that it names.
 - No category of any course ends with more standing offers than places.
 - Nobody gets a place that a better-ranked, eligible applicant still wants. Ranks go by score, then
   tie-break, then id, and no two applicants share an id.
@@ -98,8 +100,7 @@ record.json by hand, and say nothing of a run that crashes or runs out of memory
 
 **The rest is only tested:** reading the CSV files, picking out the new replies and matching them to
 applicants, checking the dates, finding the latest round's folder, saving a round whole or not at
-all, giving back the turn for an acceptance that was recorded late, and all that's printed: letters,
-reports, cutoffs and explanations. The tests compare random seasons with a slow model, play others
-through the files with students who know only their letters, kill the program and cut its power
-while it saves, run two commands at once, and check the rules against the files from a season of
-100,000 applicants, where a round takes about half a second.
+all, and all that's printed: letters, reports, cutoffs and explanations. The tests compare random
+seasons with a slow model, play others through the files with students who know only their letters,
+kill the program and cut its power while it saves, run two commands at once, and check the rules
+against the files from a season of 100,000 applicants, where a round takes about half a second.

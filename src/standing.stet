@@ -82,19 +82,26 @@ pub fn Standing.answer(edit self, answer: Answer, received: Date) -> Outcome {
 
 fn Standing.accept(edit self, course: Str, received: Date, wants_to_stay: Bool) -> Outcome {
   if @declined.has(course) { return :offer_closed }
+
+  // A lapsed place may be someone else's by now, so the most that we can give back is the turn.
+  // One acceptance can be about several offers, if its course moved up and was then offered again.
+  was_in_time = @lapsed.any(lapse => lapse.is_undone_by(course, received))
+  @lapsed.retain(lapse => not lapse.is_undone_by(course, received))
+
   if edit @offer is some(offer) and (offer.quota.course == course or offer.replaced.has(course)) {
     if offer.status is :pending(reply_by) and received > reply_by { return :too_late }
     offer.status = if wants_to_stay or offer.status is :kept { :kept } else { :accepted }
     return :applied
   }
 
-  at = @lapsed.find_last_where(lapse => lapse.course == course or lapse.replaced.has(course))
-    else return :offer_closed
-  if received > @lapsed[at].reply_by { return :too_late }
+  if was_in_time { return :back_in_line }
+  if @lapsed.any(lapse => lapse.answers_to(course)) { :too_late } else { :offer_closed }
+}
 
-  // The place may be someone else's by now, so the most that we can give back is the turn.
-  _ = @lapsed.remove(at)
-  :back_in_line
+fn Lapse.answers_to(self, course: Str) -> Bool { @course == course or @replaced.has(course) }
+
+fn Lapse.is_undone_by(self, accepted: Str, received: Date) -> Bool {
+  @answers_to(accepted) and received <= @reply_by
 }
 
 fn Standing.decline(edit self, course: Str) -> Outcome {

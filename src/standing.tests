@@ -77,6 +77,18 @@ test "an acceptance that came in time, but was recorded late, reopens the course
   expect standing == Standing {}
 }
 
+test "an acceptance only reopens the lapses that it came in time for" {
+  var standing = offered_law()
+  standing.move_to(merit("MED"), september(8))
+  _ = standing.lapse_if_overdue(september(9))
+  standing.move_to(merit("LAW"), september(16))
+  _ = standing.lapse_if_overdue(september(17))
+  day = each(8, 9, 16, 17)
+  outcome = standing.answer(:accept("LAW"), september(day))
+  expect outcome == if day <= 16 { :back_in_line } else { :too_late }
+  expect standing.has_closed("MED") == (day > 8) and standing.has_closed("LAW") == (day > 16)
+}
+
 test "a move up never shortens the time to reply" {
   var standing = offered_law()
   standing.move_to(merit("MED"), september(5))
