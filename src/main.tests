@@ -221,6 +221,16 @@ test "an acceptance that's recorded late gives back the turn for the course that
   })
 }
 
+test "the office is told to follow up a `keep` that crossed with a move up" with scenarios {
+  after_a_move_up(() => {
+    write_file("uni/replies.csv", "{no_replies}A,2026-09-02,keep,LAW\n")
+    expect round_on(4).stdout.lines()[1]
+      == "Follow up: A accepted LAW (LAW) and asked not to be moved on 2 September 2026, but had"
+        + " moved up before this was recorded, so stays in the new course."
+    expect lines_of("uni/round-3/offers.csv")[1..] == ["A,Ada,80,MED,merit,kept,"]
+  })
+}
+
 test "a lost or damaged record is never taken for a fresh start" with scenarios {
   after_a_week(() => {
     write_file("uni/latest-round.txt", "round-2\n")
