@@ -67,6 +67,16 @@ pub fn Standing.answer(edit self, answer: Answer, received: Date) -> Outcome {
     }
   }
 
+  // The office follows up every other outcome, so this one has to be what the sender asked for.
+  claim if result is :applied {
+    match answer {
+      :accept(_) => @offer?.status == :accepted
+      :keep(course) => @offer?.status == :kept and @offer?.quota.course == course
+      :decline(course) => @declined.has(course) and @offer?.quota.course != course
+      :withdraw => @offer is none
+    }
+  }
+
   if @has_withdrawn { return :had_withdrawn }
   match answer {
     :accept(course) => @accept(course, received, wants_to_stay: false)
