@@ -14,7 +14,8 @@ The spec is a short brief. These are the choices made where it's silent, for the
 - **What if the office records an acceptance too late?** If the place has gone to someone else,
   giving it back would break rule 1 or 2, so the applicant only gets their turn in line back.
 - **What if a `keep` crosses with a move up?** The student stays in the new course, not the one that
-  they named, since the old place has been passed on by then.
+  they named, since the old place may have been passed on by then. The round lists the reply for the
+  office to follow up. The alternative is to put them back in line for the course that they named.
 - **Can one row of replies.csv count twice?** Only if its course is offered again on the day of an
   `accept` or `keep`. A second acceptance that day looks just like the first, and skipping it would
   let an accepted offer lapse. So if the first row stays in the file, it accepts the new offer.
@@ -46,7 +47,8 @@ The spec is a short brief. These are the choices made where it's silent, for the
 - An acceptance that arrived in time, but is recorded after the offer has lapsed, puts the applicant
   back in line for that course, or for the one that the offer had moved up to. It displaces nobody.
   If the course that it names has been offered again meanwhile, it accepts that offer as well.
-- `decline` and `keep` are final. Replies are applied by date, and in the file's order within a day.
+- `decline` and `keep` are final, and an `accept` after a `keep` is listed to follow up.
+- Replies are applied by date, and in the file's order within a day.
 - Rows of replies.csv with the same id, date, reply and course are one reply, in whichever round.
   The exception is an acceptance of a course that's offered again that day, as above.
 - A reply stops the round if it names an unknown applicant, is dated after the round, or is about a

@@ -25,7 +25,9 @@ pub type Answer = accept(course: Text) | keep(course: Text) | decline(course: Te
 
 pub type Outcome =
   | applied
-  | back_in_line  // it came in time, but was only recorded after the offer had lapsed
+  | back_in_line     // it came in time, but was only recorded after the offer had lapsed
+  | kept_after_move  // a `keep` that names a course which the offer has moved up from
+  | already_kept     // an `accept` that can't undo an earlier `keep`
   | too_late
   | offer_closed
   | needs_withdrawal
@@ -100,7 +102,13 @@ fn Standing.accept(edit self, course: Str, received: Date, wants_to_stay: Bool) 
 
   if edit @offer is some(offer) and (offer.quota.course == course or offer.replaced.has(course)) {
     if offer.status is :pending(reply_by) and received > reply_by { return :too_late }
-    offer.status = if wants_to_stay or offer.status is :kept { :kept } else { :accepted }
+    if wants_to_stay {
+      offer.status = :kept
+      return if offer.quota.course == course { :applied } else { :kept_after_move }
+    }
+
+    if offer.status is :kept { return :already_kept }
+    offer.status = :accepted
     return :applied
   }
 

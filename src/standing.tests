@@ -42,7 +42,7 @@ test "an accepted place can't be declined, only withdrawn from" {
 test "a later acceptance doesn't undo a request to stay" {
   var standing = offered_law()
   _ = standing.answer(:keep("LAW"), september(2))
-  _ = standing.answer(:accept("LAW"), september(3))
+  expect standing.answer(:accept("LAW"), september(3)) == :already_kept
   expect standing.offer?.status == :kept
 }
 

@@ -54,6 +54,8 @@ fn reply(intake: Intake, answer: Answer) -> Text {
 table remark(outcome: Outcome) -> Str {
   :applied          => ""
   :back_in_line     => ", but the offer lapsed before this was recorded, so is back in line for it"
+  :kept_after_move  => ", but had moved up before this was recorded, so stays in the new course"
+  :already_kept     => ", but had already asked not to be moved, which is final"
   :too_late         => ", but that was after the deadline"
   :offer_closed     => ", but that offer no longer stood"
   :needs_withdrawal => ", but an accepted place is only given up by withdrawing, so it stands"
