@@ -231,6 +231,25 @@ test "the office is told to follow up a `keep` that crossed with a move up" with
   })
 }
 
+test "the office is told to delete a row that would accept a new offer by itself" with scenarios {
+  after_a_move_up(() => {
+    rows = "A,Ada,80,,,,MED;LAW\nB,Bola,70,,,,LAW\n"
+    write_file("uni/applicants.csv", applicants_header + rows)
+    reply = each("accept", "keep")
+    decline = "A,2026-09-09,decline,MED\n"
+    write_file("uni/replies.csv", "{no_replies}{decline}A,2026-09-09,{reply},LAW\n")
+    warning = "Check: once this round is saved, delete the row A,2026-09-09,{reply},LAW from"
+      + " replies.csv, or it will also accept the new offer."
+    expect round_on(9).stdout.lines().has(warning)
+    expect lines_of("uni/round-3/changes.txt").has(warning)
+
+    // Once the row is gone, Ada is free to decline the new offer, as her letter says.
+    write_file("uni/replies.csv", "{no_replies}{decline}A,2026-09-10,decline,LAW\n")
+    expect round_on(10).exit_code == 0
+    expect lines_of("uni/round-4/offers.csv")[1..] == ["B,Bola,70,LAW,merit,pending,2026-09-17"]
+  })
+}
+
 test "a lost or damaged record is never taken for a fresh start" with scenarios {
   after_a_week(() => {
     write_file("uni/latest-round.txt", "round-2\n")
