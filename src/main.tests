@@ -450,7 +450,14 @@ test "each student holds just what their letters and replies say, all season" (s
       write_file("uni/replies.csv", replies)
       reply_by = day + rng.below(5)
       command = "round uni --date {in_september(day)} --reply-by {in_september(reply_by)}"
-      expect run_command(command).exit_code == 0
+      played = run_command(command)
+      expect played.exit_code == 0
+
+      // No row is left to count again, other than those that the office was told to delete.
+      rest = replies.lines().filter(row => not played.stdout.contains("delete the row {row} "))
+      write_file("uni/replies.csv", rest.join("\n"))
+      expect run_command("{command} --dry-run").stdout.starts_with("There are no new replies")
+
       if read_file("uni/round-{rounds + 1}/letters.txt") is some(letters) {
         rounds += 1
         for letter in letters.replace("\n", " ").split('\u{c}') {
