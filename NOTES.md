@@ -18,7 +18,9 @@ The spec is a short brief. These are the choices made where it's silent, for the
   office to follow up. The alternative is to put them back in line for the course that they named.
 - **Can one row of replies.csv count twice?** Only if its course is offered again on the day of an
   `accept` or `keep`. A second acceptance that day looks just like the first, and skipping it would
-  let an accepted offer lapse. So if the first row stays in the file, it accepts the new offer.
+  let an accepted offer lapse. So the round tells the office to delete the first row. If it stays,
+  it accepts the new offer, which can then neither lapse nor be declined. The alternative is a
+  column that gives each reply a number of its own.
 - **Do unfilled reserved places go to other applicants?** Not by themselves, since that can't be
   undone. The office moves them to another category between rounds when it's ready to.
 - **Is there one ranking, or one for each course?** One, by a score that the office works out.

@@ -36,7 +36,7 @@ Lists are separated by `;` or `,`. Case doesn't matter in ids, codes, categories
 | courses.csv | `code,name,minimum_score,subjects` | The last two may be empty. `subjects` is a list of requirements, such as `English; Biology\|Agric; 2 of Physics\|Chemistry\|Maths`. |
 | places.csv | `course,category,places` | `merit` is open to all, and any other category is reserved. A course's rows are filled from the top, so put `merit` first. |
 | applicants.csv | `id,name,score,tie_break,categories,subjects,choices` | `subjects` are those passed, and `choices` are course codes, favourite first. `tie_break` is an optional second score. |
-| replies.csv | `id,date,reply,course` | `date` is when the reply arrived. Keep adding rows, or replace them for each round. |
+| replies.csv | `id,date,reply,course` | `date` is when the reply arrived. Keep adding rows, or replace them for each round. If a round says to delete a row, do so before the next. |
 
 | Reply | What it does |
 |-|-|

@@ -78,7 +78,7 @@ fn run_round(folder: Path, options: RoundOptions) -> Text {
 
   number = record.rounds.size
   latest = record.rounds.last() else panic("a round was just added")
-  summary = reports.summary(intake, number, latest) + doubts
+  summary = reports.summary(intake, number, latest) + replies_file.rows_to_delete(record) + doubts
   changes = reports.changes(intake, latest.events)
   if options.dry_run {
     return "{summary}\n{changes}\nThat was a dry run, so nothing was saved.\n"

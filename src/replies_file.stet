@@ -76,6 +76,33 @@ fn replies_dealt_with(record: Record) -> Set<(Text, Answer, Date)> {
   replies
 }
 
+// Names each row that has been read, but would count again because the latest round offered its
+// course that same day. Only the office can tell such a row from a second acceptance.
+pub fn rows_to_delete(record: Record) -> Text {
+  latest = record.rounds.last() else return ""
+  var read_that_day = Set<(Text, Answer)>(), text = ""
+  for round in record.rounds {
+    for event in round.events {
+      if event.change is :replied(answer, received, _) and received == latest.date {
+        _ = read_that_day.add((event.applicant, answer))
+      }
+    }
+  }
+
+  for event in latest.events {
+    :offered(offer) | :moved_up(_, offer) = event.change else continue
+    course = offer.quota.course
+    for (word, answer) in [("accept", Answer.accept(course)), ("keep", Answer.keep(course))] {
+      if not read_that_day.has((event.applicant, answer)) { continue }
+      row = "{event.applicant},{latest.date},{word},{course}"
+      text.add("Check: once this round is saved, delete the row {row} from replies.csv, or it will")
+      text.add(" also accept the new offer.\n")
+    }
+  }
+
+  text
+}
+
 // By applicant and course.
 fn first_offer_dates(record: Record) -> Map<(Text, Text), Date> {
   var dates = Map<(Text, Text), Date>()
