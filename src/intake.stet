@@ -87,6 +87,7 @@ pub fn Intake.new(
 ) -> Intake {
   proved require ids_differ(applicants)
   claim is_permutation(result.applicants, old applicants)
+  claim identical(result.courses, old courses) and identical(result.places, old places)
 
   applicants.sort_with((a, b) => a.outranks(b))
   Intake { courses, places, applicants }
