@@ -231,6 +231,34 @@ test "the office is told to follow up a `keep` that crossed with a move up" with
   })
 }
 
+test "each reply that doesn't do what it asks is listed to follow up, with the reason"
+    with scenarios {
+  after_a_week(() => {
+    _ = run_command(second_round)
+    write_file(
+      "uni/replies.csv",
+      no_replies + """
+        U06,2026-09-08,accept,PHM
+        U01,2026-09-10,accept,MED
+        U04,2026-09-10,accept,MED
+        U05,2026-09-10,decline,BCH
+        U07,2026-09-10,decline,PHM
+        U07,2026-09-11,accept,PHM
+        U08,2026-09-17,accept,BCH
+        """,
+    )
+    follow_ups = round_on(17).stdout.lines().filter_map(line => line.strip_prefix("Follow up: "))
+    expect follow_ups.map(line => "{line.first_bytes(3)} {line.cut_text(", but ").1 else ""}") == [
+      "U06 the offer lapsed before this was recorded, so is back in line for it.",
+      "U01 had already withdrawn.",
+      "U04 had already asked not to be moved, which is final.",
+      "U05 an accepted place is only given up by withdrawing, so it stands.",
+      "U07 that offer no longer stood.",
+      "U08 that was after the deadline.",
+    ]
+  })
+}
+
 test "the office is told to delete a row that would accept a new offer by itself" with scenarios {
   after_a_move_up(() => {
     rows = "A,Ada,80,,,,MED;LAW\nB,Bola,70,,,,LAW\n"
