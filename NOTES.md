@@ -13,6 +13,9 @@ The spec is a short brief. These are the choices made where it's silent, for the
   by withdrawal. Such a reply is reported, and the place stands.
 - **What if the office records an acceptance too late?** If the place has gone to someone else,
   giving it back would break rule 1 or 2, so the applicant only gets their turn in line back.
+- **And if that place is still free?** It's offered again with a new deadline, and lapses unless the
+  student accepts a second time. A `keep` has to be sent again too. The alternative is to count the
+  first acceptance, which is closer to rule 1, but may hold a place for someone who has moved on.
 - **What if a `keep` crosses with a move up?** The student stays in the new course, not the one that
   they named, since the old place may have been passed on by then. The round lists the reply for the
   office to follow up. The alternative is to put them back in line for the course that they named.
@@ -23,6 +26,8 @@ The spec is a short brief. These are the choices made where it's silent, for the
   column that gives each reply a number of its own.
 - **Do unfilled reserved places go to other applicants?** Not by themselves, since that can't be
   undone. The office moves them to another category between rounds when it's ready to.
+- **Should there be a list of subjects?** There's none, so a subject that's misspelled in one
+  applicant's row makes them ineligible with no warning, and only `explain` shows it.
 - **Is there one ranking, or one for each course?** One, by a score that the office works out.
 - **How are ties broken?** By an optional second score, and then by applicant id. A tie never adds
   a place.
@@ -65,5 +70,6 @@ The spec is a short brief. These are the choices made where it's silent, for the
   after the round's replies and lapses.
 - A round can't be dated before the latest one, and only a dry run can be dated after today.
 - A round in which nothing happens isn't saved.
+- A round stays saved if its summary then can't be printed, although the exit code is 3.
 - `cutoffs` and `explain` use the latest round's offers and the office's files as they are now. They
   don't read replies.csv.

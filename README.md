@@ -28,8 +28,9 @@ if a file or a date has to be put right, 2 for a wrong command line, and 3 if a 
 read or written.
 
 ## What the office supplies
-Four CSV files in UTF-8, in one folder. Every column below has to be there, and others are ignored.
-Lists are separated by `;` or `,`. Case doesn't matter in ids, codes, categories or subjects.
+Four CSV files in UTF-8, in one folder. Every column below has to be there, and others are ignored,
+but no two may have the same heading. Lists are separated by `;` or `,`. Case doesn't matter in
+categories or subjects, or for the letters A to Z in ids and codes.
 
 | File | Columns | |
 |-|-|-|
@@ -100,7 +101,8 @@ record.json by hand, and say nothing of a run that crashes or runs out of memory
 
 **The rest is only tested:** reading the CSV files, picking out the new replies and matching them to
 applicants, checking the dates, finding the latest round's folder, saving a round whole or not at
-all, and all that's printed: letters, reports, cutoffs and explanations. The tests compare random
-seasons with a slow model, play others through the files with students who know only their letters,
-kill the program and cut its power while it saves, run two commands at once, and check the rules
-against the files from a season of 100,000 applicants, where a round takes about half a second.
+all, recording what came of each reply, and all that's printed: letters, reports, cutoffs and
+explanations. The tests compare random seasons with a slow model, play others through the files with
+students who know only their letters, kill the program and cut its power while it saves, run two
+commands at once, and check the rules against the files from a season of 100,000 applicants, where a
+round takes about half a second.
