@@ -69,8 +69,8 @@ To undo the latest round before its letters go out, delete its folder and latest
   deadline is never brought forward, and a newly offered course has at least the round's.
 - A withdrawal frees the student's place, as does declining an open offer or missing its deadline.
   Each is remembered, and nobody is marked as withdrawn, declined, lapsed or staying without cause.
-- However late an acceptance is recorded, no offer that it came in time for stays lapsed, unless
-  the student has withdrawn, or declined the course that it names.
+- The round that reads an acceptance, however late, undoes every lapse that it came in time for,
+  unless the student has withdrawn, or declined the course that it names.
 - No category of any course ends with more standing offers than places.
 - Nobody gets a place that a better-ranked, eligible applicant still wants. Ranks go by score, then
   tie-break, then id, and no two applicants share an id.
