@@ -1,36 +1,7 @@
 # Notes
 
 ## Open questions about the spec
-The spec is a short brief. These are the choices made where it's silent, for the owner to confirm.
-
-- **Does a student have to agree to move up?** No. Accepting a place also asks for any higher choice
-  that comes free. The move is automatic, the new place counts as accepted, and the old one is
-  passed on in the same round. A student who doesn't want to move replies `keep`.
-- **What does declining, or missing a deadline, cost?** Only that course. The applicant stays in
-  line for their other choices, higher and lower, so a silent applicant may be offered each in turn.
-  Only a withdrawal takes someone out altogether.
-- **Can an accepted place be declined?** No, since the spec lets it go only for a higher choice or
-  by withdrawal. Such a reply is reported, and the place stands.
-- **What if the office records an acceptance too late?** If the place has gone to someone else,
-  giving it back would break rule 1 or 2, so the applicant only gets their turn in line back.
-- **And if that place is still free?** It's offered again with a new deadline, and lapses unless the
-  student accepts a second time. A `keep` has to be sent again too. The alternative is to count the
-  first acceptance, which is closer to rule 1, but may hold a place for someone who has moved on.
-- **What if a `keep` crosses with a move up?** The student stays in the new course, not the one that
-  they named, since the old place may have been passed on by then. The round lists the reply for the
-  office to follow up. The alternative is to put them back in line for the course that they named.
-- **Can one row of replies.csv count twice?** Only if its course is offered again on the day of an
-  `accept` or `keep`. A second acceptance that day looks just like the first, and skipping it would
-  let an accepted offer lapse. So the round tells the office to delete the first row. If it stays,
-  it accepts the new offer, which can then neither lapse nor be declined. The alternative is a
-  column that gives each reply a number of its own.
-- **Do unfilled reserved places go to other applicants?** Not by themselves, since that can't be
-  undone. The office moves them to another category between rounds when it's ready to.
-- **Should there be a list of subjects?** There's none, so a subject that's misspelled in one
-  applicant's row makes them ineligible with no warning, and only `explain` shows it.
-- **Is there one ranking, or one for each course?** One, by a score that the office works out.
-- **How are ties broken?** By an optional second score, and then by applicant id. A tie never adds
-  a place.
+None.
 
 ## Rules that must always hold
 1. I give up a place that I accepted only for a course that I ranked higher, or by withdrawing.
@@ -46,8 +17,17 @@ The spec is a short brief. These are the choices made where it's silent, for the
 9. My deadline is never brought forward.
 10. A place that I decline before accepting it, let lapse or withdraw from is freed. A decline and a
     withdrawal are remembered for good.
+11. With subjects.csv, no round runs while a course or an applicant has a subject that it doesn't
+    list.
 
 ## Other rules
+- There's one ranking for all courses, by a score that the office works out. A tie never adds a
+  place.
+- Unfilled reserved places stay empty until the office moves them to another category.
+- A move up from an accepted place needs no reply, and the new place counts as accepted.
+- Declining a course, or missing its deadline, closes only that course. The applicant stays in line
+  for higher and lower choices alike, so a silent one may be offered each in turn.
+- An accepted place can't be declined. Such a reply is listed to follow up, and the place stands.
 - A reply that arrives on the day of the deadline is in time. A move up never shortens a deadline.
 - An offer that hasn't been answered moves up too. Accepting the earlier offer then accepts the new
   one, and declining the earlier one leaves the new one open.
@@ -55,14 +35,20 @@ The spec is a short brief. These are the choices made where it's silent, for the
   back in line for that course, or for the one that the offer had moved up to. It displaces nobody.
   If the course that it names has been offered again meanwhile, it accepts that offer as well.
 - `decline` and `keep` are final, and an `accept` after a `keep` is listed to follow up.
+- A `keep` that crosses with a move up holds the student in the new course, not the one that it
+  names, and is listed to follow up.
 - Replies are applied by date, and in the file's order within a day.
 - Rows of replies.csv with the same id, date, reply and course are one reply, in whichever round.
-  The exception is an acceptance of a course that's offered again that day, as above.
+  The exception is an `accept` or `keep` of a course that's offered again that day, since a second
+  acceptance would look just like it. The round tells the office to delete that row. If it stays, it
+  accepts the new offer.
 - A reply stops the round if it names an unknown applicant, is dated after the round, or is about a
   course that hadn't been offered by its date. `withdraw` ignores the course column.
 - The holder of a reserved place moves to a category that's filled earlier when their turn comes,
   even after `keep`, and gets no letter for it. Until then they count as waiting for that category.
 - Each subject requirement is checked by itself, so one subject can count toward two of them.
+- Every subject that a requirement names has to be in subjects.csv, if there is one, even if it's
+  only one of several alternatives. A subjects.csv with a heading and no rows allows no subject.
 - A score is 0 or more, with at most four decimals. Ids that break a tie are compared as text.
 - A holder who is no longer eligible after a correction keeps the place, and each round says so.
 - A round is refused if a holder has been removed from applicants.csv, if their course has been
