@@ -28,9 +28,9 @@ if a file or a date has to be put right, 2 for a wrong command line, and 3 if a 
 read or written.
 
 ## What the office supplies
-Four CSV files in UTF-8, in one folder. Every column below has to be there, and others are ignored,
-but no two may have the same heading. Lists are separated by `;` or `,`. Case doesn't matter in
-categories or subjects, or for the letters A to Z in ids and codes.
+Four CSV files in UTF-8, and optionally a fifth, in one folder. Every column below has to be there,
+and others are ignored, but no two may have the same heading. Lists are separated by `;` or `,`.
+Case doesn't matter in categories or subjects, or for the letters A to Z in ids and codes.
 
 | File | Columns | |
 |-|-|-|
@@ -38,6 +38,9 @@ categories or subjects, or for the letters A to Z in ids and codes.
 | places.csv | `course,category,places` | `merit` is open to all, and any other category is reserved. A course's rows are filled from the top, so put `merit` first. |
 | applicants.csv | `id,name,score,tie_break,categories,subjects,choices` | `subjects` are those passed, and `choices` are course codes, favourite first. `tie_break` is an optional second score. |
 | replies.csv | `id,date,reply,course` | `date` is when the reply arrived. Keep adding rows, or replace them for each round. If a round says to delete a row, do so before the next. |
+| subjects.csv | `subject` | Optional, with one subject in each row. A subject in courses.csv or applicants.csv that it doesn't list stops every command. Repeats and unused subjects are harmless. |
+
+**Without subjects.csv, misspelled subjects go unnoticed,** and can cost an applicant their place.
 
 | Reply | What it does |
 |-|-|
@@ -94,15 +97,16 @@ To undo the latest round before its letters go out, delete its folder and latest
 
 **Of the command:** it only saves a record that follows, by the rules of a round, from the record,
 applicants and replies that it has just read. A record's JSON reads back as the same record. A dry
-run saves nothing.
+run saves nothing. Given a list of subjects, it only reads courses and applicants whose subjects are
+all on that list (src/intake_files.stet).
 
 The proofs start from what has been read, and stop at the record. They suppose that nobody edits a
 record.json by hand, and say nothing of a run that crashes or runs out of memory.
 
-**The rest is only tested:** reading the CSV files, picking out the new replies and matching them to
-applicants, checking the dates, finding the latest round's folder, saving a round whole or not at
-all, recording what came of each reply, and all that's printed: letters, reports, cutoffs and
-explanations. The tests compare random seasons with a slow model, play others through the files with
-students who know only their letters, kill the program and cut its power while it saves, run two
-commands at once, and check the rules against the files from a season of 100,000 applicants, where a
-round takes about half a second.
+**The rest is only tested:** reading the CSV files, finding subjects.csv, picking out the new
+replies and matching them to applicants, checking the dates, finding the latest round's folder,
+saving a round whole or not at all, recording what came of each reply, and all that's printed:
+letters, reports, cutoffs and explanations. The tests compare random seasons with a slow model, play
+others through the files with students who know only their letters, kill the program and cut its
+power while it saves, run two commands at once, and check the rules against the files from a season
+of 100,000 applicants, where a round takes about half a second.

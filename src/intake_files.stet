@@ -1,26 +1,74 @@
-// Reads courses.csv, places.csv and applicants.csv. Ids and course codes are kept in upper case,
-// and categories and subjects in lower case, so that it doesn't matter how they were typed.
+// Reads courses.csv, places.csv, applicants.csv and subjects.csv. Ids and course codes are kept in
+// upper case, and categories and subjects in lower case, so it doesn't matter how they were typed.
 import unicode
 import ./intake { Applicant, Course, Intake, Quota, Requirement, Score, ids_differ, open_category }
 import ./sheet { BadRow, Row }
 
 // It stops at the first file that has mistakes, since they'd show up again in the next.
-pub fn read_intake(courses_csv: Str, places_csv: Str, applicants_csv: Str) -> Intake {
-  courses = read_courses(courses_csv)
+// `known_subjects` is none if the office keeps no list of them.
+pub fn read_intake(
+  courses_csv: Str,
+  places_csv: Str,
+  applicants_csv: Str,
+  known_subjects: Set<Text>? = none,
+) -> Intake {
+  // Rule 11. No course or applicant has a subject that the list leaves out.
+  claim if succeeds {
+    (every _, course in result.courses { asks_for_known(course, known_subjects) })
+      and every applicant in result.applicants { are_known(applicant.subjects, known_subjects) }
+  }
+
+  courses = read_courses(courses_csv, known_subjects)
   places = read_places(places_csv, courses)
-  applicants = read_applicants(applicants_csv, courses, places)
+  applicants = read_applicants(applicants_csv, courses, places, known_subjects)
   Intake(courses, places, applicants)
 }
 
-fn read_courses(text: Str) -> Map<Text, Course> {
+pub fn read_subjects(text: Str) -> Set<Text> {
+  var subjects = Set<Text>()
+  sheet.each_row("subjects.csv", text, ["subject"], row => {
+    _ = subjects.add(unicode.name_key(row.text("subject")))
+  })
+
+  subjects
+}
+
+spec fn are_known(subjects: [Text], known_subjects: Set<Text>?) -> Bool {
+  known = known_subjects else return true
+  every subject in subjects { known.has(subject) }
+}
+
+spec fn asks_for_known(course: Course, known_subjects: Set<Text>?) -> Bool {
+  every requirement in course.requirements { are_known(requirement.subjects, known_subjects) }
+}
+
+// A misspelled subject is refused, since it would pass over an applicant who qualifies.
+fn check_subjects(subjects: [Text], known_subjects: Set<Text>?) {
+  claim succeeds == are_known(subjects, known_subjects)
+
+  known = known_subjects else return
+  for subject in subjects {
+    if not known.has(subject) {
+      fail BadRow { message: "{subject} isn't a subject in subjects.csv" }
+    }
+  }
+}
+
+fn read_courses(text: Str, known_subjects: Set<Text>?) -> Map<Text, Course> {
+  claim if succeeds {
+    every _, course in result { asks_for_known(course, known_subjects) }
+  }
+
   var courses = Map<Text, Course>()
   sheet.each_row("courses.csv", text, ["code", "name", "minimum_score", "subjects"], row => {
+    invariant every _, course in courses { asks_for_known(course, known_subjects) }
+
     code = row.text("code").upper_ascii()
     if courses.has(code) { fail BadRow { message: "{code} is listed twice" } }
     courses[code] = Course {
       name: row.text("name"),
       minimum_score: read_score(row, "minimum_score"),
-      requirements: row.items("subjects").map(item => read_requirement(item)),
+      requirements: row.items("subjects").map(item => read_requirement(item, known_subjects)),
     }
   })
 
@@ -28,7 +76,9 @@ fn read_courses(text: Str) -> Map<Text, Course> {
 }
 
 // Reads "English", "Physics|Chemistry" or "2 of History|Government|Economics".
-fn read_requirement(text: Str) -> Requirement {
+fn read_requirement(text: Str, known_subjects: Set<Text>?) -> Requirement {
+  claim if succeeds { are_known(result.subjects, known_subjects) }
+
   var count = 1, names = unicode.name_key(text)
   if names.cut_text(" of ") is (digits, some(rest)) and digits.to_int() is some(number) {
     (count, names) = (number, copy rest)
@@ -39,6 +89,7 @@ fn read_requirement(text: Str) -> Requirement {
     fail BadRow { message: "\"{text}\" asks for {count} of {subjects.size} subjects" }
   }
 
+  check_subjects(subjects, known_subjects)
   Requirement { count, subjects }
 }
 
@@ -80,8 +131,12 @@ fn read_applicants(
   text: Str,
   courses: Map<Text, Course>,
   places: Map<Quota, Size>,
+  known_subjects: Set<Text>?,
 ) -> List<Applicant> {
   claim if succeeds { ids_differ(result) }
+  claim if succeeds {
+    every applicant in result { are_known(applicant.subjects, known_subjects) }
+  }
 
   known_categories = Set.of(places.map((quota, _) => quota.category))
   columns = ["id", "name", "score", "tie_break", "categories", "subjects", "choices"]
@@ -89,6 +144,7 @@ fn read_applicants(
   sheet.each_row("applicants.csv", text, columns, row => {
     invariant ids_differ(applicants)
     invariant every applicant in applicants { ids.has(applicant.id) }
+    invariant every applicant in applicants { are_known(applicant.subjects, known_subjects) }
 
     id = row.text("id").upper_ascii()
     if not ids.add(id) { fail BadRow { message: "{id} is listed twice" } }
@@ -98,7 +154,7 @@ fn read_applicants(
       score: read_score(row, "score") else fail BadRow { message: "score is empty" },
       tie_break: read_score(row, "tie_break") else 0,
       categories: read_categories(row, known_categories),
-      subjects: row.items("subjects").map(subject => unicode.name_key(subject)),
+      subjects: read_subjects_passed(row, known_subjects),
       choices: read_choices(row, courses),
     })
   })
@@ -120,6 +176,12 @@ fn read_categories(row: Row, known: Set<Text>) -> List<Text> {
   }
 
   categories
+}
+
+fn read_subjects_passed(row: Row, known_subjects: Set<Text>?) -> List<Text> {
+  subjects = row.items("subjects").map(subject => unicode.name_key(subject))
+  check_subjects(subjects, known_subjects)
+  subjects
 }
 
 fn read_choices(row: Row, courses: Map<Text, Course>) -> List<Text> {

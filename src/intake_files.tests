@@ -95,6 +95,48 @@ test "mistakes in the courses and their places" {
     ]
 }
 
+fn mistakes_against(subjects_csv: Str, courses: Str = law, applicants: Str = "") -> List<Text> {
+  _ = read_intake(
+    courses_header + courses,
+    places_header + law_places,
+    applicants_header + applicants,
+    read_subjects(subjects_csv),
+  ) catch e {
+    return e.messages
+  }
+
+  []
+}
+
+const law_subjects = "subject\nEnglish\nHistory\nGovernment\nYoruba\n"
+
+test "the list of subjects may have any case, repeats, other columns and subjects that nobody uses" {
+  untidy = "\u{feff}Code, Subject \r\n1,ENGLISH\r\n2, english \r\n,\r\n3,YORÙBÁ\r\n4,Fine Art\r\n"
+  courses = "LAW,Law,,English; 1 of Yorùbá | english\n"
+  expect mistakes_against(untidy, courses, "U1,Ada,70,,,eNGLISH; yorùbá,LAW\n") == []
+}
+
+test "each row with a subject that isn't listed is reported, with its line" {
+  rows = "U1,Ada,70,,,Englsh;Yoruba,LAW\nU2,Bola,70,,,,LAW\nU3,Efe,70,,,English;Histry,LAW\n"
+  expect mistakes_against(law_subjects, applicants: rows) == [
+    "applicants.csv line 2: englsh isn't a subject in subjects.csv",
+    "applicants.csv line 4: histry isn't a subject in subjects.csv",
+  ]
+  expect mistakes_in(applicants: rows) == []
+
+  asked = each("Histry", "English; Yoruba|Histry", "2 of Histry|Yoruba|English")
+  expect mistakes_against(law_subjects, "LAW,Law,,{asked}\n")
+    == ["courses.csv line 2: histry isn't a subject in subjects.csv"]
+}
+
+test "an empty or damaged list of subjects isn't taken for no list" {
+  expect mistakes_against("subject\n")
+    == ["courses.csv line 2: english isn't a subject in subjects.csv"]
+  expect mistakes_against(each("", "subjects\nEnglish\n"))
+    == ["subjects.csv has no column called subject"]
+  expect mistakes_against("code,subject\n1,\n") == ["subjects.csv line 2: subject is empty"]
+}
+
 test "a misspelled heading is refused" {
   expect read_intake("code,name,minimum,subjects\n", "", "") fails Mistakes {
     messages: ["courses.csv has no column called minimum_score"],

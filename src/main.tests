@@ -6,6 +6,7 @@ import server/scenarios { move_clock, read_file, remove_file, write_file }
 const courses: [u8] = embed "../example/courses.csv"
 const places: [u8] = embed "../example/places.csv"
 const applicants: [u8] = embed "../example/applicants.csv"
+const subjects: [u8] = embed "../example/subjects.csv"
 
 const plain_courses = "code,name,minimum_score,subjects\nMED,MED,,\nLAW,LAW,,\nECO,ECO,,\n"
 const applicants_header = "id,name,score,tie_break,categories,subjects,choices\n"
@@ -28,6 +29,7 @@ fn with_office(scene: fn()) {
     ("uni/courses.csv", courses),
     ("uni/places.csv", places),
     ("uni/applicants.csv", applicants),
+    ("uni/subjects.csv", subjects),
     ("uni/replies.csv", no_replies.bytes),
   ]
   scenarios.run(main, autostart: false, files: files, scene)
@@ -158,6 +160,47 @@ test "nothing lapses while the replies can't be read" with scenarios {
     }
 
     expect read_file("uni/round-2/record.json") is none
+  })
+}
+
+// Efe has the top score, and her row spells English like this.
+fn write_efe_and_ada(english: Str) {
+  law = "LAW,Law,,English; Government|History\n"
+  rows = "U01,Efe,95,,,{english}; Government,LAW\nU02,Ada,90,,,English; History; Yoruba,LAW\n"
+  write_file("uni/courses.csv", "code,name,minimum_score,subjects\n{law}")
+  write_file("uni/places.csv", "course,category,places\nLAW,merit,1\n")
+  write_file("uni/subjects.csv", "subject\nENGLISH\nGovernment\nHistory\nYoruba\nEconomics\n")
+  write_file("uni/applicants.csv", applicants_header + rows)
+}
+
+test "a misspelled subject stops every command until it's put right" with scenarios {
+  with_office(() => {
+    write_efe_and_ada("englsh")
+    for command in [first_round, "{first_round} --dry-run", "cutoffs uni", "explain uni U02"] {
+      expect run_command(command)
+        == refused("applicants.csv line 2: englsh isn't a subject in subjects.csv")
+    }
+
+    expect read_file("uni/round-1/record.json") is none
+    write_efe_and_ada("english")
+    expect run_command("{first_round} --dry-run").stdout.lines() == [
+      "Round 1, 1 September 2026: 0 replies, 0 lapsed offers, 1 new offer, 0 moves up.",
+      "",
+      "U01: offered Law (LAW) in the merit category.",
+      "",
+      "That was a dry run, so nothing was saved.",
+    ]
+  })
+}
+
+test "subjects only go unchecked if there's no subjects.csv at all" with scenarios {
+  with_office(() => {
+    write_efe_and_ada("englsh")
+    write_file("uni/subjects.csv", [0xe9])
+    expect run_command(first_round) == refused("subjects.csv has to be saved as UTF-8")
+    remove_file("uni/subjects.csv")
+    expect run_command(first_round).exit_code == 0
+    expect lines_of("uni/round-1/offers.csv")[1..] == ["U02,Ada,90,LAW,merit,pending,2026-09-08"]
   })
 }
 

@@ -39,6 +39,7 @@ pub fn read_intake(folder: Path) -> Intake {
     read_file(folder, "courses.csv"),
     read_file(folder, "places.csv"),
     read_file(folder, "applicants.csv"),
+    read_optional_file(folder, "subjects.csv").map(text => intake_files.read_subjects(text)),
   )
 }
 

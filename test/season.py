@@ -125,6 +125,7 @@ def reply_to(offers, day, closed, staying):
 os.mkdir("uni")
 write("courses.csv", "code name minimum_score subjects",
       [[code, f"Course {code}", *course] for code, course in courses.items()])
+write("subjects.csv", "subject", [[subject] for subject in SUBJECTS])
 write("places.csv", "course category places", [[*quota, count] for quota, count in places.items()])
 write("applicants.csv", "id name score tie_break categories subjects choices",
       [[a.id, "Adébáyọ̀ Òjó", a.score, "", *map(";".join, a[2:])] for a in applicants])

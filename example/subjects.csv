@@ -1,0 +1,7 @@
+subject
+Agricultural Science
+Biology
+Chemistry
+English
+Mathematics
+Physics
