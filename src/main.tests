@@ -264,6 +264,103 @@ test "an acceptance that's recorded late gives back the turn for the course that
   })
 }
 
+// Four offers of Law lapse in round 2. Three of them had been accepted in time, which the office
+// only records for round 3. By round 4 there's a place for each of the three.
+fn after_late_recording(scene: fn()) {
+  with_office(() => {
+    rows = """
+      U01,Zainab,95,,,English,MED
+      U02,Ada,90,,,English,LAW
+      U03,Hauwa,88,,,English,MED; LAW
+      U04,Bola,85,,,English,MED; LAW
+      U05,Chidi,80,,,English,LAW
+      U06,Dayo,70,,,English,LAW
+      U07,Efe,65,,,English,LAW
+      U08,Femi,60,,,English,LAW
+      U09,Gozie,55,,,English,LAW
+      U10,Ife,50,,,English,LAW
+      """
+    write_file("uni/applicants.csv", applicants_header + rows)
+    write_file("uni/places.csv", "course,category,places\nMED,merit,1\nLAW,merit,4\n")
+    write_file(
+      "uni/courses.csv",
+      "code,name,minimum_score,subjects\nMED,Medicine,,English\nLAW,Law,,English\n",
+    )
+    expect round_on(1).stdout.contains("0 replies, 0 lapsed offers, 5 new offers, 0 moves up.")
+
+    var replies = "{no_replies}U01,2026-09-02,accept,MED\n"
+    write_file("uni/replies.csv", replies)
+    expect round_on(9).stdout.contains("1 reply, 4 lapsed offers, 4 new offers, 0 moves up.")
+
+    replies += """
+      U02,2026-09-05,accept,LAW
+      U03,2026-09-06,accept,LAW
+      U04,2026-09-08,keep,LAW
+      U05,2026-09-09,accept,LAW
+      U06,2026-09-10,accept,LAW
+      U07,2026-09-10,accept,LAW
+      U08,2026-09-11,decline,LAW
+      U09,2026-09-12,accept,LAW
+      """
+    write_file("uni/replies.csv", replies)
+    back_in_line = "but the offer lapsed before this was recorded, so is back in line for it."
+    expect round_on(17).stdout.lines() == [
+      "Round 3, 17 September 2026: 8 replies, 0 lapsed offers, 1 new offer, 0 moves up.",
+      "Follow up: U02 accepted Law (LAW) on 5 September 2026, {back_in_line}",
+      "Follow up: U03 accepted Law (LAW) on 6 September 2026, {back_in_line}",
+      "Follow up: U04 accepted Law (LAW) and asked not to be moved on 8 September 2026, {back_in_line}",
+      "Follow up: U05 accepted Law (LAW) on 9 September 2026, but that was after the deadline.",
+      "Saved in round-3.",
+    ]
+
+    write_file("uni/replies.csv", "{replies}\nU01,2026-09-20,withdraw,\nU06,2026-09-21,withdraw,")
+    expect run_command("round uni --date 2026-09-25 --reply-by 2026-10-02").stdout.lines() == [
+      "Round 4, 25 September 2026: 2 replies, 0 lapsed offers, 2 new offers, 0 moves up.",
+      "Saved in round-4.",
+    ]
+    scene()
+  })
+}
+
+test "an acceptance that's recorded late counts without being sent again" with scenarios {
+  after_late_recording(() => {
+    expect lines_of("uni/round-4/offers.csv")[1..] == [
+      "U02,Ada,90,LAW,merit,accepted,",
+      "U03,Hauwa,88,MED,merit,accepted,",
+      "U04,Bola,85,LAW,merit,kept,",
+      "U07,Efe,65,LAW,merit,accepted,",
+      "U09,Gozie,55,LAW,merit,accepted,",
+    ]
+    expect run_command("cutoffs uni").stdout.lines()[2..] == [
+      "course  category  cutoff  places  offers  accepted  waiting",
+      "MED     merit         88       1       1         1        0",
+      "LAW     merit         55       4       4         4        1",
+    ]
+    expect run_command("explain uni U04").stdout == """
+      Bola, applicant U04
+      As of round 4, 25 September 2026.
+
+      Your score is 85, which ranks 4 of 10. You are considered under merit.
+
+      Choice 1: Medicine (MED)
+        You asked not to be moved from the place that you hold.
+
+      Choice 2: Law (LAW)
+        You hold a place in the merit category: accepted, with a request not to be
+        moved.
+
+      What has happened so far
+        Round 1: offered Law (LAW) in the merit category.
+        Round 2: the offer of Law (LAW) lapsed, as it wasn't accepted by 8
+        September 2026.
+        Round 3: accepted Law (LAW) and asked not to be moved on 8 September 2026,
+        but the offer lapsed before this was recorded, so is back in line for it.
+        Round 4: offered Law (LAW) in the merit category.
+
+      """
+  })
+}
+
 test "the office is told to follow up a `keep` that crossed with a move up" with scenarios {
   after_a_move_up(() => {
     write_file("uni/replies.csv", "{no_replies}A,2026-09-02,keep,LAW\n")
