@@ -82,6 +82,9 @@ const category_names: List<Text> = ["merit", "catchment", "elds"]
 
 type Seat { course: Int, category: Int }
 
+// An offer that lapsed. It began as the first of these courses, and moved up to the last.
+type Missed { courses: List<Int>, deadline: Int, is_forgiven: Bool = false }
+
 type Student {
   score: Int,
   is_in: List<Bool>,  // by category
@@ -91,14 +94,19 @@ type Student {
   deadline: Int? = none,  // none once the offer is accepted
   is_staying: Bool = false,
   is_gone: Bool = false,
-  closed: List<Int> = [],
+  declined: List<Int> = [],
+  courses_held: List<Int> = [],  // since the student last had no seat
+  missed: List<Missed> = [],
+  found_accepts: List<Int> = [],  // the courses named by timely replies that were recorded late
+  found_keeps: List<Int> = [],
 }
 
 type Model { students: List<Student>, places: List<List<Int>> }
 
 // MED needs biology, and LAW needs a score of 2.
 fn Student.would_take(self, seat: Seat) -> Bool {
-  if @is_gone or @closed.has(seat.course) or not @is_in[seat.category] { return false }
+  if @is_gone or @declined.has(seat.course) or not @is_in[seat.category] { return false }
+  if @missed.any(it => it.courses.last() == seat.course and not it.is_forgiven) { return false }
   if (seat.course == 0 and not @has_biology) or (seat.course == 1 and @score < 2) { return false }
   new = @choices.find(seat.course) else return false
   held = @seat else return true
@@ -126,7 +134,7 @@ fn Model.move_someone(edit self) -> Bool {
 fn Model.play(edit self, day: Int) {
   for edit student in @students {
     if student.seat is some(seat) and student.deadline is some(deadline) and deadline < day {
-      student.closed.push(seat.course)
+      student.missed.push(Missed { courses: student.courses_held, deadline })
       student.seat = none
     }
   }
@@ -134,11 +142,46 @@ fn Model.play(edit self, day: Int) {
   before = copy @students
   while @move_someone() {}
   for at, was in before {
-    has_new_course = @students[at].seat?.course != was.seat?.course
-    if has_new_course and (was.seat is none or was.deadline is not none) {
-      @students[at].deadline = day + 3
+    edit student = @students[at]
+    course = student.seat?.course else continue
+    if course == was.seat?.course { continue }
+    if was.seat is none { student.courses_held = [] }
+    student.courses_held.push(course)
+    if was.seat is none or was.deadline is not none { student.deadline = day + 3 }
+
+    if student.found_keeps.has(course) { (student.deadline, student.is_staying) = (none, true) }
+    from_here_down = student.choices[(student.choices.find(course) else panic("it was chosen"))..]
+    if from_here_down.any(it => student.found_accepts.has(it) and not student.declined.has(it)) {
+      student.deadline = none
     }
   }
+}
+
+fn Student.decline(edit self, course: Int) -> Answer {
+  is_held = @seat?.course == course
+  if not is_held or @deadline is not none {
+    @declined.push(course)
+    if is_held { @seat = none }
+  }
+
+  :decline(course_codes[course])
+}
+
+fn Student.accept(edit self, course: Int, day: Int, stays: Bool) -> Answer {
+  if not @declined.has(course) {
+    for edit missed in @missed {
+      if not missed.courses.has(course) or day > missed.deadline { continue }
+      missed.is_forgiven = true
+      if stays { @found_keeps.push(course) } else { @found_accepts.push(course) }
+    }
+
+    if @seat is not none and @courses_held.has(course) and day <= (@deadline else day) {
+      @deadline = none
+      if stays { @is_staying = true }
+    }
+  }
+
+  if stays { :keep(course_codes[course]) } else { :accept(course_codes[course]) }
 }
 
 // Now and then the student answers the offer that they hold, or withdraws.
@@ -150,24 +193,29 @@ fn Student.reply(edit self, edit rng: random.Rng, day: Int) -> Answer? {
     return :withdraw
   }
 
-  seat = try @seat
-  course = course_codes[seat.course]
-  if dice <= 3 {
-    if @deadline is not none {
-      @closed.push(seat.course)
-      @seat = none
-    }
-
-    return :decline(course)
-  }
-
+  course = try @seat?.course
   if dice > 7 { return none }
-  if day <= (@deadline else day) {
-    @deadline = none
-    if dice == 7 { @is_staying = true }
-  }
+  if dice <= 3 { @decline(course) } else { @accept(course, day, stays: dice == 7) }
+}
 
-  if dice == 7 { :keep(course) } else { :accept(course) }
+// Now and then the office finds a reply to a lapsed offer, which came on its last day or the next.
+fn Student.mislaid_reply(edit self, edit rng: random.Rng) -> (Answer, Int)? {
+  missed = copy try rng.choice(@missed)
+  course = copy try rng.choice(missed.courses)
+  day = missed.deadline + if rng.below(4) == 0 { 1 } else { 0 }
+  match rng.below(10) {
+    0 => (@decline(course), day)
+    1..=2 => (@accept(course, day, stays: true), day)
+    3..=5 => (@accept(course, day, stays: false), day)
+    else => none
+  }
+}
+
+// The office reorders the choices, and may leave out any but the course that's held.
+fn Student.correct_choices(edit self, edit rng: random.Rng) {
+  @choices = [0, 1, 2]
+  rng.shuffle(edit @choices)
+  if @seat?.course != @choices[2] and rng.below(2) == 0 { @choices.truncate(2) }
 }
 
 fn random_model(edit rng: random.Rng) -> Model {
@@ -225,9 +273,17 @@ test "a season matches the model after every round" (seed: u64) {
   var rng = random.new(seed)
   var model = random_model(edit rng), day = 1
   var standings = List.filled(model.students.size, Standing {})
+  silent_quarters = rng.below(4)  // how many of the students send nothing before a round
   for _ in 0..6 {
     var replies = List<Reply>()
     for rank in 0..model.students.size {
+      if rng.below(8) == 0 { model.students[rank].correct_choices(edit rng) }
+      for _ in 0..2 {
+        (answer, received) = model.students[rank].mislaid_reply(edit rng) else continue
+        replies.push(Reply { rank, answer, received: september(received) })
+      }
+
+      if rng.below(4) < silent_quarters { continue }
       for received in max(1, day - 1)..=day {
         answer = model.students[rank].reply(edit rng, received) else continue
         replies.push(Reply { rank, answer, received: september(received) })
@@ -242,6 +298,8 @@ test "a season matches the model after every round" (seed: u64) {
       expect standings[rank].quota() == student.seat.map(seat => seat.quota())
       expect standings[rank].has_accepted()
         == (student.seat is not none and student.deadline is none)
+      expect (standings[rank].offer?.status == :kept)
+        == (student.seat is not none and student.is_staying)
     }
 
     day += 1 + rng.below(4)

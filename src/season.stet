@@ -5,7 +5,7 @@ import ./intake { Intake, Quota }
 import ./record { Record }
 import ./round { Dates, Reply }
 import ./rules { Turn, answers_to, holds_at_least, is_consistent, is_kept, is_overdue }
-import ./standing { Standing }
+import ./standing { Lapse, Standing }
 import ./vacancies { places_in }
 
 // One run of the round command. The office may have changed anything in the intake since the last.
@@ -85,6 +85,37 @@ spec fn open_offer_is_safe(runs: [Run], id: Text, was: Standing, now: Standing) 
   }
 }
 
+// Whether any of the runs read an acceptance of this course that came in time for the lapsed offer.
+spec fn was_accepted_in_time(runs: [Run], id: Text, course: Text, lapse: Lapse) -> Bool {
+  (course == lapse.course or lapse.replaced.has(course)) and any run in runs {
+    any reply in run.replies {
+      run.is_from(reply, id)
+        and reply.received <= lapse.reply_by
+        and reply.answer is :accept(named) | :keep(named)
+        and named == course
+    }
+  }
+}
+
+// Whether no deadline that's been set since a lapse is earlier than the one that was missed. The
+// command sees to that, by refusing dates that go backward.
+spec fn deadlines_follow(runs: [Run], was: Standing, lapse: Lapse) -> Bool {
+  not (was.offer is some(offer) and is_overdue(offer, lapse.reply_by))
+    and every run in runs { lapse.reply_by <= run.dates.reply_by }
+}
+
+// Rule 12. Once a timely acceptance has been read, however late, its course never awaits a reply.
+spec fn never_has_to_accept_again(runs: [Run], id: Text, was: Standing, now: Standing) -> Bool {
+  offer = now.offer else return true
+  every lapse in was.lapsed {
+    if is_consistent(was)
+        and deadlines_follow(runs, was, lapse)
+        and was_accepted_in_time(runs, id, offer.quota.course, lapse) {
+      now.has_accepted()
+    }
+  }
+}
+
 // Nobody is ever again offered a course that they declined, or anything once they've withdrawn.
 spec fn refusals_are_final(runs: [Run], id: Text, was: Standing, now: Standing) -> Bool {
   now.has_withdrawn == (was.has_withdrawn or withdraws(runs, id))
@@ -100,6 +131,10 @@ pub fn play(edit record: Record, runs: [Run]) -> List<Run> {
     accepted_place_is_safe(result, id, was, now)
       and open_offer_is_safe(result, id, was, now)
       and refusals_are_final(result, id, was, now)
+  }
+
+  claim every id: Text {
+    never_has_to_accept_again(result, id, (old record).standing_of(id), record.standing_of(id))
   }
 
   // Rule 2. The standing offers never exceed the places that the latest round was given.
