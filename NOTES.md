@@ -13,12 +13,16 @@ None.
 6. An offer that I haven't answered stands until its deadline has passed, unless I move up.
 7. A round happens whole or not at all: there's no letter without a record of its offer, and no
    offer without its letter.
-8. Once a round has read my `keep`, I stay in my course unless I withdraw.
+8. Once a round has read my `keep` of an offer that stands, or given me a place already kept, I stay
+   in my course unless I withdraw.
 9. My deadline is never brought forward.
 10. A place that I decline before accepting it, let lapse or withdraw from is freed. A decline and a
     withdrawal are remembered for good.
 11. With subjects.csv, no round runs while a course or an applicant has a subject that it doesn't
     list.
+12. If I accepted in time and didn't decline or withdraw, then once my reply has been read I never
+    have to accept that course again.
+13. A reply that's recorded late never takes a place from anyone else.
 
 ## Other rules
 - There's one ranking for all courses, by a score that the office works out. A tie never adds a
@@ -32,8 +36,19 @@ None.
 - An offer that hasn't been answered moves up too. Accepting the earlier offer then accepts the new
   one, and declining the earlier one leaves the new one open.
 - An acceptance that arrived in time, but is recorded after the offer has lapsed, puts the applicant
-  back in line for that course, or for the one that the offer had moved up to. It displaces nobody.
-  If the course that it names has been offered again meanwhile, it accepts that offer as well.
+  back in line for that course, or for the one that the offer had moved up to.
+  If the course that it names has been offered again meanwhile, it accepts that offer. Otherwise
+  it's listed to follow up, and any other offer that's already open still has to be answered.
+- Whether a place comes already accepted or kept goes by the course that's held when the round ends,
+  and by the student's choices in that round. A change of category isn't a new course.
+- A late-recorded acceptance stops counting if the course that it names is declined, and counts for
+  nothing while that course isn't among the student's choices.
+- If several replies came in time for one lapsed offer, each counts. With both an `accept` and a
+  `keep`, that course comes kept, and a higher one accepted.
+- An offer that was declined didn't lapse, so a late-recorded acceptance of it, or of a course that
+  it had moved up from, isn't remembered. It's listed to follow up.
+- If a release from before rule 12 undid a lapse, no reply to that offer makes a later one come
+  accepted.
 - `decline` and `keep` are final, and an `accept` after a `keep` is listed to follow up.
 - A `keep` that crosses with a move up holds the student in the new course, not the one that it
   names, and is listed to follow up.

@@ -49,6 +49,11 @@ Case doesn't matter in categories or subjects, or for the letters A to Z in ids 
 | `decline` | Turns down that course, and stays in line for the other choices. Missing the deadline does the same. |
 | `withdraw` | Gives up any place, and all choices, for good. |
 
+An acceptance that arrived in time still counts if it's recorded after the offer has lapsed. It
+displaces nobody, but gives back the student's turn in line. After `accept`, that course or a higher
+choice then comes already accepted, and after `keep`, that course comes already kept. The letter
+says that there's no need to reply.
+
 If the folder has a letterhead.txt, it goes at the top of each letter. The files may be edited
 between rounds, but no edit takes a standing offer away. NOTES.md has the finer rules.
 
@@ -65,11 +70,17 @@ To undo the latest round before its letters go out, delete its folder and latest
 ## What's proved, and what's tested
 **Of each round,** for any record, applicants, places and replies (src/rules.stet):
 - A student who has accepted a place and doesn't withdraw keeps an accepted place, in that course or
-  one that they ranked higher. After `keep`, it's the course that they held when the reply was read.
+  one that they ranked higher. After a `keep` of an offer that stands, it's the course that they held
+  when the reply was read.
 - An acceptance by the deadline of an offer that still stands counts, even if it names the course
-  from before a move up, unless the student declined first or withdraws. No other reply accepts one.
+  from before a move up, unless the student declined first or withdraws.
+- An acceptance that came in time for an offer that has lapsed is remembered, unless the student has
+  withdrawn, or declined the course that it names. While that course is chosen and not declined, it
+  comes kept after `keep`, and it or any higher choice comes accepted after `accept`, whenever it's
+  newly given. Apart from these two ways, no reply accepts an offer.
 - An offer whose deadline hasn't passed is only lost by declining it, withdrawing or moving up. Its
-  deadline is never brought forward, and a newly offered course has at least the round's.
+  deadline is never brought forward, and a newly offered course that needs a reply has at least the
+  round's.
 - A withdrawal frees the student's place, as does declining an open offer or missing its deadline.
   Each is remembered, and nobody is marked as withdrawn, declined, lapsed or staying without cause.
 - The round that reads an acceptance, however late, undoes every lapse that it came in time for,
@@ -87,10 +98,13 @@ To undo the latest round before its letters go out, delete its folder and latest
 
 **Across any number of rounds,** whatever the office edits between them (src/season.stet):
 - A student who has accepted and never withdraws always holds an accepted place. It's never a lower
-  choice, so long as their choices aren't edited, and after `keep` it's always the same course.
+  choice, so long as their choices aren't edited, and once it's kept it's always the same course.
 - For a student who doesn't decline anything or withdraw, an open offer stands until its deadline,
   however often it moves up. Accepting by then secures it, if the reply is recorded before the first
   round that's dated after the deadline.
+- Once a round has read an acceptance that came in time for a lapsed offer, the student never again
+  holds an unaccepted offer of the course that it names. This supposes that no later deadline is
+  before the one that was missed, which the checks on dates see to.
 - Nobody is offered anything after withdrawing, or a course again after declining it. Declining a
   place that has been accepted doesn't count.
 - The standing offers never exceed the places that the latest round was given.

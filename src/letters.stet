@@ -75,7 +75,13 @@ fn write(
     if offer.status is :pending(reply_by) {
       how_to_answer(offer.quota.course, reply_by, can_move: not higher.is_empty())
     } else {
-      how_to_stay(offer.quota.course, can_move: not higher.is_empty())
+      reason = match standing.late_status_for(applicant, offer.quota.course) {
+        none => "Your acceptance has moved with you"
+        some(:kept) => "Your earlier acceptance stands, with your request not to be moved"
+        some(_) => "Your earlier acceptance stands"
+      }
+
+      how_to_stay(offer.quota.course, reason, can_move: not higher.is_empty())
     }
   )
   parts.push("Yours sincerely,\nThe Admissions Office\n")
@@ -112,10 +118,10 @@ fn how_to_answer(code: Str, reply_by: Date, can_move: Bool) -> Text {
     + replies.map(((reply, meaning)) => "  {reply}\n{paragraph(meaning, "      ")}").join("")
 }
 
-fn how_to_stay(code: Str, can_move: Bool) -> Text {
+fn how_to_stay(code: Str, reason: Str, can_move: Bool) -> Text {
   keep = if can_move { " To stay in this course for good, reply \"keep {code}\"." } else { "" }
   paragraph(
-    "Your acceptance has moved with you, so you don't need to reply.{keep} If you no longer wish"
-      + " to join us, reply \"withdraw\"."
+    "{reason}, so you don't need to reply.{keep} If you no longer wish to join us, reply"
+      + " \"withdraw\"."
   )
 }

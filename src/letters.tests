@@ -2,6 +2,7 @@ import ./helpers { applicant, catchment, intake_of, local, merit, september }
 import ./intake { Quota }
 import ./record { Record }
 import ./round { Dates, Reply }
+import ./standing { Answer }
 
 fn three_courses(law_places: Size) -> Intake {
   places: List<(Quota, Size)> = [(merit("MED"), 0), (merit("LAW"), law_places), (merit("ECO"), 1)]
@@ -65,6 +66,31 @@ test "a move up asks for a reply only if the first offer wasn't accepted" {
   expect letter.contains("still in line for MED (MED), which")
   expect letter.contains("you don't need to reply") == has_accepted
   expect letter.contains("must reach us by 10 September 2026") == not has_accepted
+}
+
+test "a place that comes already accepted or kept asks for no reply, and gives no deadline" {
+  var record = Record {}
+  _ = letters_of_round(edit record, three_courses(0), [], 1)
+  _ = letters_of_round(edit record, three_courses(0), [], 9)
+  (answer, ending) = each(
+    (
+      Answer.accept("ECO"),
+      "You are still in line for MED (MED) and LAW (LAW), which you ranked higher. If a place"
+        + " reaches you, we will move you to it and write again. Your earlier acceptance stands, so"
+        + " you don't need to reply. To stay in this course for good, reply \"keep ECO\".",
+    ),
+    (
+      Answer.keep("ECO"),
+      "Your earlier acceptance stands, with your request not to be moved, so you don't need to"
+        + " reply.",
+    ),
+  )
+  found = Reply { rank: 0, answer, received: september(8) }
+  letter = letters_of_round(edit record, three_courses(0), [found], 10).words().list().join(" ")
+  expect letter.ends_with(
+    "a place in ECO (ECO), in the merit category. {ending} If you no longer wish to join us, reply"
+      + " \"withdraw\". Yours sincerely, The Admissions Office"
+  )
 }
 
 test "a change of category gets no letter, but the reserved place that it frees does" {

@@ -256,11 +256,8 @@ test "an acceptance that's recorded late gives back the turn for the course that
     write_file("uni/applicants.csv", applicants_header + rows)
     write_file("uni/replies.csv", "{no_replies}A,2026-09-02,accept,LAW\n")
     expect round_on(if has_lapsed_twice { 20 } else { 12 }).exit_code == 0
-    if has_lapsed_twice {
-      expect lines_of("uni/round-5/offers.csv")[1..] == ["A,Ada,80,MED,merit,pending,2026-09-27"]
-    } else {
-      expect lines_of("uni/round-4/offers.csv")[1..] == ["A,Ada,80,MED,merit,accepted,"]
-    }
+    latest = if has_lapsed_twice { 5 } else { 4 }
+    expect lines_of("uni/round-{latest}/offers.csv")[1..] == ["A,Ada,80,MED,merit,accepted,"]
   })
 }
 

@@ -52,12 +52,22 @@ test "someone who is taken off the list and put back is still remembered" {
   expect record.standings["ADA"].offer is none
 }
 
-test "a lapse that's undone is forgotten in the record too" {
+test "a lapse is undone in the record too, and displaces nobody" {
   var record = after_first_round()
   expect record.add_round(ada_and_bola(), [], on(10))
   found = Reply { rank: 0, answer: :accept("LAW"), received: september(9) }
   expect record.add_round(ada_and_bola(), [found], on(11))
-  expect record.standings["ADA"] == Standing {} and record.standings["BOLA"].holds(merit("LAW"))
+  ada = record.standings["ADA"]
+  expect ada.offer is none and ada.lapsed == [] and record.standings["BOLA"].holds(merit("LAW"))
+}
+
+test "a lapse that an earlier release saved can be accepted late" {
+  saved = `{"standings":{"ADA":{"declined":[],"lapsed":[`
+    + `{"course":"LAW","reply_by":"2026-09-09","replaced":[]}],"has_withdrawn":false}}}`
+  var record = json.decode_saved<Record>(saved)
+  found = Reply { rank: 0, answer: :accept("LAW"), received: september(9) }
+  expect record.add_round(ada_and_bola(), [found], on(11))
+  expect record.standings["ADA"].holds(merit("LAW")) and record.standings["ADA"].has_accepted()
 }
 
 test "an edit that would take an offer away is refused" {

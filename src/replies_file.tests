@@ -61,12 +61,12 @@ test "a reply to a course's first offer can still be read after its second" {
   var record = after_first_round()
   add_round_on(edit record, 10)
   add_round_on(edit record, 11, "ADA,2026-09-08,accept,LAW")
-  expect record.standings["ADA"].offer?.status == :pending(september(18))
+  expect record.standings["ADA"].offer?.status == :accepted
 
-  // The same row doesn't accept the second offer, but another that came in time does.
+  // The same row isn't read again, but another that came in time is.
   expect read_rows("ADA,2026-09-08,accept,LAW", record) == []
   add_round_on(edit record, 12, "ADA,2026-09-09,keep,LAW")
-  expect record.standings["ADA"].has_accepted()
+  expect record.standings["ADA"].offer?.status == :kept
 }
 
 test "rows that look mistyped are all reported" {

@@ -2,7 +2,7 @@
 import time { Date }
 import ./intake { Intake, Quota }
 import ./rules { Turn, answers_to, asks_to_stay, declines, is_accepted, is_kept, withdraws }
-import ./standing { Answer, Lapse, Offer, Outcome, Standing }
+import ./standing { Answer, Lapse, Offer, Outcome, Standing, Status }
 import ./vacancies { Overfull }
 
 pub data Dates { today: Date, reply_by: Date }
@@ -104,8 +104,6 @@ spec fn only_replied(replies: [Reply], rank: Int, was: Standing, now: Standing) 
   offer_follows(replies, rank, was, now)
     and now.has_withdrawn == (was.has_withdrawn or withdraws(replies, rank))
     and rules.declines_follow(replies, rank, was, now)
-    and lapses_follow(replies, rank, was, now)
-    and rules.no_lapse_was_accepted(replies, rank, now)
 }
 
 fn apply_replies(intake: Intake, edit standings: List<Standing>, replies: [Reply]) -> List<Event> {
@@ -113,11 +111,28 @@ fn apply_replies(intake: Intake, edit standings: List<Standing>, replies: [Reply
   claim if result.is_empty() { standings == old standings }
   claim every event in result { rules.announced(event) is none }
   claim every rank, now in standings { only_replied(replies, rank, (old standings)[rank], now) }
+  claim every rank, now in standings { lapses_follow(replies, rank, (old standings)[rank], now) }
+  claim every rank, now in standings { rules.no_lapse_was_accepted(replies, rank, now) }
+  claim every rank, now in standings {
+    rules.late_acceptances_follow(replies, rank, (old standings)[rank], now)
+  }
 
   var events = List<Event>()
   for done, reply in replies {
     invariant every rank, now in standings {
       only_replied(replies[..done], rank, (old standings)[rank], now)
+    }
+
+    invariant every rank, now in standings {
+      lapses_follow(replies[..done], rank, (old standings)[rank], now)
+    }
+
+    invariant every rank, now in standings {
+      rules.no_lapse_was_accepted(replies[..done], rank, now)
+    }
+
+    invariant every rank, now in standings {
+      rules.late_acceptances_follow(replies[..done], rank, (old standings)[rank], now)
     }
 
     outcome = standings[reply.rank].answer(reply.answer, reply.received)
@@ -152,19 +167,27 @@ fn end_overdue_offers(intake: Intake, edit standings: List<Standing>, today: Dat
   events
 }
 
-spec fn only_moved(was: Standing, now: Standing, reply_by: Date) -> Bool {
+spec fn only_moved(choices: [Text], was: Standing, now: Standing, reply_by: Date) -> Bool {
   if now != (Standing { ..was, offer: now.offer }) { return false }
   after = now.offer else return was.offer is none
-  before = was.offer else return after.status == :pending(reply_by) and after.replaced.is_empty()
-  is_extended = after.quota.course != before.quota.course and rules.is_overdue(before, reply_by)
-  after.status == (if is_extended { :pending(reply_by) } else { before.status })
-    and every course: Text {
-      if answers_to(before, course) {
-        answers_to(after, course)
-      } else {
-        not after.replaced.has(course)
-      }
+  if after.status != status_in(after.quota.course, choices, was, reply_by) { return false }
+  before = was.offer else return after.replaced.is_empty()
+  every course: Text {
+    if answers_to(before, course) {
+      answers_to(after, course)
+    } else {
+      not after.replaced.has(course)
     }
+  }
+}
+
+// The status of the applicant's offer, if the round ends with them in this course.
+spec fn status_in(course: Text, choices: [Text], was: Standing, reply_by: Date) -> Status {
+  if was.offer is some(held) and held.quota.course == course { return held.status }
+  if rules.is_kept_late(choices, was, course) { return :kept }
+  if rules.is_accepted_late(choices, was, course) { return :accepted }
+  before = was.offer else return :pending(reply_by)
+  if rules.is_overdue(before, reply_by) { :pending(reply_by) } else { before.status }
 }
 
 // Someone may move several times as the chains are followed, but only hears where they end up.
@@ -180,7 +203,8 @@ fn make_offers(
   claim if result.is_empty() { standings == old standings }
   claim rules.offers_are_announced(intake, old standings, standings, result)
   claim every rank, now in standings {
-    now.quota() == places[rank] and only_moved((old standings)[rank], now, reply_by)
+    now.quota() == places[rank]
+      and only_moved(intake.applicants[rank].choices, (old standings)[rank], now, reply_by)
   }
 
   var events = List<Event>()
@@ -190,6 +214,10 @@ fn make_offers(
     if held == quota { continue }
 
     standings[rank].move_to(quota, reply_by)
+    if held?.course != quota.course {
+      standings[rank].honor_late_acceptances(intake.applicants[rank])
+    }
+
     offer = standings[rank].offer else panic("a move leaves an offer")
     change: Change = match held {
       none => :offered(offer)

@@ -74,6 +74,68 @@ test "a round with an earlier deadline doesn't shorten an open offer's" {
   expect standings[0].offer?.status == :pending(september(10))
 }
 
+// A's offer of LAW, due on 8 September, lapsed on the 9th.
+fn after_a_lapse() -> List<Standing> {
+  [Standing { lapsed: [Lapse { course: "LAW", reply_by: september(8) }] }]
+}
+
+// Plays a round for A alone, with a place in each of the `open` courses, and returns the status of
+// the offer that A then holds.
+fn status_after(
+  edit standings: List<Standing>,
+  day: Int,
+  open: Str,
+  replies: [Reply] = [],
+  choices: Str = "ART MED LAW ECO",
+) -> Text {
+  places = open.words().map(course => (merit(course), Size(1)))
+  _ = play(
+    intake_of(places, [applicant("A", 90, choices)]),
+    edit standings,
+    replies,
+    week_from(day),
+  )
+  offer = standings[0].offer else return "nothing"
+  match offer.status {
+    :pending(_) => "{offer.quota.course} pending"
+    :accepted => "{offer.quota.course} accepted"
+    :kept => "{offer.quota.course} kept"
+  }
+}
+
+test "a late-recorded `accept` covers its course and higher ones, and a `keep` only its own" {
+  (answer, open, expected) = each(
+    (Answer.accept("LAW"), "LAW", "LAW accepted"),
+    (Answer.accept("LAW"), "LAW MED", "MED accepted"),
+    (Answer.accept("LAW"), "ECO", "ECO pending"),
+    (Answer.keep("LAW"), "LAW ECO", "LAW kept"),
+    (Answer.keep("LAW"), "LAW MED", "MED pending"),
+    (Answer.keep("LAW"), "ECO", "ECO pending"),
+  )
+  var at_once = after_a_lapse(), later = after_a_lapse()
+  expect status_after(edit at_once, 10, open, [from_a(answer, 8)]) == expected
+  expect status_after(edit later, 10, "", [from_a(answer, 8)]) == "nothing"
+  expect status_after(edit later, 20, open) == expected
+}
+
+test "an offer that's open when a late-recorded acceptance is read still has to be answered" {
+  var standings = after_a_lapse()
+  expect status_after(edit standings, 9, "MED") == "MED pending"
+  expect status_after(edit standings, 10, "MED LAW", [from_a(:accept("LAW"), 8)]) == "MED pending"
+  expect status_after(edit standings, 17, "MED LAW") == "LAW accepted"
+  expect status_after(edit standings, 18, "ART MED LAW") == "ART accepted"
+}
+
+test "a late-recorded acceptance stops counting with a decline, and while its course isn't chosen" {
+  var declined = after_a_lapse(), unchosen = after_a_lapse()
+  acceptance = from_a(:accept("LAW"), 5)
+  expect status_after(edit declined, 10, "MED", [acceptance, from_a(:decline("LAW"), 10)])
+    == "MED pending"
+  expect status_after(edit unchosen, 10, "MED", [acceptance], "ART MED") == "MED pending"
+  expect status_after(edit unchosen, 11, "MED") == "MED pending"
+  expect status_after(edit unchosen, 12, "ART MED") == "ART accepted"
+}
+
 // The rest of this file plays whole seasons against a slow model, which shares no code with the
 // program and fills places another way: one move at a time, always by the best applicant who can.
 

@@ -3,7 +3,7 @@
 import time { Date }
 import ./intake { Intake, Quota }
 import ./round { Dates, Event, Reply }
-import ./standing { Lapse, Offer, Standing }
+import ./standing { Lapse, LateAcceptance, Offer, Standing }
 import ./vacancies { places_in, wants }
 
 // Whether `course` is listed above `other`.
@@ -85,6 +85,47 @@ pub spec fn reopens(replies: [Reply], rank: Int, lapse: Lapse) -> Bool {
   }
 }
 
+// Whether these replies have this acceptance, in time for an offer that lapsed in an earlier round.
+pub spec fn accepts_late(
+  replies: [Reply],
+  rank: Int,
+  was: Standing,
+  acceptance: LateAcceptance,
+) -> Bool {
+  any reply in replies {
+    reply.rank == rank
+      and reply.answer is :accept(named) | :keep(named)
+      and named == acceptance.course
+      and (reply.answer is :keep(_)) == acceptance.wants_to_stay
+      and any lapse: Lapse {
+        has_ever_lapsed(was, lapse)
+          and reply.received <= lapse.reply_by
+          and (named == lapse.course or lapse.replaced.has(named))
+      }
+  }
+}
+
+pub spec fn has_ever_lapsed(standing: Standing, lapse: Lapse) -> Bool {
+  standing.lapsed.has(lapse) or standing.reopened.has(lapse)
+}
+
+// Whether a late-recorded `keep` names this course, and still counts.
+pub spec fn is_kept_late(choices: [Text], standing: Standing, course: Text) -> Bool {
+  standing.late_acceptances.has(LateAcceptance { course, wants_to_stay: true })
+    and choices.has(course)
+    and not standing.declined.has(course)
+}
+
+// Whether a late-recorded `accept` names this course or a lower choice, and still counts.
+pub spec fn is_accepted_late(choices: [Text], standing: Standing, course: Text) -> Bool {
+  any acceptance in standing.late_acceptances {
+    not acceptance.wants_to_stay
+      and choices.has(acceptance.course)
+      and not standing.declined.has(acceptance.course)
+      and (course == acceptance.course or listed_above(choices, course, acceptance.course))
+  }
+}
+
 // Whether the applicant holds no place that they've given up. That's so before the first round, and
 // stays so. Only a record that was edited by hand could say otherwise.
 pub spec fn is_consistent(standing: Standing) -> Bool {
@@ -115,7 +156,23 @@ pub spec fn Turn.is_right(self) -> Bool {
     and @declines_are_remembered()
     and @lapses_are_remembered()
     and @timely_acceptance_keeps_the_turn()
+    and @late_acceptances_are_remembered()
+    and @late_acceptance_counts()
     and if is_consistent(@was) { is_consistent(@now) }
+}
+
+// The course that the round ends by giving the applicant, if they didn't hold it before.
+pub spec fn Turn.new_course(self) -> Text? {
+  course = try @now.quota()?.course
+  if @was.quota()?.course == course { none } else { course }
+}
+
+pub spec fn Turn.comes_kept(self) -> Bool {
+  @new_course() is some(course) and is_kept_late(@choices, @now, course)
+}
+
+pub spec fn Turn.comes_accepted(self) -> Bool {
+  @comes_kept() or (@new_course() is some(course) and is_accepted_late(@choices, @now, course))
 }
 
 // Rule 1. An accepted place is only given up for a higher choice, or by withdrawing. That includes
@@ -132,7 +189,10 @@ pub spec fn Turn.accepted_place_is_safe(self) -> Bool {
 // course only if it moved up from there.
 pub spec fn Turn.acceptance_is_real(self) -> Bool {
   latest = @now.offer else return true
-  if @now.has_accepted() and not is_accepted(@replies, @rank, @was) { return false }
+  if @now.has_accepted() and not (is_accepted(@replies, @rank, @was) or @comes_accepted()) {
+    return false
+  }
+
   offer = @was.offer else return latest.replaced.is_empty()
   if not still_stands(@replies, @rank, @was, @dates.today) { return latest.replaced.is_empty() }
   every course: Text {
@@ -143,7 +203,10 @@ pub spec fn Turn.acceptance_is_real(self) -> Bool {
 // Someone who has replied `keep` stays in that course unless they withdraw, and nobody else is held
 // back.
 pub spec fn Turn.kept_place_stays(self) -> Bool {
-  if not (is_kept(@was) or asks_to_stay(@replies, @rank, @was)) { return not is_kept(@now) }
+  if not (is_kept(@was) or asks_to_stay(@replies, @rank, @was)) {
+    return is_kept(@now) == @comes_kept()
+  }
+
   withdraws(@replies, @rank) or (is_kept(@now) and @now.quota()?.course == @was.quota()?.course)
 }
 
@@ -234,6 +297,38 @@ pub spec fn no_lapse_was_accepted(replies: [Reply], rank: Int, now: Standing) ->
       }
     }
   }
+}
+
+pub spec fn Turn.late_acceptances_are_remembered(self) -> Bool {
+  late_acceptances_follow(@replies, @rank, @was, @now)
+}
+
+// Each acceptance that came in time for a lapsed offer is remembered for good, and no other reply
+// is. So is each lapse that was undone, which a further reply may have come in time for.
+pub spec fn late_acceptances_follow(
+  replies: [Reply],
+  rank: Int,
+  was: Standing,
+  now: Standing,
+) -> Bool {
+  (every lapse: Lapse {
+    if has_ever_lapsed(was, lapse) { has_ever_lapsed(now, lapse) }
+  })
+    and (every lapse in now.reopened { has_ever_lapsed(was, lapse) })
+    and every acceptance: LateAcceptance {
+      is_new = accepts_late(replies, rank, was, acceptance)
+      if now.late_acceptances.has(acceptance) {
+        was.late_acceptances.has(acceptance) or is_new
+      } else {
+        not was.late_acceptances.has(acceptance)
+          and (not is_new or now.has_withdrawn or now.declined.has(acceptance.course))
+      }
+    }
+}
+
+// Rule 12. A new course that a late-recorded acceptance covers needs no reply.
+pub spec fn Turn.late_acceptance_counts(self) -> Bool {
+  (if @comes_accepted() { @now.has_accepted() }) and if @comes_kept() { is_kept(@now) }
 }
 
 // Rule 2. Standing offers never exceed the places.

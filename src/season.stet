@@ -5,7 +5,7 @@ import ./intake { Intake, Quota }
 import ./record { Record }
 import ./round { Dates, Reply }
 import ./rules { Turn, answers_to, holds_at_least, is_consistent, is_kept, is_overdue }
-import ./standing { Lapse, Standing }
+import ./standing { Lapse, LateAcceptance, Standing }
 import ./vacancies { places_in }
 
 // One run of the round command. The office may have changed anything in the intake since the last.
@@ -97,10 +97,14 @@ spec fn was_accepted_in_time(runs: [Run], id: Text, course: Text, lapse: Lapse) 
   }
 }
 
+spec fn is_due_before(standing: Standing, day: Date) -> Bool {
+  standing.offer is some(offer) and is_overdue(offer, day)
+}
+
 // Whether no deadline that's been set since a lapse is earlier than the one that was missed. The
 // command sees to that, by refusing dates that go backward.
 spec fn deadlines_follow(runs: [Run], was: Standing, lapse: Lapse) -> Bool {
-  not (was.offer is some(offer) and is_overdue(offer, lapse.reply_by))
+  not is_due_before(was, lapse.reply_by)
     and every run in runs { lapse.reply_by <= run.dates.reply_by }
 }
 
@@ -113,6 +117,22 @@ spec fn never_has_to_accept_again(runs: [Run], id: Text, was: Standing, now: Sta
         and was_accepted_in_time(runs, id, offer.quota.course, lapse) {
       now.has_accepted()
     }
+  }
+}
+
+// What the record has to carry from round to round, for that rule to hold.
+spec fn late_acceptances_last(runs: [Run], id: Text, was: Standing, now: Standing) -> Bool {
+  every lapse in was.lapsed {
+    rules.has_ever_lapsed(now, lapse)
+      and (if deadlines_follow(runs, was, lapse) { not is_due_before(now, lapse.reply_by) })
+      and every course: Text {
+        if was_accepted_in_time(runs, id, course, lapse) {
+          now.has_withdrawn
+            or now.declined.has(course)
+            or now.late_acceptances.has(LateAcceptance { course, wants_to_stay: false })
+            or now.late_acceptances.has(LateAcceptance { course, wants_to_stay: true })
+        }
+      }
   }
 }
 
@@ -158,6 +178,16 @@ pub fn play(edit record: Record, runs: [Run]) -> List<Run> {
       open_offer_is_safe(played, id, (old record).standing_of(id), record.standing_of(id))
     }
 
+    invariant every id: Text {
+      late_acceptances_last(played, id, (old record).standing_of(id), record.standing_of(id))
+        and never_has_to_accept_again(
+          played,
+          id,
+          (old record).standing_of(id),
+          record.standing_of(id),
+        )
+    }
+
     spec before = record
     _ = record.add_round(run.intake, run.replies, run.dates) catch _ { continue }
 
@@ -166,6 +196,23 @@ pub fn play(edit record: Record, runs: [Run]) -> List<Run> {
       open_offer_is_safe(played + [run], id, (old record).standing_of(id), record.standing_of(id))
     } by {
       one_more_run(played, run, id, (old record).standing_of(id), before, record)
+    }
+
+    prove every id: Text {
+      late_acceptances_last(
+        played + [run],
+        id,
+        (old record).standing_of(id),
+        record.standing_of(id),
+      )
+        and never_has_to_accept_again(
+          played + [run],
+          id,
+          (old record).standing_of(id),
+          record.standing_of(id),
+        )
+    } by {
+      late_acceptances_outlast_a_run(played, run, id, (old record).standing_of(id), before, record)
     }
 
     played.push(run)
@@ -202,5 +249,36 @@ proof fn one_more_run(
     }.is_right()
 
     prove every reply in run.replies { run.is_from(reply, id) == (reply.rank == rank) }
+  }
+}
+
+proof fn late_acceptances_outlast_a_run(
+  runs: [Run],
+  run: Run,
+  id: Text,
+  first: Standing,
+  before: Record,
+  after: Record,
+) {
+  require after.follows_from(before, run.intake, run.replies, run.dates)
+  require refusals_are_final(runs, id, first, before.standing_of(id))
+  require late_acceptances_last(runs, id, first, before.standing_of(id))
+  require never_has_to_accept_again(runs, id, first, before.standing_of(id))
+  claim late_acceptances_last(runs + [run], id, first, after.standing_of(id))
+  claim never_has_to_accept_again(runs + [run], id, first, after.standing_of(id))
+
+  if run.intake.applicants.find_where(applicant => applicant.id == id) is some(rank) {
+    turn = Turn {
+      choices: run.intake.applicants[rank].choices,
+      replies: run.replies,
+      rank,
+      dates: run.dates,
+      was: before.standing_of(id),
+      now: after.standing_of(id),
+    }
+
+    prove turn.is_right()
+    prove every reply in run.replies { run.is_from(reply, id) == (reply.rank == rank) }
+    prove if turn.new_course() is some(course) { turn.choices.has(course) }
   }
 }

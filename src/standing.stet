@@ -1,6 +1,6 @@
 // Where one applicant stands, and what their replies and their deadlines do to that.
 import time { Date }
-import ./intake { Quota }
+import ./intake { Applicant, Quota }
 
 pub type Status =
   | pending(reply_by: Date)
@@ -14,11 +14,17 @@ pub data Offer { quota: Quota, status: Status, replaced: List<Text> = [] }
 // An offer that wasn't answered. It's remembered in case a reply turns out to have come in time.
 pub data Lapse { course: Text, reply_by: Date, replaced: List<Text> = [] }
 
+// An `accept` or a `keep` of this course that came in time, but was recorded after the lapse.
+pub data LateAcceptance { course: Text, wants_to_stay: Bool }
+
+// `reopened` has the lapses that were undone, since a second reply may have come in time too.
 pub data Standing {
   offer: Offer? = none,
   declined: List<Text> = [],
   lapsed: List<Lapse> = [],
   has_withdrawn: Bool = false,
+  reopened: List<Lapse> = [],
+  late_acceptances: List<LateAcceptance> = [],
 }
 
 pub type Answer = accept(course: Text) | keep(course: Text) | decline(course: Text) | withdraw
@@ -79,6 +85,17 @@ pub fn Standing.answer(edit self, answer: Answer, received: Date) -> Outcome {
     }
   }
 
+  // An acceptance that came in time for a lapsed offer is remembered, even if it's not the first.
+  claim every lapse: Lapse {
+    if answer is :accept(course) | :keep(course)
+        and ((old @lapsed).has(lapse) or (old @reopened).has(lapse))
+        and lapse.is_undone_by(course, received) {
+      @has_withdrawn
+        or @declined.has(course)
+        or @late_acceptances.has(LateAcceptance { course, wants_to_stay: answer is :keep(_) })
+    }
+  }
+
   if @has_withdrawn { return :had_withdrawn }
   match answer {
     :accept(course) => @accept(course, received, wants_to_stay: false)
@@ -95,10 +112,14 @@ pub fn Standing.answer(edit self, answer: Answer, received: Date) -> Outcome {
 fn Standing.accept(edit self, course: Str, received: Date, wants_to_stay: Bool) -> Outcome {
   if @declined.has(course) { return :offer_closed }
 
-  // A lapsed place may be someone else's by now, so the most that we can give back is the turn.
+  // A lapsed place may be someone else's by now, so we give back the turn and remember the reply.
   // One acceptance can be about several offers, if its course moved up and was then offered again.
-  was_in_time = @lapsed.any(lapse => lapse.is_undone_by(course, received))
+  @reopened += @lapsed.filter(lapse => lapse.is_undone_by(course, received))
   @lapsed.retain(lapse => not lapse.is_undone_by(course, received))
+  was_in_time = @reopened.any(lapse => lapse.is_undone_by(course, received))
+  if was_in_time {
+    @late_acceptances.push_unique(LateAcceptance { course, wants_to_stay })
+  }
 
   if edit @offer is some(offer) and (offer.quota.course == course or offer.replaced.has(course)) {
     if offer.status is :pending(reply_by) and received > reply_by { return :too_late }
@@ -169,4 +190,27 @@ pub fn Standing.move_to(edit self, quota: Quota, reply_by: Date) {
   }
 
   offer.quota = quota
+}
+
+// The status in which a newly given course comes, if a late-recorded acceptance covers it.
+pub fn Standing.late_status_for(self, applicant: Applicant, course: Str) -> Status? {
+  counting = @late_acceptances.filter(
+    it => applicant.choices.has(it.course) and not @declined.has(it.course)
+  )
+  if counting.any(it => it.wants_to_stay and it.course == course) { return :kept }
+
+  preference = applicant.preference(course)
+  if counting.any(it => not it.wants_to_stay and preference <= applicant.preference(it.course)) {
+    return :accepted
+  }
+
+  none
+}
+
+// Call this just when a round has given the applicant a new course, since an offer that's already
+// open still has to be answered.
+pub fn Standing.honor_late_acceptances(edit self, applicant: Applicant) {
+  course = @offer?.quota.course else return
+  status = @late_status_for(applicant, course) else return
+  if edit @offer is some(offer) { offer.status = status }
 }

@@ -73,8 +73,22 @@ test "an acceptance that came in time, but was recorded late, reopens the course
   var standing = offered_law()
   standing.move_to(merit("MED"), september(8))
   _ = standing.lapse_if_overdue(september(9))
-  expect standing.answer(:accept(each("LAW", "MED")), september(8)) == :back_in_line
-  expect standing == Standing {}
+  course = each("LAW", "MED")
+  expect standing.answer(:accept(course), september(8)) == :back_in_line
+  expect standing == Standing {
+    reopened: [Lapse { course: "MED", reply_by: september(8), replaced: ["LAW"] }],
+    late_acceptances: [LateAcceptance { course, wants_to_stay: false }],
+  }
+}
+
+test "a second reply to a lapsed offer counts too, but only if it came in time" {
+  var standing = offered_law()
+  _ = standing.lapse_if_overdue(september(9))
+  _ = standing.answer(:accept("LAW"), september(5))
+  before = copy standing
+  expect standing.answer(:keep("LAW"), september(9)) == :offer_closed and standing == before
+  expect standing.answer(:keep("LAW"), september(8)) == :back_in_line
+  expect standing.late_acceptances.map(it => it.wants_to_stay) == [false, true]
 }
 
 test "an acceptance only reopens the lapses that it came in time for" {
