@@ -36,9 +36,9 @@ None.
 - An offer that hasn't been answered moves up too. Accepting the earlier offer then accepts the new
   one, and declining the earlier one leaves the new one open.
 - An acceptance that arrived in time, but is recorded after the offer has lapsed, puts the applicant
-  back in line for that course, or for the one that the offer had moved up to.
-  If the course that it names has been offered again meanwhile, it accepts that offer. Otherwise
-  it's listed to follow up, and any other offer that's already open still has to be answered.
+  back in line for that course, or for the one that the offer had moved up to. If the course that it
+  names has been offered again and that offer still stands, it accepts that offer. Otherwise it's
+  listed to follow up, and any other offer that's already open still has to be answered.
 - Whether a place comes already accepted or kept goes by the course that's held when the round ends,
   and by the student's choices in that round. A change of category isn't a new course.
 - A late-recorded acceptance stops counting if the course that it names is declined, and counts for

@@ -69,9 +69,9 @@ To undo the latest round before its letters go out, delete its folder and latest
 
 ## What's proved, and what's tested
 **Of each round,** for any record, applicants, places and replies (src/rules.stet):
-- A student who has accepted a place and doesn't withdraw keeps an accepted place, in that course or
-  one that they ranked higher. After a `keep` of an offer that stands, it's the course that they held
-  when the reply was read.
+- A student who holds an accepted place and doesn't withdraw keeps one, in that course or in
+  one that they ranked higher. After a `keep` of an offer that stands, it's the course that they
+  held when the reply was read.
 - An acceptance by the deadline of an offer that still stands counts, even if it names the course
   from before a move up, unless the student declined first or withdraws.
 - An acceptance that came in time for an offer that has lapsed is remembered, unless the student has
@@ -97,7 +97,7 @@ To undo the latest round before its letters go out, delete its folder and latest
   that outlast its replies and lapses.
 
 **Across any number of rounds,** whatever the office edits between them (src/season.stet):
-- A student who has accepted and never withdraws always holds an accepted place. It's never a lower
+- A student who holds an accepted place and never withdraws always holds one. It's never a lower
   choice, so long as their choices aren't edited, and once it's kept it's always the same course.
 - For a student who doesn't decline anything or withdraw, an open offer stands until its deadline,
   however often it moves up. Accepting by then secures it, if the reply is recorded before the first

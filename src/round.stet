@@ -71,6 +71,7 @@ pub fn play(
       == if rules.still_stands(replies, rank, was, dates.today) { was.quota() } else { none }
   }
 
+  // So filling the places fails just if they were cut too far.
   prove every quota: Quota {
     rules.is_cut_too_far(intake, old standings, replies, dates.today, quota)
       == (standings.count(it => it.holds(quota)) > vacancies.places_in(intake, quota))
