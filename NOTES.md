@@ -1,15 +1,23 @@
 # Notes
 
 ## Open questions about the spec
-None.
+- Does a loan that's no longer listed in `lend_to` come last among its own lender's loans, or last
+  of all the course's loans? We take it to be the first. So its holder isn't moved to a loan from a
+  later row, and the place only comes back to its lender when they leave it.
+- Should a borrower who turns out to be a member of the lender's category be reported as no longer
+  eligible? We do report them, since a loan isn't open to members. They keep the place, and wait for
+  one of the lender's own.
 
 ## Rules that must always hold
 1. I give up a place that I accepted only for a course that I ranked higher, or by withdrawing.
-2. A course never has more standing offers than places, in any category.
+2. A row of places.csv never has more standing offers than places, counting its own holders and its
+   borrowers together.
 3. A vacancy never goes to someone while I'm ranked better, am eligible in that category and still
    want it.
-4. I'm only offered a course that I chose and qualify for, in a category that I belong to.
-5. No round leaves a place empty while I'm eligible for it and want it.
+4. I'm only offered a course that I chose and qualify for, in a category that I belong to. A loan
+   such as `merit (from elds)` is a category of its own, for those in merit who aren't in elds.
+5. No round leaves a place empty while I'm eligible for it and want it, in its own category or in
+   one that its row lends to on that round's date.
 6. An offer that I haven't answered stands until its deadline has passed, unless I move up.
 7. A round happens whole or not at all: there's no letter without a record of its offer, and no
    offer without its letter.
@@ -23,11 +31,25 @@ None.
 12. If I accepted in time and didn't decline or withdraw, then once my reply has been read I never
     have to accept that course again.
 13. A reply that's recorded late never takes a place from anyone else.
+14. A reserved place is never lent, or lent again, while I'm eligible in its category and want it.
+    It's only lent as its row says, and to the first category in `lend_to` where someone wants it.
+15. Lending never takes away a standing offer, and nor does stopping it.
 
 ## Other rules
 - There's one ranking for all courses, by a score that the office works out. A tie never adds a
   place.
-- Unfilled reserved places stay empty until the office moves them to another category.
+- Unfilled reserved places stay empty unless their row lends them, or the office moves them to
+  another category.
+- Loans count as filled after all of a course's own rows: by the lender's row, then in `lend_to`
+  order, with any that the row no longer lists last. The cutoffs show several such loans in the
+  order of their own categories' rows.
+- A borrower isn't reported as no longer eligible for being outside the lender's category, or
+  because the row has stopped lending.
+- Nobody waits for a loan that its row wouldn't make on the latest round's date. `explain` only
+  mentions a loan that has a holder, and only to those who hold it or wait for it.
+- If a row has been cut below what it has lent, the cutoffs show it with 0 places until that's put
+  right.
+- Mistakes in `lend_to` and `lend_from` are reported once the rest of places.csv is right.
 - A move up from an accepted place needs no reply, and the new place counts as accepted.
 - Declining a course, or missing its deadline, closes only that course. The applicant stays in line
   for higher and lower choices alike, so a silent one may be offered each in turn.
@@ -59,16 +81,17 @@ None.
   accepts the new offer.
 - A reply stops the round if it names an unknown applicant, is dated after the round, or is about a
   course that hadn't been offered by its date. `withdraw` ignores the course column.
-- The holder of a reserved place moves to a category that's filled earlier when their turn comes,
-  even after `keep`, and gets no letter for it. Until then they count as waiting for that category.
+- The holder of a reserved or borrowed place moves to a category that's filled earlier when their
+  turn comes, even after `keep`, and gets no letter for it. Until then they count as waiting for
+  that category. So the holder of an ordinary place never takes a loan in the same course.
 - Each subject requirement is checked by itself, so one subject can count toward two of them.
 - Every subject that a requirement names has to be in subjects.csv, if there is one, even if it's
   only one of several alternatives. A subjects.csv with a heading and no rows allows no subject.
 - A score is 0 or more, with at most four decimals. Ids that break a tie are compared as text.
 - A holder who is no longer eligible after a correction keeps the place, and each round says so.
 - A round is refused if a holder has been removed from applicants.csv, if their course has been
-  removed from their choices, or if a category has fewer places than the offers that still stand
-  after the round's replies and lapses.
+  removed from their choices, or if a row has fewer places than the offers that still stand after
+  the round's replies and lapses, including those that it has lent.
 - A round can't be dated before the latest one, and only a dry run can be dated after today.
 - A round in which nothing happens isn't saved.
 - A round stays saved if its summary then can't be printed, although the exit code is 3.
