@@ -8,6 +8,8 @@ pub fn merit(course: Str) -> Quota { Quota { course, category: "merit" } }
 
 pub fn catchment(course: Str) -> Quota { Quota { course, category: "catchment" } }
 
+pub fn elds(course: Str) -> Quota { Quota { course, category: "elds" } }
+
 // The choices are separated by spaces.
 pub fn applicant(id: Str, score: Score, choices: Str) -> Applicant {
   Applicant { id, name: "Student {id}", score, choices: choices.words().map(word => copy word) }

@@ -1,5 +1,6 @@
 // What the admissions office supplies: the courses, their places and the applicants. This module
 // says who is eligible for what, and who ranks above whom.
+import time { Date }
 
 pub type Score = Decimal(4)
 
@@ -13,6 +14,9 @@ pub data Course { name: Text, minimum_score: Score? = none, requirements: List<R
 
 // The share of one course's places that's set aside for one category.
 pub data Quota { course: Text, category: Text }
+
+// The categories that a row lends its unwanted places to, in order, and the day that it starts to.
+pub data Lending { to: List<Text>, from: Date? = none }
 
 pub data Applicant {
   id: Text,
@@ -56,10 +60,18 @@ pub spec fn ids_differ(applicants: [Applicant]) -> Bool {
   applicants.all_distinct(applicant => applicant.id)
 }
 
+// Whether the course has a row for each category that's lent to.
+pub spec fn lends_to_rows(lending: Map<Quota, Lending>, places: Map<Quota, Size>) -> Bool {
+  every row, terms in lending {
+    every category in terms.to { places.has(Quota { course: row.course, category }) }
+  }
+}
+
 pub type Intake {
-  pub readonly courses: Map<Text, Course>,   // by code
-  pub readonly places: Map<Quota, Size>,     // a course's categories are filled in this order
-  pub readonly applicants: List<Applicant>,  // best first, so an index here is called a rank
+  pub readonly courses: Map<Text, Course>,    // by code
+  pub readonly places: Map<Quota, Size>,      // a course's categories are filled in this order
+  pub readonly applicants: List<Applicant>,   // best first, so an index here is called a rank
+  pub readonly lending: Map<Quota, Lending>,  // by row, for the rows that lend
 }
   claim every worse in 0..@applicants.size {
     every better in 0..worse { not @applicants[worse].outranks(@applicants[better]) }
@@ -79,18 +91,21 @@ pub type Intake {
   }
   // The record goes by id, so two applicants who shared one would share an offer.
   claim ids_differ(@applicants)
+  claim lends_to_rows(@lending, @places)
 
 pub fn Intake.new(
   take courses: Map<Text, Course>,
   take places: Map<Quota, Size>,
   take applicants: List<Applicant>,
+  take lending: Map<Quota, Lending> = Map(),
 ) -> Intake {
-  proved require ids_differ(applicants)
+  proved require ids_differ(applicants), lends_to_rows(lending, places)
   claim is_permutation(result.applicants, old applicants)
   claim identical(result.courses, old courses) and identical(result.places, old places)
+  claim identical(result.lending, old lending)
 
   applicants.sort_with((a, b) => a.outranks(b))
-  Intake { courses, places, applicants }
+  Intake { courses, places, applicants, lending }
 }
 
 pub fn Intake.is_eligible(self, applicant: Applicant, quota: Quota) -> Bool {

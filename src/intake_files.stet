@@ -1,7 +1,8 @@
 // Reads courses.csv, places.csv, applicants.csv and subjects.csv. Ids and course codes are kept in
 // upper case, and categories and subjects in lower case, so it doesn't matter how they were typed.
 import unicode
-import ./intake { Applicant, Course, Intake, Quota, Requirement, Score, ids_differ, open_category }
+import ./intake { Applicant, Course, Intake, Lending, Quota, Requirement, Score }
+import ./intake { ids_differ, lends_to_rows, open_category }
 import ./sheet { BadRow, Row }
 
 // It stops at the first file that has mistakes, since they'd show up again in the next.
@@ -20,8 +21,9 @@ pub fn read_intake(
 
   courses = read_courses(courses_csv, known_subjects)
   places = read_places(places_csv, courses)
+  lending = read_lending(places_csv, courses, places)
   applicants = read_applicants(applicants_csv, courses, places, known_subjects)
-  Intake(courses, places, applicants)
+  Intake(courses, places, applicants, lending)
 }
 
 pub fn read_subjects(text: Str) -> Set<Text> {
@@ -105,13 +107,17 @@ fn course_code(cell: Str, courses: Map<Text, Course>) -> Text {
   code
 }
 
+fn read_quota(row: Row, courses: Map<Text, Course>) -> Quota {
+  course = course_code(row.text("course"), courses)
+  Quota { course, category: unicode.name_key(row.text("category")) }
+}
+
 fn read_places(text: Str, courses: Map<Text, Course>) -> Map<Quota, Size> {
   var places = Map<Quota, Size>()
   sheet.each_row("places.csv", text, ["course", "category", "places"], row => {
-    course = course_code(row.text("course"), courses)
-    quota = Quota { course, category: unicode.name_key(row.text("category")) }
+    quota = read_quota(row, courses)
     if places.has(quota) {
-      fail BadRow { message: "{course} {quota.category} is listed twice" }
+      fail BadRow { message: "{quota.course} {quota.category} is listed twice" }
     }
 
     cell = row.text("places")
@@ -125,6 +131,56 @@ fn read_places(text: Str, courses: Map<Text, Course>) -> Map<Quota, Size> {
   }
 
   places
+}
+
+// This is a second pass over places.csv, since a row may lend to one that's further down.
+fn read_lending(
+  text: Str,
+  courses: Map<Text, Course>,
+  places: Map<Quota, Size>,
+) -> Map<Quota, Lending> {
+  claim if succeeds { lends_to_rows(result, places) }
+
+  var lending = Map<Quota, Lending>()
+  sheet.each_row("places.csv", text, ["course", "category"], row => {
+    invariant lends_to_rows(lending, places)
+
+    lender = read_quota(row, courses)
+    to = read_lend_to(row, lender, places)
+    has_date = row.has("lend_from") and row.optional("lend_from") is not none
+    if not to.is_empty() {
+      lending[lender] = Lending { to, from: if has_date { row.date("lend_from") } else { none } }
+    } else if has_date {
+      fail BadRow { message: "lend_from is given without lend_to" }
+    }
+  })
+
+  lending
+}
+
+fn read_lend_to(row: Row, lender: Quota, places: Map<Quota, Size>) -> List<Text> {
+  if not row.has("lend_to") { return [] }
+
+  var to = List<Text>()
+  for item in row.items("lend_to") {
+    if lender.category == open_category {
+      fail BadRow { message: "a merit row can't have lend_to, since its places aren't reserved" }
+    }
+
+    category = unicode.name_key(item)
+    if category == lender.category {
+      fail BadRow { message: "lend_to lists {category}, which is the row's own category" }
+    }
+
+    if to.has(category) { fail BadRow { message: "lend_to lists {category} twice" } }
+    if not places.has(Quota { course: lender.course, category }) {
+      fail BadRow { message: "lend_to lists {category}, which {lender.course} has no row for" }
+    }
+
+    to.push(category)
+  }
+
+  to
 }
 
 fn read_applicants(

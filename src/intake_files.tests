@@ -1,4 +1,4 @@
-import ./helpers { catchment, merit }
+import ./helpers { catchment, elds, merit, september }
 import ./sheet { Mistakes }
 
 const courses_header = "code,name,minimum_score,subjects\n"
@@ -93,6 +93,59 @@ test "mistakes in the courses and their places" {
       "places.csv line 5: places is \"1.5\", not a whole number from 0 up",
       "places.csv line 6: MED isn't in courses.csv",
     ]
+}
+
+const lending_header = "course,category,places,lend_to,lend_from\n"
+
+fn lending_in(places_csv: Str) -> Map<Quota, Lending> {
+  read_intake("{courses_header}{law}ECO,Economics,,\n", places_csv, applicants_header).lending
+}
+
+test "a row may lend to rows above and below it, from a date or from the start" {
+  rows = """
+    LAW,merit,1,,
+    law,ELDS,2," Catchment, MERIT;",2026-09-09
+    ECO,merit,1,,
+    LAW,catchment,1,elds,
+    """
+  expect lending_in(lending_header + rows) == Map.of_pairs([
+    (elds("LAW"), Lending { to: ["catchment", "merit"], from: september(9) }),
+    (catchment("LAW"), Lending { to: ["elds"] }),
+  ])
+}
+
+test "either column on lending may be left out" {
+  expect lending_in("{places_header}{law_places}ECO,merit,1\n").is_empty()
+  rows = "LAW,merit,1,\nECO,merit,1,\nLAW,elds,1,"
+  expect lending_in("course,category,places, Lend_To\n{rows}merit")
+    == Map.of_pairs([(elds("LAW"), Lending { to: ["merit"] })])
+  expect lending_in("course,category,places,lend_from\n{rows}").is_empty()
+  expect lending_in("course,category,places,lend_from\n{rows}2026-09-09") fails Mistakes {
+    messages: ["places.csv line 4: lend_from is given without lend_to"],
+  }
+}
+
+test "every mistake in lending is reported, with its line" {
+  rows = """
+    LAW,merit,1,elds,
+    LAW,elds,1,merit; ELDS,
+    LAW,catchment,1,merit; elds; Merit,
+    LAW,staff,1,catchmnt,
+    ECO,elds,1,catchment,
+    ECO,staff,1,elds,2026-02-30
+    ECO,sport,1,;,2026-09-09
+    """
+  expect lending_in(lending_header + rows) fails Mistakes {
+    messages: [
+      "places.csv line 2: a merit row can't have lend_to, since its places aren't reserved",
+      "places.csv line 3: lend_to lists elds, which is the row's own category",
+      "places.csv line 4: lend_to lists merit twice",
+      "places.csv line 5: lend_to lists catchmnt, which LAW has no row for",
+      "places.csv line 6: lend_to lists catchment, which ECO has no row for",
+      "places.csv line 7: lend_from is \"2026-02-30\", not a date such as 2026-09-21",
+      "places.csv line 8: lend_from is given without lend_to",
+    ],
+  }
 }
 
 fn mistakes_against(subjects_csv: Str, courses: Str = law, applicants: Str = "") -> List<Text> {

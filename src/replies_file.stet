@@ -18,7 +18,7 @@ pub fn read_new_replies(text: Str, intake: Intake, record: Record, today: Date) 
   sheet.each_row("replies.csv", text, ["id", "date", "reply", "course"], row => {
     id = row.text("id").upper_ascii()
     answer = read_answer(row)
-    received = read_date(row)
+    received = row.date("date")
     if seen.has((id, answer, received)) { return }
 
     rank = ranks.get(id) else fail BadRow { message: "{id} isn't in applicants.csv" }
@@ -47,11 +47,6 @@ fn read_answer(row: Row) -> Answer {
     "withdraw" => :withdraw
     other => fail BadRow { message: "reply is \"{other}\", not accept, keep, decline or withdraw" }
   }
-}
-
-fn read_date(row: Row) -> Date {
-  cell = row.text("date")
-  Date.parse(cell) else fail BadRow { message: "date is \"{cell}\", not a date such as 2026-09-21" }
 }
 
 fn replies_dealt_with(record: Record) -> Set<(Text, Answer, Date)> {

@@ -1,5 +1,6 @@
 // Reads the rows of a CSV file that the office keeps, and collects every mistake in it.
 import csv
+import time { Date }
 import unicode
 
 // Something that the office has to put right. Each message says where it is.
@@ -33,6 +34,9 @@ pub fn each_row(file: Str, text: Str, columns: [Str], read: fn(Row) fails BadRow
   if not messages.is_empty() { fail Mistakes { messages } }
 }
 
+// A column that isn't among those given to each_row has to be looked for before it's read.
+pub fn Row.has(self, column: Str) -> Bool { @reader.names.has(column) }
+
 // Cells end up in letters and on terminals, so control characters are refused.
 pub fn Row.optional(self, column: Str) -> Str? {
   cell = unicode.trim(@reader.get(column) else panic("each_row checked the columns"))
@@ -45,6 +49,12 @@ pub fn Row.optional(self, column: Str) -> Str? {
 
 pub fn Row.text(self, column: Str) -> Str {
   @optional(column) else fail BadRow { message: "{column} is empty" }
+}
+
+pub fn Row.date(self, column: Str) -> Date {
+  cell = @text(column)
+  Date.parse(cell)
+    else fail BadRow { message: "{column} is \"{cell}\", not a date such as 2026-09-21" }
 }
 
 // The items of a cell that's a list, separated by semicolons or commas.
