@@ -38,9 +38,8 @@ fn reasons_for(
 ) -> List<Text> {
   applicant = intake.applicants[rank]
   if standing.offer is some(offer) and offer.quota.course == code {
-    return [
-      "You hold a place in the {offer.quota.category} category: {wording.status(offer.status)}.",
-    ]
+    category = wording.category(offer.quota)
+    return ["You hold a place in the {category} category: {wording.status(offer.status)}."]
   }
 
   unmet = unmet_requirements(applicant, intake.courses[code])

@@ -10,6 +10,8 @@ pub fn catchment(course: Str) -> Quota { Quota { course, category: "catchment" }
 
 pub fn elds(course: Str) -> Quota { Quota { course, category: "elds" } }
 
+pub fn from_elds(quota: Quota) -> Quota { Quota { ..quota, lent_by: "elds" } }
+
 // The choices are separated by spaces.
 pub fn applicant(id: Str, score: Score, choices: Str) -> Applicant {
   Applicant { id, name: "Student {id}", score, choices: choices.words().map(word => copy word) }
@@ -17,6 +19,10 @@ pub fn applicant(id: Str, score: Score, choices: Str) -> Applicant {
 
 pub fn local(id: Str, score: Score, choices: Str) -> Applicant {
   Applicant { ..applicant(id, score, choices), categories: ["catchment"] }
+}
+
+pub fn in_elds(id: Str, score: Score, choices: Str) -> Applicant {
+  Applicant { ..applicant(id, score, choices), categories: ["elds"] }
 }
 
 // An intake whose courses have no requirements.

@@ -12,8 +12,19 @@ pub data Requirement { count: Size, subjects: List<Text> }
 
 pub data Course { name: Text, minimum_score: Score? = none, requirements: List<Requirement> = [] }
 
-// The share of one course's places that's set aside for one category.
-pub data Quota { course: Text, category: Text }
+// The share of one course's places that's set aside for one category. That's a row of places.csv,
+// or else a loan, which is the places that the row of the category `lent_by` has lent to this one.
+pub data Quota { course: Text, category: Text, lent_by: Text? = none }
+
+pub fn Quota.is_loan(self) -> Bool { @lent_by is not none }
+
+// The row of places.csv that this quota's places count against.
+pub fn Quota.row(self) -> Quota {
+  Quota { course: @course, category: @lent_by else @category, lent_by: none }
+}
+
+// The row of this quota's own category, which for a loan is the one that borrows.
+pub fn Quota.ordinary(self) -> Quota { Quota { ..self, lent_by: none } }
 
 // The categories that a row lends its unwanted places to, in order, and the day that it starts to.
 pub data Lending { to: List<Text>, from: Date? = none }
@@ -43,6 +54,11 @@ pub fn Applicant.belongs_to(self, category: Str) -> Bool {
   category == open_category or @categories.has(category)
 }
 
+// A loan isn't open to the lender's own members, who have the first call on its places.
+pub fn Applicant.is_considered_under(self, quota: Quota) -> Bool {
+  @belongs_to(quota.category) and not (quota.lent_by is some(lender) and @belongs_to(lender))
+}
+
 pub fn Applicant.meets(self, requirement: Requirement) -> Bool {
   requirement.subjects.count(subject => @subjects.has(subject)) >= requirement.count
 }
@@ -60,10 +76,14 @@ pub spec fn ids_differ(applicants: [Applicant]) -> Bool {
   applicants.all_distinct(applicant => applicant.id)
 }
 
+pub spec fn has_only_rows(places: Map<Quota, Size>) -> Bool {
+  every quota, _ in places { not quota.is_loan() }
+}
+
 // Whether the course has a row for each category that's lent to.
 pub spec fn lends_to_rows(lending: Map<Quota, Lending>, places: Map<Quota, Size>) -> Bool {
   every row, terms in lending {
-    every category in terms.to { places.has(Quota { course: row.course, category }) }
+    every category in terms.to { places.has(Quota { ..row, category }) }
   }
 }
 
@@ -91,7 +111,7 @@ pub type Intake {
   }
   // The record goes by id, so two applicants who shared one would share an offer.
   claim ids_differ(@applicants)
-  claim lends_to_rows(@lending, @places)
+  claim has_only_rows(@places) and lends_to_rows(@lending, @places)
 
 pub fn Intake.new(
   take courses: Map<Text, Course>,
@@ -99,7 +119,7 @@ pub fn Intake.new(
   take applicants: List<Applicant>,
   take lending: Map<Quota, Lending> = Map(),
 ) -> Intake {
-  proved require ids_differ(applicants), lends_to_rows(lending, places)
+  proved require ids_differ(applicants), has_only_rows(places), lends_to_rows(lending, places)
   claim is_permutation(result.applicants, old applicants)
   claim identical(result.courses, old courses) and identical(result.places, old places)
   claim identical(result.lending, old lending)
@@ -110,8 +130,10 @@ pub fn Intake.new(
 
 pub fn Intake.is_eligible(self, applicant: Applicant, quota: Quota) -> Bool {
   claim result
-    == (@places.has(quota)
+    == (@places.has(quota.row())
       and (quota.category == "merit" or applicant.categories.has(quota.category))
+      and not (quota.lent_by is some(lender)
+        and (lender == "merit" or applicant.categories.has(lender)))
       and @courses.get(quota.course) is some(asked)
       and not (asked.minimum_score is some(minimum) and applicant.score < minimum)
       and every needed in asked.requirements {
@@ -119,10 +141,22 @@ pub fn Intake.is_eligible(self, applicant: Applicant, quota: Quota) -> Bool {
       })
 
   course = @courses.get(quota.course) else return false
-  @places.has(quota) and applicant.belongs_to(quota.category) and applicant.qualifies_for(course)
+  applicant.is_considered_under(quota)
+    and @places.has(quota.row())
+    and applicant.qualifies_for(course)
 }
 
-fn Intake.filling_order(self, quota: Quota) -> Int { @places.position(quota) else @places.size }
+// Loans come after all the rows: by the lender's row, and then as that row lists them, with any
+// that it no longer lists last.
+pub fn Intake.filling_order(self, quota: Quota) -> (Bool, Int, Int) {
+  if not quota.is_loan() { return (false, @row_number(quota), 0) }
+  row = quota.row()
+  terms = @lending.get(row) else return (true, @row_number(row), 0)
+  (true, @row_number(row), terms.to.find(quota.category) else terms.to.size)
+}
+
+// From 0. A row that has been removed comes after them all.
+pub fn Intake.row_number(self, row: Quota) -> Int { @places.position(row) else @places.size }
 
 // Whether going from one quota to another is a move up. Within a course, a move to a category
 // that's filled earlier counts, since it frees a reserved place for someone who needs it.

@@ -47,3 +47,34 @@ test "a move up is to a higher choice, or to a category that's filled earlier" {
   expect not intake.is_move_up(ada, law("merit"), law("catchment"))
   expect not intake.is_move_up(ada, law("merit"), law("merit"))
 }
+
+fn loan(category: Str, lender: Str) -> Quota { Quota { ..law(category), lent_by: lender } }
+
+test "a loan is for those who are eligible under its category, and aren't in the lender's" {
+  intake = with_law(Course { name: "Law", minimum_score: 60 })
+  local = Applicant { ..scoring("A", 60), categories: ["catchment"] }
+  expect intake.is_eligible(local, each(loan("merit", "elds"), loan("catchment", "elds")))
+  expect not intake.is_eligible(local, each(loan("merit", "catchment"), loan("elds", "catchment")))
+  expect not intake.is_eligible(scoring("A", 60), loan("catchment", "elds"))
+  expect not intake.is_eligible(scoring("A", 59), loan("merit", "elds"))
+}
+
+test "loans are filled after the rows: by the lender's row, then as listed, and then the rest" {
+  rows = with_law(Course { name: "Law" })
+  lending = Map.of_pairs([
+    (law("elds"), Lending { to: ["catchment", "merit"] }),
+    (law("catchment"), Lending { to: ["elds"] }),
+  ])
+  intake = Intake(rows.courses, rows.places, [], lending)
+  in_order = rows.places.keys() + [
+    loan("elds", "catchment"),
+    loan("merit", "catchment"),
+    loan("catchment", "elds"),
+    loan("merit", "elds"),
+  ]
+  for from, held in in_order {
+    for to, wanted in in_order {
+      expect intake.is_move_up(scoring("A", 60), held, wanted) == (to < from)
+    }
+  }
+}

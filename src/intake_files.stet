@@ -2,7 +2,7 @@
 // upper case, and categories and subjects in lower case, so it doesn't matter how they were typed.
 import unicode
 import ./intake { Applicant, Course, Intake, Lending, Quota, Requirement, Score }
-import ./intake { ids_differ, lends_to_rows, open_category }
+import ./intake { has_only_rows, ids_differ, lends_to_rows, open_category }
 import ./sheet { BadRow, Row }
 
 // It stops at the first file that has mistakes, since they'd show up again in the next.
@@ -113,6 +113,8 @@ fn read_quota(row: Row, courses: Map<Text, Course>) -> Quota {
 }
 
 fn read_places(text: Str, courses: Map<Text, Course>) -> Map<Quota, Size> {
+  claim if succeeds { has_only_rows(result) }
+
   var places = Map<Quota, Size>()
   sheet.each_row("places.csv", text, ["course", "category", "places"], row => {
     quota = read_quota(row, courses)
@@ -173,7 +175,7 @@ fn read_lend_to(row: Row, lender: Quota, places: Map<Quota, Size>) -> List<Text>
     }
 
     if to.has(category) { fail BadRow { message: "lend_to lists {category} twice" } }
-    if not places.has(Quota { course: lender.course, category }) {
+    if not places.has(Quota { ..lender, category }) {
       fail BadRow { message: "lend_to lists {category}, which {lender.course} has no row for" }
     }
 

@@ -48,7 +48,7 @@ fn write(
     "Dear {applicant.name},\n",
     paragraph("OFFER OF ADMISSION: {course}"),
     paragraph(
-      "We are pleased to offer you a place in {course}, in the {offer.quota.category} category."
+      "We are pleased to offer you a place in {course}, in the {wording.category(offer.quota)} category."
     ),
   ]
 

@@ -29,9 +29,9 @@ pub spec fn Record.by_rank(self, intake: Intake) -> [Standing] {
   intake.applicants.map(applicant => @standing_of(applicant.id))
 }
 
-// Counts the whole record, whoever is on the office's list now.
-pub spec fn Record.offers_in(self, quota: Quota) -> Int {
-  @standings.keys().count(id => @standing_of(id).holds(quota))
+// Counts a row's own holders and its borrowers, whoever is on the office's list now.
+pub spec fn Record.offers_in(self, row: Quota) -> Int {
+  @standings.keys().count(id => @standing_of(id).counts_against(row))
 }
 
 pub spec fn is_listed(intake: Intake, id: Text) -> Bool {
@@ -71,7 +71,7 @@ pub spec fn Record.follows_from(
 
   is_right_for_each
     and remembers_the_rest
-    and (every quota: Quota { @offers_in(quota) <= places_in(intake, quota) })
+    and (every row: Quota { @offers_in(row) <= places_in(intake, row) })
     and rules.nobody_is_passed_over(intake, was.by_rank(intake), @by_rank(intake))
     and rules.new_holders_are_eligible(intake, was.by_rank(intake), @by_rank(intake))
     and rules.wanted_places_are_full(intake, @by_rank(intake))
@@ -127,8 +127,8 @@ pub fn Record.add_round(edit self, intake: Intake, replies: [Reply], dates: Date
   claim fails
     == ((old @rounds).last() is some(latest) and dates.today < latest.date
       or not (old self).holders_are_listed(intake)
-      or any quota: Quota {
-        rules.is_cut_too_far(intake, (old self).by_rank(intake), replies, dates.today, quota)
+      or any row: Quota {
+        rules.is_cut_too_far(intake, (old self).by_rank(intake), replies, dates.today, row)
       })
 
   if @rounds.last() is some(latest) and dates.today < latest.date {
@@ -137,8 +137,8 @@ pub fn Record.add_round(edit self, intake: Intake, replies: [Reply], dates: Date
 
   var standings = @ranked_standings(intake)
   events = round.play(intake, edit standings, replies, dates) catch e {
-    held = standings.count(standing => standing.holds(e.quota)).with_noun("place", "places")
-    name = "{e.quota.course} {e.quota.category}"
+    held = standings.count(standing => standing.counts_against(e.row)).with_noun("place", "places")
+    name = "{e.row.course} {e.row.category}"
     fail sheet.mistake("places.csv has to give {name} at least {held}, for its standing offers")
   }
 
@@ -165,11 +165,11 @@ proof fn no_offer_is_missed(record: Record, intake: Intake) {
     is_listed(intake, id) or record.standing_of(id).offer is none
   }
 
-  claim every quota: Quota {
-    record.offers_in(quota) <= record.by_rank(intake).count(it => it.holds(quota))
+  claim every row: Quota {
+    record.offers_in(row) <= record.by_rank(intake).count(it => it.counts_against(row))
   } by {
-    holders = record.standings.keys().filter(id => record.standing_of(id).holds(quota))
+    holders = record.standings.keys().filter(id => record.standing_of(id).counts_against(row))
     ids = intake.applicants.map(applicant => applicant.id)
-    pigeonhole(holders, id => id, ids.filter(id => record.standing_of(id).holds(quota)))
+    pigeonhole(holders, id => id, ids.filter(id => record.standing_of(id).counts_against(row)))
   }
 }

@@ -1,6 +1,6 @@
-import ./helpers { applicant, catchment, intake_of, merit, september }
+import ./helpers { applicant, catchment, elds, from_elds, intake_of, merit, september }
 import ./intake { Applicant }
-import ./standing { Answer }
+import ./standing { Answer, Offer }
 
 fn on(day: Int) -> Dates {
   Dates { today: september(day), reply_by: september(day + 7) }
@@ -78,6 +78,22 @@ test "an edit that would take an offer away is refused" {
   places = each((merit("LAW"), Size(0)), (catchment("LAW"), Size(5)))
   expect refusal(intake_of([places], [applicant("ADA", 80, "LAW")]))
     == "places.csv has to give LAW merit at least 1 place, for its standing offers"
+}
+
+test "a row can't be cut below its own holders and its borrowers together, or removed" {
+  holding = [("ADA", elds("LAW")), ("BOLA", from_elds(merit("LAW")))]
+  var record = Record {
+    standings: Map.of(
+      holding,
+      ((id, quota)) => (copy id, Standing { offer: Offer { quota, status: :accepted } }),
+    ),
+  }
+
+  row = each(elds("LAW"), catchment("LAW"))
+  cut = intake_of([(merit("LAW"), 0), (row, 1)], ada_and_bola().applicants)
+  expect record.add_round(cut, [], on(3)) fails Mistakes {
+    messages: ["places.csv has to give LAW elds at least 2 places, for its standing offers"],
+  }
 }
 
 test "rounds can't go back in time" {

@@ -80,7 +80,7 @@ pub fn offers_csv(intake: Intake, standings: [Standing]) -> Text {
       applicant.name,
       wording.score(applicant.score),
       offer.quota.course,
-      offer.quota.category,
+      wording.category(offer.quota),
       match offer.status {
         :pending(_) => "pending"
         :accepted => "accepted"
@@ -100,7 +100,7 @@ fn cutoff_rows(intake: Intake, standings: [Standing]) -> List<List<Text>> {
   for quota, tally in cutoffs.tallies(intake, standings) {
     rows.push([
       quota.course,
-      quota.category,
+      wording.category(quota),
       tally.cutoff(intake).map(score => wording.score(score)) else "none",
       "{tally.places}",
       "{tally.holders.size}",

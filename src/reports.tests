@@ -1,4 +1,4 @@
-import ./helpers { applicant, catchment, intake_of, merit, september }
+import ./helpers { applicant, catchment, elds, from_elds, in_elds, intake_of, merit, september }
 import ./intake { Applicant, Course, Requirement }
 import ./standing { Offer }
 
@@ -57,4 +57,14 @@ test "what may be a misspelling is pointed out, and so is a holder who is no lon
     "Check: no applicant is in the category catchment.",
     "Check: A keeps a place in LAW, but is no longer eligible for it.",
   ]
+}
+
+test "a borrower is listed under the loan, and is only doubted if the loan isn't open to them" {
+  intake = intake_of([(elds("LAW"), 2)], [applicant("A", 80, "LAW"), in_elds("B", 70, "LAW")])
+  borrower = Standing { offer: Offer { quota: from_elds(merit("LAW")), status: :accepted } }
+  expect offers_csv(intake, [borrower, Standing {}]).lines()[1]
+    == "A,Student A,80,LAW,merit (from elds),accepted,"
+  expect doubts(intake, [borrower, Standing {}]) == ""
+  expect doubts(intake, [borrower, borrower])
+    == "Check: B keeps a place in LAW, but is no longer eligible for it.\n"
 }

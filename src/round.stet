@@ -52,12 +52,12 @@ pub fn play(
   // Nothing changes without an event, so a round that has none needn't be saved.
   claim if succeeds and result.is_empty() { standings == old standings }
 
-  // It fails just when it would otherwise have to take an offer away, and names such a quota.
-  claim if fails Overfull { quota } {
-    rules.is_cut_too_far(intake, old standings, replies, dates.today, quota)
+  // It fails just when it would otherwise have to take an offer away, and names such a row.
+  claim if fails Overfull { row } {
+    rules.is_cut_too_far(intake, old standings, replies, dates.today, row)
   } else {
-    every quota: Quota {
-      not rules.is_cut_too_far(intake, old standings, replies, dates.today, quota)
+    every row: Quota {
+      not rules.is_cut_too_far(intake, old standings, replies, dates.today, row)
     }
   }
 
@@ -72,9 +72,9 @@ pub fn play(
   }
 
   // So filling the places fails just if they were cut too far.
-  prove every quota: Quota {
-    rules.is_cut_too_far(intake, old standings, replies, dates.today, quota)
-      == (standings.count(it => it.holds(quota)) > vacancies.places_in(intake, quota))
+  prove every row: Quota {
+    rules.is_cut_too_far(intake, old standings, replies, dates.today, row)
+      == (standings.count(it => it.counts_against(row)) > vacancies.places_in(intake, row))
   }
 
   places = vacancies.fill(intake, standings)

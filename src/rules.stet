@@ -331,9 +331,11 @@ pub spec fn Turn.late_acceptance_counts(self) -> Bool {
   (if @comes_accepted() { @now.has_accepted() }) and if @comes_kept() { is_kept(@now) }
 }
 
-// Rule 2. Standing offers never exceed the places.
+// Rule 2. A row's own holders and its borrowers together never exceed its places.
 pub spec fn is_within_places(intake: Intake, now: [Standing]) -> Bool {
-  every quota: Quota { now.count(it => it.holds(quota)) <= places_in(intake, quota) }
+  every row: Quota {
+    now.count(it => it.counts_against(row)) <= places_in(intake, row)
+  }
 }
 
 // Whether an offer outlasts the round's replies and its own deadline.
@@ -345,17 +347,17 @@ pub spec fn still_stands(replies: [Reply], rank: Int, was: Standing, today: Date
     or not (declines(replies, rank, offer.quota.course) or is_overdue(offer, today))
 }
 
-// Whether the office has cut a quota's places below the offers that still stand.
+// Whether the office has cut a row's places below the offers that still stand.
 pub spec fn is_cut_too_far(
   intake: Intake,
   was: [Standing],
   replies: [Reply],
   today: Date,
-  quota: Quota,
+  row: Quota,
 ) -> Bool {
   offers = range_list(0, was.size)
-    .count(rank => was[rank].holds(quota) and still_stands(replies, rank, was[rank], today))
-  offers > places_in(intake, quota)
+    .count(rank => was[rank].counts_against(row) and still_stands(replies, rank, was[rank], today))
+  offers > places_in(intake, row)
 }
 
 // Rule 3. Nobody is given a place that someone ranked above them still wants.
@@ -391,8 +393,8 @@ pub spec fn wanted_places_are_full(intake: Intake, now: [Standing]) -> Bool {
 
   every quota: Quota {
     every rank, standing in now {
-      if wants(intake, intake.applicants[rank], standing, quota) {
-        now.count(it => it.holds(quota)) == places_in(intake, quota)
+      if not quota.is_loan() and wants(intake, intake.applicants[rank], standing, quota) {
+        now.count(it => it.counts_against(quota)) == places_in(intake, quota)
       }
     }
   }

@@ -159,7 +159,7 @@ pub fn play(edit record: Record, runs: [Run]) -> List<Run> {
 
   // Rule 2. The standing offers never exceed the places that the latest round was given.
   claim if result.last() is some(latest) {
-    every quota: Quota { record.offers_in(quota) <= places_in(latest.intake, quota) }
+    every row: Quota { record.offers_in(row) <= places_in(latest.intake, row) }
   } else {
     identical(record, old record)
   }

@@ -43,6 +43,11 @@ pub fn Standing.quota(self) -> Quota? { @offer?.quota }
 
 pub fn Standing.holds(self, quota: Quota) -> Bool { @offer is some(offer) and offer.quota == quota }
 
+// Whether the applicant has one of this row's places, as its own holder or as a borrower.
+pub fn Standing.counts_against(self, row: Quota) -> Bool {
+  @offer is some(offer) and offer.quota.row() == row
+}
+
 pub fn Standing.has_accepted(self) -> Bool {
   @offer is some(offer) and offer.status is :accepted | :kept
 }

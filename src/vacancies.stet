@@ -53,8 +53,8 @@ pub fn wants(intake: Intake, applicant: Applicant, standing: Standing, quota: Qu
     and would_move(intake, applicant, standing.quota(), quota)
 }
 
-// A quota has more standing offers than places, which means that the office has cut its places.
-pub data Overfull { quota: Quota }
+// A row has more standing offers than places, which means that the office has cut its places.
+pub data Overfull { row: Quota }
 
 pub spec fn places_in(intake: Intake, quota: Quota) -> Int { intake.places.get(quota) else 0 }
 
@@ -63,41 +63,48 @@ pub fn held_places(standings: [Standing]) -> List<Quota?> {
   standings.map(standing => standing.quota())
 }
 
+// How many of a row's places are taken, by its own holders and its borrowers together.
+spec fn taken(held: [Quota?], row: Quota) -> Int {
+  held.count(it => it is some(quota) and quota.row() == row)
+}
+
 pub fn vacant_places(intake: Intake, held: [Quota?]) -> Map<Quota, Size> {
   claim if succeeds {
     every quota: Quota { result.has(quota) == intake.places.has(quota) }
   }
 
   claim if succeeds {
-    every quota: Quota {
-      (result.get(quota) else 0) + held.count(it => it == quota) == places_in(intake, quota)
+    every row: Quota {
+      (result.get(row) else 0) + taken(held, row) == places_in(intake, row)
     }
   }
 
-  claim if fails Overfull { quota } { held.count(it => it == quota) > places_in(intake, quota) }
+  claim if fails Overfull { row } { taken(held, row) > places_in(intake, row) }
 
   var vacant = copy intake.places
   for place in held {
-    quota = place else continue
-    edit left = vacant.get(quota) else fail Overfull { quota }
-    if left == 0 { fail Overfull { quota } }
+    row = (place else continue).row()
+    edit left = vacant.get(row) else fail Overfull { row }
+    if left == 0 { fail Overfull { row } }
     left -= 1
   }
 
   vacant
 }
 
+// Leaves out loans, since whoever wants one also wants the row of its own category.
 pub fn wanted_quotas(intake: Intake, applicant: Applicant, standing: Standing) -> List<Quota> {
   claim every quota: Quota {
-    result.has(quota) == wants(intake, applicant, standing, quota)
+    result.has(quota) == (not quota.is_loan() and wants(intake, applicant, standing, quota))
   }
 
   var wanted = List<Quota>()
   for at, course in applicant.choices {
     invariant every quota: Quota {
-      if applicant.choices[..at].has(quota.course) and applicant.belongs_to(quota.category) {
-        wanted.has(quota)
-      }
+      wanted.has(quota)
+        == (not quota.is_loan()
+          and applicant.choices[..at].has(quota.course)
+          and applicant.belongs_to(quota.category))
     }
 
     wanted.push(Quota { course, category: open_category })
@@ -200,14 +207,14 @@ pub fn fill(intake: Intake, standings: [Standing]) -> List<Quota?> {
   claim terminates
   claim if succeeds { result.size == standings.size }
 
-  // It fails just if a quota was overfilled to begin with.
-  claim if fails Overfull { quota } {
-    standings.count(standing => standing.holds(quota)) > places_in(intake, quota)
+  // It fails just if a row was overfilled to begin with.
+  claim if fails Overfull { row } {
+    standings.count(standing => standing.counts_against(row)) > places_in(intake, row)
   }
 
   claim if succeeds {
-    every quota: Quota {
-      standings.count(standing => standing.holds(quota)) <= places_in(intake, quota)
+    every row: Quota {
+      standings.count(standing => standing.counts_against(row)) <= places_in(intake, row)
     }
   }
 
@@ -219,9 +226,9 @@ pub fn fill(intake: Intake, standings: [Standing]) -> List<Quota?> {
     }
   }
 
-  // No quota is overfilled.
+  // No row is overfilled.
   claim if succeeds {
-    every quota: Quota { result.count(it => it == quota) <= places_in(intake, quota) }
+    every row: Quota { taken(result, row) <= places_in(intake, row) }
   }
 
   // Nobody still wants a vacancy that went to someone ranked below them.
@@ -237,8 +244,8 @@ pub fn fill(intake: Intake, standings: [Standing]) -> List<Quota?> {
   claim if succeeds {
     every quota: Quota {
       every rank in 0..standings.size {
-        if still_wants(intake, standings, result, rank, quota) {
-          result.count(it => it == quota) == places_in(intake, quota)
+        if not quota.is_loan() and still_wants(intake, standings, result, rank, quota) {
+          taken(result, quota) == places_in(intake, quota)
         }
       }
     }
@@ -252,8 +259,8 @@ pub fn fill(intake: Intake, standings: [Standing]) -> List<Quota?> {
     invariant held.size == standings.size
     invariant every quota: Quota { vacant.has(quota) == intake.places.has(quota) }
     invariant every quota: Quota { waiting.has(quota) == intake.places.has(quota) }
-    invariant every quota: Quota {
-      (vacant.get(quota) else 0) + held.count(it => it == quota) == places_in(intake, quota)
+    invariant every row: Quota {
+      (vacant.get(row) else 0) + taken(held, row) == places_in(intake, row)
     }
 
     invariant every _, ranks in waiting { is_best_last(ranks) }
@@ -295,8 +302,8 @@ pub fn fill(intake: Intake, standings: [Standing]) -> List<Quota?> {
 
     vacant[next] -= 1
     if replace(edit held[best], next) is some(vacated) {
-      vacant[vacated] += 1
-      to_fill.push(vacated)
+      vacant[vacated.row()] += 1
+      to_fill.push(vacated.row())
     }
   }
 

@@ -1,4 +1,4 @@
-import ./helpers { applicant, catchment, intake_of, local, merit }
+import ./helpers { applicant, catchment, elds, from_elds, in_elds, intake_of, local, merit }
 import ./standing { Offer, Status }
 
 fn holding(quota: Quota, status: Status = :accepted) -> Standing {
@@ -59,8 +59,19 @@ test "a reserved place stays empty if nobody in its category wants it" {
 
 test "places can't be cut below the standing offers" {
   law = holding(merit("LAW"))
-  expect fill(three_courses(), [law, law, nothing, nothing]) fails Overfull { quota: merit("LAW") }
+  expect fill(three_courses(), [law, law, nothing, nothing]) fails Overfull { row: merit("LAW") }
   expect fill(three_courses(), [holding(merit("ART")), nothing, nothing, nothing]) fails Overfull {
-    quota: merit("ART"),
+    row: merit("ART"),
   }
+}
+
+test "a borrowed place stands without any lending, and goes back to its lender when it's left" {
+  places: List<(Quota, Size)> = [(merit("LAW"), 0), (elds("LAW"), 1), (merit("MED"), 0)]
+  applicants: List<Applicant> = [applicant("A", 90, "MED LAW"), in_elds("B", 80, "LAW")]
+  standings = [holding(from_elds(merit("LAW"))), nothing]
+  expect fill(intake_of(places, applicants), standings) == [from_elds(merit("LAW")), none]
+
+  freed = each(merit("LAW"), merit("MED"))
+  wider = places.map(((row, count)) => (row, if row == freed { Size(1) } else { count }))
+  expect fill(intake_of(wider, applicants), standings) == [freed, elds("LAW")]
 }

@@ -3,7 +3,7 @@ import time { Date }
 import unicode
 import zone
 import unicode/wrapping
-import ./intake { Intake, Score }
+import ./intake { Intake, Quota, Score }
 import ./round { Change }
 import ./standing { Answer, Outcome, Status }
 
@@ -15,6 +15,11 @@ pub fn score(value: Score) -> Text { value.text().without_trailing_zeros() }
 pub fn course(intake: Intake, code: Str) -> Text {
   found = intake.courses.get(code) else return code
   "{found.name} ({code})"
+}
+
+pub fn category(quota: Quota) -> Text {
+  lender = quota.lent_by else return quota.category
+  "{quota.category} (from {lender})"
 }
 
 pub fn status(value: Status) -> Text {
@@ -33,12 +38,12 @@ pub fn change(intake: Intake, value: Change) -> Text {
     :lapsed(code, reply_by) =>
       "the offer of {course(intake, code)} lapsed, as it wasn't accepted by {long_date(reply_by)}"
     :offered(offer) =>
-      "offered {course(intake, offer.quota.course)} in the {offer.quota.category} category"
+      "offered {course(intake, offer.quota.course)} in the {category(offer.quota)} category"
     :moved_up(from, offer) =>
       "moved up from {course(intake, from)} to {course(intake, offer.quota.course)}"
-        + " in the {offer.quota.category} category"
+        + " in the {category(offer.quota)} category"
     :changed_category(quota) =>
-      "the place in {course(intake, quota.course)} is now in the {quota.category} category"
+      "the place in {course(intake, quota.course)} is now in the {category(quota)} category"
   }
 }
 
