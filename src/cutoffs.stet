@@ -12,7 +12,7 @@ pub data Tally {
 pub fn tallies(intake: Intake, standings: [Standing]) -> Map<Quota, Tally> {
   require standings.size == intake.applicants.size
 
-  waiting = vacancies.waiting_lists(intake, standings)
+  waiting = vacancies.waiting_for_rows(intake, standings)
   var found = Map<Quota, Tally>()
   for quota, places in intake.places {
     found[quota] = Tally { places, holders: [], waiting: waiting[quota].reversed() }

@@ -1,6 +1,6 @@
 // Helpers for the tests of several modules.
 import time { Date }
-import ./intake { Applicant, Course, Intake, Quota, Score }
+import ./intake { Applicant, Course, Intake, Lending, Quota, Score }
 
 pub fn september(day: Int) -> Date { Date.of(2026, 9, day) else panic("September has 30 days") }
 
@@ -29,4 +29,10 @@ pub fn in_elds(id: Str, score: Score, choices: Str) -> Applicant {
 pub fn intake_of(take places: List<(Quota, Size)>, take applicants: List<Applicant>) -> Intake {
   courses = Map.of(places, ((quota, _)) => (quota.course, Course { name: quota.course }))
   Intake(courses, Map.of_pairs(places), applicants)
+}
+
+// LAW has a merit place, a catchment place and some elds places, which it lends on these terms.
+pub fn lending_law(elds_places: Size, terms: Lending, take applicants: List<Applicant>) -> Intake {
+  rows = intake_of([(merit("LAW"), 1), (catchment("LAW"), 1), (elds("LAW"), elds_places)], [])
+  Intake(rows.courses, rows.places, applicants, Map.of_pairs([(elds("LAW"), terms)]))
 }

@@ -29,6 +29,8 @@ pub fn Quota.ordinary(self) -> Quota { Quota { ..self, lent_by: none } }
 // The categories that a row lends its unwanted places to, in order, and the day that it starts to.
 pub data Lending { to: List<Text>, from: Date? = none }
 
+pub fn Lending.has_started(self, today: Date) -> Bool { (@from else today) <= today }
+
 pub data Applicant {
   id: Text,
   name: Text,
@@ -144,6 +146,22 @@ pub fn Intake.is_eligible(self, applicant: Applicant, quota: Quota) -> Bool {
   applicant.is_considered_under(quota)
     and @places.has(quota.row())
     and applicant.qualifies_for(course)
+}
+
+// Whether a round on this day may give out places in this quota.
+pub spec fn Intake.is_open(self, quota: Quota, today: Date) -> Bool {
+  if not quota.is_loan() { return @places.has(quota) }
+  @places.has(quota.row())
+    and @lending.get(quota.row()) is some(terms)
+    and terms.to.has(quota.category)
+    and not (terms.from is some(first_day) and today < first_day)
+}
+
+// The loans that a row may make in a round on this day, in order.
+pub fn Intake.loans_from(self, row: Quota, today: Date) -> List<Quota> {
+  terms = @lending.get(row) else return []
+  if not terms.has_started(today) { return [] }
+  terms.to.map(category => Quota { course: row.course, category, lent_by: row.category })
 }
 
 // Loans come after all the rows: by the lender's row, and then as that row lists them, with any

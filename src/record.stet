@@ -74,7 +74,7 @@ pub spec fn Record.follows_from(
     and (every row: Quota { @offers_in(row) <= places_in(intake, row) })
     and rules.nobody_is_passed_over(intake, was.by_rank(intake), @by_rank(intake))
     and rules.new_holders_are_eligible(intake, was.by_rank(intake), @by_rank(intake))
-    and rules.wanted_places_are_full(intake, @by_rank(intake))
+    and rules.wanted_places_are_full(intake, @by_rank(intake), dates.today)
     and if @rounds.get(was.rounds.size) is some(added) {
       rules.offers_are_announced(intake, was.by_rank(intake), @by_rank(intake), added.events)
     }

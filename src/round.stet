@@ -44,7 +44,7 @@ pub fn play(
     rules.new_holders_are_eligible(intake, old standings, standings)
   }
 
-  claim if succeeds { rules.wanted_places_are_full(intake, standings) }
+  claim if succeeds { rules.wanted_places_are_full(intake, standings, dates.today) }
   claim if succeeds {
     rules.offers_are_announced(intake, old standings, standings, result)
   }
@@ -77,7 +77,7 @@ pub fn play(
       == (standings.count(it => it.counts_against(row)) > vacancies.places_in(intake, row))
   }
 
-  places = vacancies.fill(intake, standings)
+  places = vacancies.fill(intake, standings, dates.today)
   events + make_offers(intake, edit standings, places, dates.reply_by)
 }
 

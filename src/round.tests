@@ -1,6 +1,6 @@
 import random
 import ./helpers { applicant, intake_of, merit, september }
-import ./intake { Applicant, Course, Requirement, Score }
+import ./intake { Applicant, Course, Lending, Requirement, Score }
 
 fn week_from(day: Int) -> Dates {
   Dates { today: september(day), reply_by: september(day + 7) }
@@ -142,7 +142,7 @@ test "a late-recorded acceptance stops counting with a decline, and while its co
 const course_codes: List<Text> = ["MED", "LAW", "ECO"]
 const category_names: List<Text> = ["merit", "catchment", "elds"]
 
-type Seat { course: Int, category: Int }
+type Seat { course: Int, category: Int, lender: Int? = none }
 
 // An offer that lapsed. It began as the first of these courses, and moved up to the last.
 type Missed { courses: List<Int>, deadline: Int, is_forgiven: Bool = false }
@@ -163,27 +163,66 @@ type Student {
   found_keeps: List<Int> = [],
 }
 
-type Model { students: List<Student>, places: List<List<Int>> }
+// What a row says about lending. `from` is a day in September.
+type Terms { to: List<Int> = [], from: Int? = none }
+
+// The places and the terms are by course, and then by category.
+type Model { students: List<Student>, places: List<List<Int>>, terms: List<List<Terms>> }
+
+// All the seats that a course could have, in the order that they count as filled.
+fn Model.seats(self, course: Int) -> List<Seat> {
+  var seats = List.filled_by(3, category => Seat { course, category })
+  for lender in 1..3 {
+    for category in @terms[course][lender].to + [0, 1, 2] {
+      if category != lender { seats.push_unique(Seat { course, category, lender }) }
+    }
+  }
+
+  seats
+}
 
 // MED needs biology, and LAW needs a score of 2.
-fn Student.would_take(self, seat: Seat) -> Bool {
+fn Student.would_take(self, seat: Seat, in_order: [Seat]) -> Bool {
+  if seat.lender is some(lender) and @is_in[lender] { return false }
   if @is_gone or @declined.has(seat.course) or not @is_in[seat.category] { return false }
   if @missed.any(it => it.courses.last() == seat.course and not it.is_forgiven) { return false }
   if (seat.course == 0 and not @has_biology) or (seat.course == 1 and @score < 2) { return false }
   new = @choices.find(seat.course) else return false
   held = @seat else return true
-  if held.course == seat.course { return seat.category < held.category }
+  if held.course == seat.course {
+    return in_order.first_where(it => it == seat or it == held) != held
+  }
+
   not @is_staying and @choices[..new].all(course => course != held.course)
 }
 
-fn Model.move_someone(edit self) -> Bool {
-  for at in 0..@students.size {
-    for course in copy @students[at].choices {
-      for category in 0..3 {
-        seat = Seat { course, category }
-        is_vacant = @students.count(it => it.seat == seat) < @places[course][category]
-        if is_vacant and @students[at].would_take(seat) {
-          @students[at].seat = seat
+// The seat that a row's vacancy would be given as, if it has one that anybody would take.
+fn Model.on_offer(self, course: Int, row: Int, day: Int) -> Seat? {
+  taken = @students.count(
+    it => it.seat is some(seat)
+      and seat.course == course
+      and (seat.lender else seat.category) == row
+  )
+  if taken >= @places[course][row] { return none }
+
+  var seats: List<Seat> = [Seat { course, category: row }]
+  terms = @terms[course][row]
+  if day >= (terms.from else 0) {
+    seats += terms.to.map(category => Seat { course, category, lender: row })
+  }
+
+  in_order = @seats(course)
+  seats.first_where(seat => @students.any(it => it.would_take(seat, in_order)))
+}
+
+fn Model.move_someone(edit self, day: Int) -> Bool {
+  in_order = List.filled_by(3, course => @seats(course))
+  on_offer = List.filled_by(9, at => @on_offer(at / 3, at % 3, day))
+  for edit student in @students {
+    for course in copy student.choices {
+      for seat in in_order[course] {
+        if on_offer.has(seat) and student.would_take(seat, in_order[course]) {
+          student.seat = seat
           return true
         }
       }
@@ -202,7 +241,7 @@ fn Model.play(edit self, day: Int) {
   }
 
   before = copy @students
-  while @move_someone() {}
+  while @move_someone(day) {}
   for at, was in before {
     edit student = @students[at]
     course = student.seat?.course else continue
@@ -280,6 +319,16 @@ fn Student.correct_choices(edit self, edit rng: random.Rng) {
   if @seat?.course != @choices[2] and rng.below(2) == 0 { @choices.truncate(2) }
 }
 
+// The office starts, changes, postpones or stops one reserved row's lending.
+fn Model.change_terms(edit self, edit rng: random.Rng, day: Int) {
+  row = 1 + rng.below(2)
+  var to: List<Int> = [0, 3 - row]
+  rng.shuffle(edit to)
+  to.truncate(rng.below(4))
+  from: Int? = if rng.below(3) == 0 { day + rng.below(4) } else { none }
+  @terms[rng.below(3)][row] = Terms { to, from }
+}
+
 fn random_model(edit rng: random.Rng) -> Model {
   var students = List<Student>()
   for _ in 0..rng.below(20) {
@@ -291,11 +340,13 @@ fn random_model(edit rng: random.Rng) -> Model {
   }
 
   students.sort_by(student => -student.score)
-  Model { students, places: List.filled_by(3, _ => List.filled_by(3, _ => Int(rng.below(3)))) }
+  places = List.filled_by(3, _ => List.filled_by(3, _ => Int(rng.below(3))))
+  Model { students, places, terms: List.filled(3, List.filled(3, Terms {})) }
 }
 
 fn Seat.quota(self) -> Quota {
-  Quota { course: course_codes[@course], category: category_names[@category] }
+  lent_by = @lender.map(lender => copy category_names[lender])
+  Quota { course: course_codes[@course], category: category_names[@category], lent_by }
 }
 
 fn Model.intake(self) -> Intake {
@@ -305,10 +356,17 @@ fn Model.intake(self) -> Intake {
     (copy "LAW", Course { name: "Law", minimum_score: 2 }),
     (copy "ECO", Course { name: "Economics" }),
   ])
-  var places = Map<Quota, Size>(), applicants = List<Applicant>()
+  var places = Map<Quota, Size>(), lending = Map<Quota, Lending>(), applicants = List<Applicant>()
   for course in 0..3 {
     for category in 0..3 {
-      places[Seat { course, category }.quota()] = @places[course][category]
+      row = Seat { course, category }.quota()
+      places[row] = @places[course][category]
+      terms = @terms[course][category]
+      if terms.to.is_empty() { continue }
+      lending[row] = Lending {
+        to: terms.to.map(it => category_names[it]),
+        from: terms.from.map(day => september(day)),
+      }
     }
   }
 
@@ -328,10 +386,11 @@ fn Model.intake(self) -> Intake {
     })
   }
 
-  Intake(courses, places, applicants)
+  Intake(courses, places, applicants, lending)
 }
 
 test "a season matches the model after every round" (seed: u64) {
+  lends = each(false, true)
   var rng = random.new(seed)
   var model = random_model(edit rng), day = 1
   var standings = List.filled(model.students.size, Standing {})
@@ -353,6 +412,10 @@ test "a season matches the model after every round" (seed: u64) {
     }
 
     if rng.below(3) == 0 { model.places[rng.below(3)][rng.below(3)] += 1 }
+    if lends {
+      for _ in 0..rng.below(6) { model.change_terms(edit rng, day) }
+    }
+
     model.play(day)
     dates = Dates { today: september(day), reply_by: september(day + 3) }
     _ = play(model.intake(), edit standings, replies, dates)

@@ -387,14 +387,14 @@ pub spec fn new_holders_are_eligible(intake: Intake, was: [Standing], now: [Stan
   }
 }
 
-// Rule 5. No place that someone wants is left empty.
-pub spec fn wanted_places_are_full(intake: Intake, now: [Standing]) -> Bool {
+// Rule 5. No place that someone wants is left empty, if its row has it or may lend it today.
+pub spec fn wanted_places_are_full(intake: Intake, now: [Standing], today: Date) -> Bool {
   require now.size == intake.applicants.size
 
   every quota: Quota {
     every rank, standing in now {
-      if not quota.is_loan() and wants(intake, intake.applicants[rank], standing, quota) {
-        now.count(it => it.counts_against(quota)) == places_in(intake, quota)
+      if intake.is_open(quota, today) and wants(intake, intake.applicants[rank], standing, quota) {
+        now.count(it => it.counts_against(quota.row())) == places_in(intake, quota.row())
       }
     }
   }

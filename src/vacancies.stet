@@ -1,4 +1,5 @@
 // Fills vacant places, and follows the chain of vacancies that moving people up leaves behind.
+import time { Date }
 import ./intake { Applicant, Intake, Quota, open_category }
 import ./standing { Standing }
 
@@ -120,8 +121,8 @@ spec fn is_best_last(ranks: [Size]) -> Bool {
   }
 }
 
-// Returns the ranks of those who want each quota, with the best last.
-pub fn waiting_lists(intake: Intake, standings: [Standing]) -> Map<Quota, List<Size>> {
+// Returns the ranks of those who want each row, with the best last.
+pub fn waiting_for_rows(intake: Intake, standings: [Standing]) -> Map<Quota, List<Size>> {
   require standings.size == intake.applicants.size
   claim every quota: Quota { result.has(quota) == intake.places.has(quota) }
   claim every _, ranks in result { is_best_last(ranks) }
@@ -183,6 +184,50 @@ pub fn waiting_lists(intake: Intake, standings: [Standing]) -> Map<Quota, List<S
   lists
 }
 
+// Returns the ranks of those who want each row, and each loan that may be made today, with the best
+// last. Whoever wants a loan also wants the row of its own category, so its list comes from that.
+pub fn waiting_lists(intake: Intake, standings: [Standing], today: Date) -> Map<Quota, List<Size>> {
+  require standings.size == intake.applicants.size
+  claim every quota: Quota { result.has(quota) == intake.is_open(quota, today) }
+  claim every quota, ranks in result { is_line_for(intake, standings, quota, ranks) }
+
+  var lists = waiting_for_rows(intake, standings)
+  for row, _ in intake.places {
+    for loan in intake.loans_from(row, today) {
+      lists[loan] = lists[loan.ordinary()].filter(
+        rank => wants(intake, intake.applicants[rank], standings[rank], loan)
+      )
+    }
+  }
+
+  lists
+}
+
+// Whether these are the ranks of just those who want this quota, with the best last.
+spec fn is_line_for(intake: Intake, standings: [Standing], quota: Quota, ranks: [Size]) -> Bool {
+  require standings.size == intake.applicants.size
+
+  is_best_last(ranks)
+    and (every rank in ranks {
+      rank < standings.size and wants(intake, intake.applicants[rank], standings[rank], quota)
+    })
+    and every rank in 0..standings.size {
+      if wants(intake, intake.applicants[rank], standings[rank], quota) { ranks.has(rank) }
+    }
+}
+
+// The list that a row's next vacancy goes to: its own, or else the first of its loans' that has
+// anyone left on it.
+fn first_with_a_line(
+  intake: Intake,
+  waiting: Map<Quota, List<Size>>,
+  row: Quota,
+  today: Date,
+) -> Quota? {
+  if not waiting[row].is_empty() { return row }
+  intake.loans_from(row, today).first_where(loan => not waiting[loan].is_empty())
+}
+
 // Whether the applicant of this rank wants a quota, once everyone holds what `held` says.
 pub spec fn still_wants(
   intake: Intake,
@@ -201,8 +246,9 @@ pub spec fn still_wants(
 
 // Returns the quota in which each applicant holds a place, once no vacancy is left that anyone
 // wants. Each vacancy goes to the best applicant on its list who would still move to it. People
-// only move up, so someone who is passed over never wants that quota later in the round.
-pub fn fill(intake: Intake, standings: [Standing]) -> List<Quota?> {
+// only move up, so someone who is passed over never wants that quota later in the round. That's why
+// a row can lend as soon as its own list has run out.
+pub fn fill(intake: Intake, standings: [Standing], today: Date) -> List<Quota?> {
   require standings.size == intake.applicants.size
   claim terminates
   claim if succeeds { result.size == standings.size }
@@ -244,23 +290,23 @@ pub fn fill(intake: Intake, standings: [Standing]) -> List<Quota?> {
   claim if succeeds {
     every quota: Quota {
       every rank in 0..standings.size {
-        if not quota.is_loan() and still_wants(intake, standings, result, rank, quota) {
-          taken(result, quota) == places_in(intake, quota)
+        if intake.is_open(quota, today) and still_wants(intake, standings, result, rank, quota) {
+          taken(result, quota.row()) == places_in(intake, quota.row())
         }
       }
     }
   }
 
   var held = held_places(standings)
-  var vacant = vacant_places(intake, held), waiting = waiting_lists(intake, standings)
+  var vacant = vacant_places(intake, held), waiting = waiting_lists(intake, standings, today)
   var to_fill = vacant.keys()
-  while to_fill.last() is some(next) {
+  while to_fill.last() is some(row) {
     decreases (waiting.values().sum(ranks => ranks.size), to_fill.size)
     invariant held.size == standings.size
     invariant every quota: Quota { vacant.has(quota) == intake.places.has(quota) }
-    invariant every quota: Quota { waiting.has(quota) == intake.places.has(quota) }
-    invariant every row: Quota {
-      (vacant.get(row) else 0) + taken(held, row) == places_in(intake, row)
+    invariant every quota: Quota { waiting.has(quota) == intake.is_open(quota, today) }
+    invariant every quota: Quota {
+      (vacant.get(quota) else 0) + taken(held, quota) == places_in(intake, quota)
     }
 
     invariant every _, ranks in waiting { is_best_last(ranks) }
@@ -278,7 +324,7 @@ pub fn fill(intake: Intake, standings: [Standing]) -> List<Quota?> {
     }
 
     invariant every quota, ranks in waiting {
-      to_fill.has(quota) or ranks.is_empty() or vacant.get(quota) == 0
+      to_fill.has(quota.row()) or ranks.is_empty() or vacant.get(quota.row()) == 0
     }
 
     invariant every rank, standing in standings {
@@ -292,7 +338,8 @@ pub fn fill(intake: Intake, standings: [Standing]) -> List<Quota?> {
       }
     }
 
-    if vacant[next] == 0 or waiting[next].is_empty() {
+    line = if vacant[row] == 0 { none } else { first_with_a_line(intake, waiting, row, today) }
+    next = line else {
       _ = to_fill.pop()
       continue
     }
@@ -300,7 +347,7 @@ pub fn fill(intake: Intake, standings: [Standing]) -> List<Quota?> {
     best = waiting[next].pop() else panic("the list isn't empty")
     if not would_move(intake, intake.applicants[best], held[best], next) { continue }
 
-    vacant[next] -= 1
+    vacant[row] -= 1
     if replace(edit held[best], next) is some(vacated) {
       vacant[vacated.row()] += 1
       to_fill.push(vacated.row())
