@@ -9,7 +9,7 @@ import ./wording { paragraph }
 
 pub fn explain(intake: Intake, record: Record, rank: Size) -> Text {
   standings = record.ranked_standings(intake)
-  tallies = cutoffs.tallies(intake, standings)
+  tallies = cutoffs.tallies(intake, standings, record.latest_date())
   applicant = intake.applicants[rank]
   var text = "{applicant.name}, applicant {applicant.id}\n{reports.as_of(record)}\n\n"
   categories = [copy open_category] + applicant.categories

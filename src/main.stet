@@ -78,7 +78,9 @@ fn run_round(folder: Path, options: RoundOptions) -> Text {
 
   number = record.rounds.size
   latest = record.rounds.last() else panic("a round was just added")
-  summary = reports.summary(intake, number, latest) + replies_file.rows_to_delete(record) + doubts
+  summary = reports.summary(intake, standings, number, latest)
+    + replies_file.rows_to_delete(record)
+    + doubts
   changes = reports.changes(intake, latest.events)
   if options.dry_run {
     return "{summary}\n{changes}\nThat was a dry run, so nothing was saved.\n"
@@ -89,7 +91,7 @@ fn run_round(folder: Path, options: RoundOptions) -> Text {
     Paper { name: "letters.txt", text: letters.write_all(intake, standings, latest, letterhead) },
     Paper { name: "changes.txt", text: "{summary}\n{changes}" },
     Paper { name: "offers.csv", text: reports.offers_csv(intake, standings) },
-    Paper { name: "cutoffs.csv", text: reports.cutoffs_csv(intake, standings) },
+    Paper { name: "cutoffs.csv", text: reports.cutoffs_csv(intake, standings, latest.date) },
   ])
   office.mark_latest_round(folder, record)
   "{summary}Saved in {office.round_name(number)}.\n"
@@ -99,7 +101,8 @@ fn show_cutoffs(folder: Path) -> Text {
   _lock = io.lock("{folder}/", shared: true)
   intake = office.read_intake(folder)
   record = office.read_record(folder)
-  "{reports.as_of(record)}\n\n{reports.cutoffs_table(intake, record.ranked_standings(intake))}"
+  cutoffs = reports.cutoffs_table(intake, record.ranked_standings(intake), record.latest_date())
+  "{reports.as_of(record)}\n\n{cutoffs}"
 }
 
 fn explain(folder: Path, typed_id: Str) -> Text {

@@ -23,6 +23,8 @@ pub proof fn reads_back(record: Record) {
   claim json.decode_saved<Record>(json.encode(record)) == record
 }
 
+pub fn Record.latest_date(self) -> Date? { @rounds.last()?.date }
+
 pub spec fn Record.standing_of(self, id: Text) -> Standing { @standings.get(id) else Standing {} }
 
 pub spec fn Record.by_rank(self, intake: Intake) -> [Standing] {

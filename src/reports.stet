@@ -1,5 +1,6 @@
 // What the office gets from a round: a summary, and lists for its spreadsheets.
 import csv
+import time { Date }
 import unicode
 import ./cutoffs
 import ./intake { Intake, open_category }
@@ -8,7 +9,8 @@ import ./round { Event }
 import ./standing { Standing }
 import ./wording
 
-pub fn summary(intake: Intake, number: Int, round: Round) -> Text {
+// `standings` are those that the round left.
+pub fn summary(intake: Intake, standings: [Standing], number: Int, round: Round) -> Text {
   events = round.events
   counts = [
     events.count(it => it.change is :replied(..)).with_noun("reply", "replies"),
@@ -17,6 +19,8 @@ pub fn summary(intake: Intake, number: Int, round: Round) -> Text {
     events.count(it => it.change is :moved_up(..)).with_noun("move up", "moves up"),
   ]
   var text = "Round {number}, {wording.long_date(round.date)}: {counts.join(", ")}.\n"
+  lent = standings.count(it => it.offer is some(offer) and offer.quota.is_loan())
+  if lent > 0 { text.add("On loan: {lent.with_noun("place", "places")}.\n") }
 
   // The sender of such a reply expects something that hasn't happened.
   for event in events {
@@ -93,11 +97,11 @@ pub fn offers_csv(intake: Intake, standings: [Standing]) -> Text {
   for_excel(sheet.take_text())
 }
 
-fn cutoff_rows(intake: Intake, standings: [Standing]) -> List<List<Text>> {
+fn cutoff_rows(intake: Intake, standings: [Standing], latest: Date?) -> List<List<Text>> {
   var rows: List<List<Text>> = [
     ["course", "category", "cutoff", "places", "offers", "accepted", "waiting"],
   ]
-  for quota, tally in cutoffs.tallies(intake, standings) {
+  for quota, tally in cutoffs.tallies(intake, standings, latest) {
     rows.push([
       quota.course,
       wording.category(quota),
@@ -112,14 +116,14 @@ fn cutoff_rows(intake: Intake, standings: [Standing]) -> List<List<Text>> {
   rows
 }
 
-pub fn cutoffs_table(intake: Intake, standings: [Standing]) -> Text {
+pub fn cutoffs_table(intake: Intake, standings: [Standing], latest: Date?) -> Text {
   alignments: List<unicode.Align> = [:left, :left, :right, :right, :right, :right, :right]
-  unicode.format_table(cutoff_rows(intake, standings), alignments)
+  unicode.format_table(cutoff_rows(intake, standings, latest), alignments)
 }
 
-pub fn cutoffs_csv(intake: Intake, standings: [Standing]) -> Text {
+pub fn cutoffs_csv(intake: Intake, standings: [Standing], latest: Date?) -> Text {
   var sheet = csv.Writer.for_people(',')
-  for row in cutoff_rows(intake, standings) { sheet.write_row(row) }
+  for row in cutoff_rows(intake, standings, latest) { sheet.write_row(row) }
   for_excel(sheet.take_text())
 }
 

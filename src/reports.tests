@@ -22,10 +22,19 @@ fn second_round() -> Round {
 }
 
 test "the summary counts what happened, and lists the replies that need following up" {
-  expect summary(law(), 2, second_round()).lines() == [
+  expect summary(law(), [], 2, second_round()).lines() == [
     "Round 2, 9 September 2026: 2 replies, 1 lapsed offer, 1 new offer, 0 moves up.",
     "Follow up: B accepted LAW (LAW) and asked not to be moved on 9 September 2026, but that was after the deadline.",
   ]
+}
+
+test "the summary's second line counts the places on loan, whichever round lent them" {
+  borrower = Standing { offer: Offer { ..pending, quota: from_elds(merit("LAW")) } }
+  (second, line) = each((Standing {}, "On loan: 1 place."), (borrower, "On loan: 2 places."))
+  lines = summary(law(), [borrower, second, Standing { offer: pending }], 2, second_round())
+    .lines()
+    .map(it => copy it)
+  expect lines[1] == line and lines[2].starts_with("Follow up: B")
 }
 
 test "the changes are listed in the order that they happened" {
