@@ -48,14 +48,12 @@ fn reasons_for(
 
   var reasons = List<Text>()
   for quota, tally in tallies {
-    if quota.course != code or tally.places == 0 { continue }
-    reasons.push(
-      if applicant.belongs_to(quota.category) {
-        "Under {quota.category}, {place_in_line(intake, tally, rank)}"
-      } else {
-        "The places reserved for {quota.category} aren't open to you."
-      }
-    )
+    if quota.course != code or (tally.places == 0 and tally.lent == 0) { continue }
+    if tally.waiting.find(rank) is some(ahead) {
+      reasons.push("Under {wording.category(quota)}, {place_in_line(intake, tally, rank, ahead)}")
+    } else if tally.places > 0 and not quota.is_loan() {
+      reasons.push("The places reserved for {quota.category} aren't open to you.")
+    }
   }
 
   if reasons.is_empty() { ["It has no places to offer."] } else { reasons }
@@ -101,9 +99,11 @@ fn reason_not_in_line(applicant: Applicant, standing: Standing, code: Str) -> Te
   }
 }
 
-fn place_in_line(intake: Intake, tally: Tally, rank: Size) -> Text {
-  ahead = tally.waiting.find(rank) else panic("there's no reason for them not to be in line")
+fn place_in_line(intake: Intake, tally: Tally, rank: Size, ahead: Int) -> Text {
   position = "You are number {ahead + 1} in line."
+  if tally.places == 0 {
+    return "every place is on loan until its holder leaves it. {position}"
+  }
 
   // A round leaves no such vacancy, but there is one before the first, or if places were added.
   vacant = tally.places - tally.holders.size

@@ -1,4 +1,5 @@
-import ./helpers { applicant, catchment, intake_of, merit, september }
+import ./helpers { applicant, catchment, in_elds, intake_of, lending_law, local, merit, september }
+import ./intake { Lending }
 import ./round { Dates, Reply }
 import ./standing { Answer }
 
@@ -80,6 +81,45 @@ test "a lapse and a withdrawal are explained" {
   play(edit record, 9, [(3, :withdraw)])
   expect says(record, 0, "Your offer lapsed, as it wasn't accepted by 8 September 2026.")
   expect says(record, 3, "LAW (LAW) You have withdrawn.")
+}
+
+// A and B take the merit and catchment places, and C borrows the only elds place.
+fn after_a_loan() -> (Record, List<Applicant>) {
+  applicants: List<Applicant> = [
+    applicant("A", 90, "LAW"),
+    local("B", 85, "LAW"),
+    applicant("C", 80, "LAW"),
+    applicant("D", 70, "LAW"),
+  ]
+  var record = Record {}
+  dates = Dates { today: september(1), reply_by: september(8) }
+  _ = record.add_round(lending_law(1, Lending { to: ["merit"] }, applicants), [], dates)
+  (record, applicants + [in_elds("E", 60, "LAW")])
+}
+
+test "a loan is only mentioned to its holder, and to those who wait for it" {
+  (record, applicants) = after_a_loan()
+  (terms, is_lending) = each(
+    (Lending { to: ["merit"] }, true),
+    (Lending { to: ["merit"], from: september(2) }, false),
+    (Lending { to: ["catchment"] }, false),
+  )
+  intake = lending_law(1, terms, applicants)
+  expect says(record, 2, "You hold a place in the merit (from elds) category: awaiting", intake)
+  expect says(record, 3, "Under merit (from elds), no place is free, and the cutoff is 80.", intake)
+    == is_lending
+  expect says(record, 3, "elds", intake) == is_lending
+  expect not says(record, 4, "from elds", intake)
+}
+
+test "a lender's row is explained by the places that it hasn't lent" {
+  (record, applicants) = after_a_loan()
+  all_lent = lending_law(1, Lending { to: ["merit"] }, applicants)
+  expect says(record, 4, "Under elds, every place is on loan until its holder leaves it.", all_lent)
+
+  wider = lending_law(3, Lending { to: ["merit"] }, applicants)
+  expect says(record, 4, "Under elds, the next round has 2 places to offer.", wider)
+  expect says(record, 3, "The places reserved for elds aren't open to you.", wider)
 }
 
 test "every requirement that isn't met is named" {

@@ -440,6 +440,50 @@ test "loans are named in the cutoffs, the offers and the letters" with scenarios
   })
 }
 
+test "a loan is explained to someone who waits for it, and to a latecomer in the lender's category"
+    with scenarios {
+  after_lending(() => {
+    expect run_command("explain uni U04").stdout == """
+      Dayo, applicant U04
+      As of round 2, 9 September 2026.
+
+      Your score is 75, which ranks 4 of 8. You are considered under merit.
+
+      Choice 1: Law (LAW)
+        Under merit, no place is free, and the cutoff is 90. You are number 3 in
+        line.
+        The places reserved for catchment aren't open to you.
+        Under merit (from elds), no place is free, and the cutoff is 80. You are
+        number 1 in line.
+
+      Choice 2: Economics (ECO)
+        You hold a place in the merit category: awaiting a reply by 16 September
+        2026.
+
+      What has happened so far
+        Round 2: offered Economics (ECO) in the merit category.
+
+      """
+
+    write_file("uni/applicants.csv", "{lending_applicants}{latecomer}")
+    expect run_command("explain uni U09").stdout == """
+      Ibrahim, applicant U09
+      As of round 2, 9 September 2026.
+
+      Your score is 50, which ranks 9 of 9. You are considered under merit and
+      elds.
+
+      Choice 1: Law (LAW)
+        Under merit, no place is free, and the cutoff is 90. You are number 5 in
+        line.
+        The places reserved for catchment aren't open to you.
+        Under elds, every place is on loan until its holder leaves it. You are
+        number 1 in line.
+
+      """
+  })
+}
+
 test "a place that a borrower leaves goes to a latecomer in its category, or is lent again"
     with scenarios {
   after_lending(() => {
