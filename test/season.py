@@ -15,7 +15,11 @@ import time
 APPLICANTS = 100_000
 COURSES = 150
 ROUNDS = 5
-CATEGORIES = ["merit", "catchment", "elds"]
+# The share of the applicants in each reserved category. The last two can't fill their places.
+SHARES = {"catchment": 0.25, "elds": 0.25, "staff": 0.02, "sport": 0.02}
+CATEGORIES = ["merit", *SHARES]
+LEND_TO = {"elds": ["merit"], "staff": ["sport", "catchment"], "sport": ["merit"]}
+FIRST_ROUND_TO_LEND = 3
 SUBJECTS = ["biology", "chemistry", "physics", "economics", "government"]
 
 Applicant = collections.namedtuple("Applicant", "id score categories subjects choices")
@@ -28,7 +32,7 @@ applicants = [
     Applicant(
         id=f"2026/{n:06}",
         score=rng.randrange(300, 950) / 10,
-        categories=[category for category in CATEGORIES[1:] if rng.random() < 0.25],
+        categories=[category for category in SHARES if rng.random() < SHARES[category]],
         subjects=rng.sample(SUBJECTS, 3),
         choices=rng.sample(list(courses), 4),
     )
@@ -58,26 +62,46 @@ def quota_of(offer):
     return offer and (offer["course"], offer["category"])
 
 
-def open_quotas(applicant, closed):
+def loan_name(category, lender):
+    return f"{category} (from {lender})"
+
+
+def calls_on(row, lends):
+    """The categories that a row's places can be given in, from the one with the first call."""
+    return [row, *(loan_name(category, row) for category in LEND_TO.get(row, []) if lends)]
+
+
+ROW_OF = {category: row for row in CATEGORIES for category in calls_on(row, True)}
+
+
+def open_quotas(applicant, closed, lends):
     """The quotas that the applicant could be given, from the one they'd like most."""
+    own = ["merit", *applicant.categories]
+    loans = [
+        loan_name(category, lender)
+        for lender in LEND_TO
+        if lends and lender not in own
+        for category in LEND_TO[lender]
+        if category in own
+    ]
     return [
         (code, category)
         for code in applicant.choices
         if code not in closed
         and applicant.score >= courses[code].minimum
         and courses[code].subject in applicant.subjects
-        for category in ["merit", *applicant.categories]
+        for category in own + loans
     ]
 
 
-def check_round(folder, before, after, closed, staying):
-    taken = collections.Counter(map(quota_of, after.values()))
+def check_round(folder, before, after, closed, staying, lends):
+    taken = collections.Counter((it["course"], ROW_OF[it["category"]]) for it in after.values())
     assert all(taken[quota] <= places[quota] for quota in taken), "too many offers"
 
     wanted_above, lowest, owed_letters = set(), {}, []
     for applicant in ranked:
         was, now = before.get(applicant.id), after.get(applicant.id)
-        quotas = open_quotas(applicant, closed[applicant.id])
+        quotas = open_quotas(applicant, closed[applicant.id], lends)
         if was:
             assert now and quotas.index(quota_of(now)) <= quotas.index(quota_of(was)), applicant
             assert now["status"] == was["status"], applicant
@@ -92,7 +116,16 @@ def check_round(folder, before, after, closed, staying):
             quotas = [quota for quota in quotas if now and quota[0] == now["course"]]
         wanted_above.update(quotas)
 
-    assert all(taken[quota] == places[quota] for quota in wanted_above), "a wanted place is empty"
+    for code, category in wanted_above:
+        row = (code, ROW_OF[category])
+        assert taken[row] == places[row], "a wanted place is empty"
+
+    for id, offer in after.items():
+        if quota_of(offer) != quota_of(before.get(id)):
+            calls = calls_on(ROW_OF[offer["category"]], lends)
+            for earlier in calls[: calls.index(offer["category"])]:
+                assert (offer["course"], earlier) not in wanted_above, "a wanted place was lent"
+
     cutoffs = [row for row in read(f"{folder}/cutoffs.csv") if row["cutoff"] != "none"]
     assert {quota_of(row): float(row["cutoff"]) for row in cutoffs} == lowest
     with open(f"{folder}/letters.txt") as file:
@@ -134,12 +167,18 @@ offers, replies, closed, staying = {}, [], collections.defaultdict(set), set()
 for number in range(1, ROUNDS + 1):
     day = datetime.date(2025, 9, 1) + datetime.timedelta(weeks=number)
     deadline = day + datetime.timedelta(days=6)
+    if number == FIRST_ROUND_TO_LEND:
+        write("places.csv", "course category places lend_to",
+              [[*row, count, ";".join(LEND_TO.get(row[1], []))] for row, count in places.items()])
+    lends = number >= FIRST_ROUND_TO_LEND
     write("replies.csv", "id date reply course", replies)
-    run("round", "uni", "--date", str(day), "--reply-by", str(deadline))
+    summary = run("round", "uni", "--date", str(day), "--reply-by", str(deadline))
     after = {row["id"]: row for row in read(f"uni/round-{number}/offers.csv")}
-    check_round(f"uni/round-{number}", offers, after, closed, staying)
+    check_round(f"uni/round-{number}", offers, after, closed, staying, lends)
+    loans = [quota_of(offer) for offer in after.values() if offer["category"] not in CATEGORIES]
+    assert (f"On loan: {len(loans):,} places." == summary.splitlines()[1]) == lends, summary
     offers = after
     replies += reply_to(offers, deadline, closed, staying)
 
-assert len(run("cutoffs", "uni").splitlines()) == 3 + len(places)
+assert len(run("cutoffs", "uni").splitlines()) == 3 + len(places) + len(set(loans))
 assert f"ranks 50000 of {APPLICANTS}" in run("explain", "uni", ranked[49_999].id)
