@@ -157,8 +157,24 @@ pub spec fn Intake.is_open(self, quota: Quota, today: Date) -> Bool {
     and not (terms.from is some(first_day) and today < first_day)
 }
 
+// Whether `other` has an earlier call than this loan on the lender's places: it's the lender's own
+// row, or a loan that the row lists before this one.
+pub spec fn Intake.has_earlier_call(self, other: Quota, loan: Quota) -> Bool {
+  if not loan.is_loan() or other.row() != loan.row() { return false }
+  if not other.is_loan() { return true }
+  @lending.get(loan.row()) is some(terms)
+    and terms.to.find(other.category) is some(at)
+    and not terms.to[..at + 1].has(loan.category)
+}
+
 // The loans that a row may make in a round on this day, in order.
 pub fn Intake.loans_from(self, row: Quota, today: Date) -> List<Quota> {
+  claim if @places.has(row) {
+    every loan: Quota {
+      result.has(loan) == (loan.is_loan() and loan.row() == row and @is_open(loan, today))
+    }
+  }
+
   terms = @lending.get(row) else return []
   if not terms.has_started(today) { return [] }
   terms.to.map(category => Quota { course: row.course, category, lent_by: row.category })

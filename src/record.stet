@@ -77,6 +77,9 @@ pub spec fn Record.follows_from(
     and rules.nobody_is_passed_over(intake, was.by_rank(intake), @by_rank(intake))
     and rules.new_holders_are_eligible(intake, was.by_rank(intake), @by_rank(intake))
     and rules.wanted_places_are_full(intake, @by_rank(intake), dates.today)
+    and rules.loans_follow_their_rows(intake, was.by_rank(intake), @by_rank(intake), dates.today)
+    and rules.members_lose_nothing(intake, was.by_rank(intake), @by_rank(intake))
+    and rules.no_holder_turns_borrower(was.by_rank(intake), @by_rank(intake))
     and if @rounds.get(was.rounds.size) is some(added) {
       rules.offers_are_announced(intake, was.by_rank(intake), @by_rank(intake), added.events)
     }

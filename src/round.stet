@@ -46,6 +46,12 @@ pub fn play(
 
   claim if succeeds { rules.wanted_places_are_full(intake, standings, dates.today) }
   claim if succeeds {
+    rules.loans_follow_their_rows(intake, old standings, standings, dates.today)
+  }
+
+  claim if succeeds { rules.members_lose_nothing(intake, old standings, standings) }
+  claim if succeeds { rules.no_holder_turns_borrower(old standings, standings) }
+  claim if succeeds {
     rules.offers_are_announced(intake, old standings, standings, result)
   }
 

@@ -400,6 +400,59 @@ pub spec fn wanted_places_are_full(intake: Intake, now: [Standing], today: Date)
   }
 }
 
+// Rule 14. A new loan is one that its row may make today, and nobody still wants the place in a
+// category that has an earlier call on it.
+pub spec fn loans_follow_their_rows(
+  intake: Intake,
+  was: [Standing],
+  now: [Standing],
+  today: Date,
+) -> Bool {
+  require was.size == intake.applicants.size, now.size == was.size
+
+  every rank, standing in now {
+    if standing.offer is some(offer) and not was[rank].holds(offer.quota) {
+      intake.is_open(offer.quota, today) and every earlier: Quota {
+        if intake.has_earlier_call(earlier, offer.quota) {
+          every other in 0..now.size {
+            not wants(intake, intake.applicants[other], now[other], earlier)
+          }
+        }
+      }
+    }
+  }
+}
+
+// The harm that lending mustn't do. However low I rank, if the round leaves me wanting a place
+// that's reserved for my category, then whoever it newly gave one of those places to is in my
+// category too.
+pub spec fn members_lose_nothing(intake: Intake, was: [Standing], now: [Standing]) -> Bool {
+  require was.size == intake.applicants.size, now.size == was.size
+
+  every row, _ in intake.places {
+    every member, applicant in intake.applicants {
+      if wants(intake, applicant, now[member], row) {
+        every rank, standing in now {
+          if standing.counts_against(row) and standing.quota() != was[rank].quota() {
+            standing.holds(row) and intake.applicants[rank].belongs_to(row.category)
+          }
+        }
+      }
+    }
+  }
+}
+
+// Nobody exchanges an ordinary place for a borrowed one in the same course.
+pub spec fn no_holder_turns_borrower(was: [Standing], now: [Standing]) -> Bool {
+  require now.size == was.size
+
+  every rank, standing in now {
+    if standing.quota() is some(after) and was[rank].quota() is some(before) {
+      if after.course == before.course and after.is_loan() { before.is_loan() }
+    }
+  }
+}
+
 // The offer that an event's letter is about, if it gets one.
 pub spec fn announced(event: Event) -> Offer? {
   if event.change is :offered(offer) | :moved_up(_, offer) { offer } else { none }

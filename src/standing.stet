@@ -45,6 +45,12 @@ pub fn Standing.holds(self, quota: Quota) -> Bool { @offer is some(offer) and of
 
 // Whether the applicant has one of this row's places, as its own holder or as a borrower.
 pub fn Standing.counts_against(self, row: Quota) -> Bool {
+  claim if @quota() is some(held) and held.course == row.course and row.lent_by is none {
+    result == (held == row or held.lent_by == row.category)
+  } else {
+    not result
+  }
+
   @offer is some(offer) and offer.quota.row() == row
 }
 

@@ -50,6 +50,25 @@ pub fn wants(intake: Intake, applicant: Applicant, standing: Standing, quota: Qu
     }
   }
 
+  // A borrower wants a loan in their own course just if it's from an earlier row, or is listed
+  // earlier by the same row. The holder of an ordinary place never does.
+  claim if standing.offer is some(offer)
+      and offer.quota.course == quota.course
+      and quota.is_loan()
+      and is_in_line(intake, applicant, standing, quota) {
+    if not offer.quota.is_loan() {
+      not result
+    } else if offer.quota.lent_by == quota.lent_by {
+      result == intake.has_earlier_call(quota, offer.quota)
+    } else {
+      every at, lender in intake.places.keys() {
+        if lender == quota.row() {
+          result == not intake.places.keys()[..at].has(offer.quota.row())
+        }
+      }
+    }
+  }
+
   is_in_line(intake, applicant, standing, quota)
     and would_move(intake, applicant, standing.quota(), quota)
 }
@@ -185,22 +204,45 @@ pub fn waiting_for_rows(intake: Intake, standings: [Standing]) -> Map<Quota, Lis
 }
 
 // Returns the ranks of those who want each row, and each loan that may be made today, with the best
-// last. Whoever wants a loan also wants the row of its own category, so its list comes from that.
+// last.
 pub fn waiting_lists(intake: Intake, standings: [Standing], today: Date) -> Map<Quota, List<Size>> {
   require standings.size == intake.applicants.size
   claim every quota: Quota { result.has(quota) == intake.is_open(quota, today) }
   claim every quota, ranks in result { is_line_for(intake, standings, quota, ranks) }
 
   var lists = waiting_for_rows(intake, standings)
-  for row, _ in intake.places {
-    for loan in intake.loans_from(row, today) {
-      lists[loan] = lists[loan.ordinary()].filter(
-        rank => wants(intake, intake.applicants[rank], standings[rank], loan)
-      )
+  loans = intake.places.keys().flat_map(row => intake.loans_from(row, today))
+  prove every quota: Quota {
+    loans.has(quota) == (quota.is_loan() and intake.is_open(quota, today))
+  }
+
+  for done, loan in loans {
+    invariant every quota: Quota {
+      lists.has(quota) == (intake.places.has(quota) or loans[..done].has(quota))
     }
+
+    invariant every quota, ranks in lists { is_line_for(intake, standings, quota, ranks) }
+
+    lists[loan] = waiting_for_loan(intake, standings, loan, lists[loan.ordinary()])
   }
 
   lists
+}
+
+// Whoever wants a loan also wants the row of its own category, so only that row's list is searched.
+fn waiting_for_loan(
+  intake: Intake,
+  standings: [Standing],
+  loan: Quota,
+  for_row: [Size],
+) -> List<Size> {
+  proved require standings.size == intake.applicants.size,
+    loan.is_loan(),
+    intake.places.has(loan.ordinary())
+  proved require is_line_for(intake, standings, loan.ordinary(), for_row)
+  claim is_line_for(intake, standings, loan, result)
+
+  for_row.filter(rank => wants(intake, intake.applicants[rank], standings[rank], loan))
 }
 
 // Whether these are the ranks of just those who want this quota, with the best last.
@@ -224,6 +266,19 @@ fn first_with_a_line(
   row: Quota,
   today: Date,
 ) -> Quota? {
+  proved require intake.places.has(row)
+  proved require every quota: Quota { waiting.has(quota) == intake.is_open(quota, today) }
+  claim if result is some(first) {
+    first.row() == row
+      and waiting.has(first)
+      and not waiting[first].is_empty()
+      and every quota, ranks in waiting {
+        if intake.has_earlier_call(quota, first) { ranks.is_empty() }
+      }
+  } else {
+    every quota, ranks in waiting { quota.row() != row or ranks.is_empty() }
+  }
+
   if not waiting[row].is_empty() { return row }
   intake.loans_from(row, today).first_where(loan => not waiting[loan].is_empty())
 }
@@ -286,6 +341,21 @@ pub fn fill(intake: Intake, standings: [Standing], today: Date) -> List<Quota?> 
     }
   }
 
+  // A place is only lent as its row allows, and when nobody with an earlier call still wants it.
+  claim if succeeds {
+    every rank, standing in standings {
+      if result[rank] is some(quota) and not standing.holds(quota) {
+        intake.is_open(quota, today) and every earlier: Quota {
+          if intake.has_earlier_call(earlier, quota) {
+            every other in 0..standings.size {
+              not still_wants(intake, standings, result, other, earlier)
+            }
+          }
+        }
+      }
+    }
+  }
+
   // Whatever anyone still wants is full.
   claim if succeeds {
     every quota: Quota {
@@ -303,6 +373,7 @@ pub fn fill(intake: Intake, standings: [Standing], today: Date) -> List<Quota?> 
   while to_fill.last() is some(row) {
     decreases (waiting.values().sum(ranks => ranks.size), to_fill.size)
     invariant held.size == standings.size
+    invariant every quota in to_fill { intake.places.has(quota) }
     invariant every quota: Quota { vacant.has(quota) == intake.places.has(quota) }
     invariant every quota: Quota { waiting.has(quota) == intake.is_open(quota, today) }
     invariant every quota: Quota {
@@ -335,6 +406,14 @@ pub fn fill(intake: Intake, standings: [Standing], today: Date) -> List<Quota?> 
     invariant every rank, standing in standings {
       if held[rank] is some(quota) and not standing.holds(quota) {
         every better in 0..rank { not still_wants(intake, standings, held, better, quota) }
+      }
+    }
+
+    invariant every rank, standing in standings {
+      if held[rank] is some(quota) and not standing.holds(quota) {
+        intake.is_open(quota, today) and every earlier, ranks in waiting {
+          if intake.has_earlier_call(earlier, quota) { ranks.is_empty() }
+        }
       }
     }
 
