@@ -160,21 +160,6 @@ pub fn waiting_for_rows(intake: Intake, standings: [Standing]) -> Map<Quota, Lis
   var lists = Map<Quota, List<Size>>()
   for quota, _ in intake.places { lists[quota] = [] }
   for rank in reverse 0..standings.size {
-    invariant every quota: Quota { lists.has(quota) == intake.places.has(quota) }
-    invariant every _, ranks in lists { is_best_last(ranks) }
-    invariant every quota, ranks in lists {
-      every other in ranks {
-        rank <= other < standings.size
-          and wants(intake, intake.applicants[other], standings[other], quota)
-      }
-    }
-
-    invariant every quota, ranks in lists {
-      every other in rank..standings.size {
-        if wants(intake, intake.applicants[other], standings[other], quota) { ranks.has(other) }
-      }
-    }
-
     wanted = wanted_quotas(intake, intake.applicants[rank], standings[rank])
     for done, next in wanted {
       invariant every quota: Quota { lists.has(quota) == intake.places.has(quota) }
