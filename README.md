@@ -28,9 +28,10 @@ if a file or a date has to be put right, 2 for a wrong command line, and 3 if a 
 read or written.
 
 ## What the office supplies
-Four CSV files in UTF-8, and optionally a fifth, in one folder. Every column below has to be there,
-and others are ignored, but no two may have the same heading. Lists are separated by `;` or `,`.
-Case doesn't matter in categories or subjects, or for the letters A to Z in ids and codes.
+Four CSV files in UTF-8, and optionally a fifth, in one folder. Every column in this table has to be
+there. Apart from the two for [lending](#lending-reserved-places), others are ignored, but no two
+may have the same heading. Lists are separated by `;` or `,`. Case doesn't matter in categories or
+subjects, or for the letters A to Z in ids and codes.
 
 | File | Columns | |
 |-|-|-|
@@ -57,10 +58,53 @@ says that there's no need to reply.
 If the folder has a letterhead.txt, it goes at the top of each letter. The files may be edited
 between rounds, but no edit takes a standing offer away. NOTES.md has the finer rules.
 
+## Lending reserved places
+A reserved place that nobody in its category wants stays empty, unless its row in places.csv lends
+it. That takes one or both of these optional columns, which can be added at any round:
+
+| Column | |
+|-|-|
+| `lend_to` | Other categories of the same course, in order, such as `catchment; merit`. Each needs a row of its own, if only with 0 places. A `merit` row can't lend. |
+| `lend_from` | The row lends in rounds dated on or after this day, or in every round if it's empty. |
+
+Here both applicants in elds get Pharmacy, so the elds place in Biochemistry is lent to U08:
+
+    cp -r example /tmp/lending
+    cat > /tmp/lending/places.csv <<END
+    course,category,places,lend_to,lend_from
+    MED,merit,1,,
+    MED,catchment,1,,
+    PHM,merit,1,,
+    PHM,elds,2,,
+    BCH,merit,2,,
+    BCH,elds,1,merit,2026-09-01
+    END
+    ./offers round /tmp/lending --date 2026-09-01 --reply-by 2026-09-08
+    ./offers cutoffs /tmp/lending
+
+The round's summary says `On loan: 1 place.`, and the cutoffs end with:
+
+    BCH     merit                  72       2       2         0        1
+    BCH     elds                 none       0       0         0        0
+    BCH     merit (from elds)      64       1       1         0        0
+
+- A vacancy goes to its own category first. If nobody there is eligible and wants it, it goes to the
+  best-ranked in the first category of `lend_to` where someone does.
+- A loan is a category of its own, with its own cutoff. `merit (from elds)` is open to those who are
+  eligible under merit, except members of elds.
+- A borrowed place is like any other, and is never taken back. When its holder leaves it, if only
+  for an ordinary place in the same course, it's the lender's vacancy again in that same round.
+- Clearing `lend_to` or postponing `lend_from` stops new loans, and those made stand. They still
+  count against the lender's row, which can't be cut below its own holders and borrowers together.
+
+**Once a place has been lent, don't go back to a release from before lending.** It would take each
+borrower for an ordinary holder.
+
 ## What a round writes
 A folder such as round-2, which has to stay where it is, with:
 - letters.txt: a page for each new offer and each move up.
 - cutoffs.csv: for each course and category, the lowest score that holds a place, and how many wait.
+  Each loan that has a holder gets a row, and its places come off the lender's.
 - offers.csv: every standing offer.
 - changes.txt: all that happened, and the replies to follow up.
 - record.json: what the next round starts from.
@@ -85,12 +129,21 @@ To undo the latest round before its letters go out, delete its folder and latest
   Each is remembered, and nobody is marked as withdrawn, declined, lapsed or staying without cause.
 - The round that reads an acceptance, however late, undoes every lapse that it came in time for,
   unless the student has withdrawn, or declined the course that it names.
-- No category of any course ends with more standing offers than places.
-- Nobody gets a place that a better-ranked, eligible applicant still wants. Ranks go by score, then
-  tie-break, then id, and no two applicants share an id.
-- Every new place is in a course that its holder chose and qualifies for, and in their category.
-- No place is left empty while an eligible applicant wants it. That includes someone who holds the
-  same course in a category that's filled later.
+- No row of places.csv ends with more standing offers than places, counting its own holders and its
+  borrowers together.
+- Nobody gets a place that a better-ranked, eligible applicant still wants in that category. Ranks
+  go by score, then tie-break, then id, and no two applicants share an id.
+- Every new place is in a course that its holder chose and qualifies for, and in their category. A
+  new borrower is in the category that's lent to, and isn't in the lender's.
+- No place is left empty while an eligible applicant wants it, in its own category or in one that
+  its row lends to on that day. That includes someone who holds the same course in a category that's
+  filled later.
+- A place is only lent, or lent again, to a category that its row lists, and not before `lend_from`.
+  No eligible applicant is then left wanting it in its own category, or in one that's listed
+  earlier.
+- The holder of an ordinary place never becomes a borrower in the same course. The promises above on
+  accepted places and open offers hold for borrowed places too, whatever is lent or stops being
+  lent.
 - The round's record lists each newly offered course, and no other, as an offer or a move up.
 - Once its files and dates have been read, a round is refused just if it's dated before the latest
   one, a holder or their course is gone from applicants.csv, or places were cut below the offers
@@ -107,7 +160,7 @@ To undo the latest round before its letters go out, delete its folder and latest
   before the one that was missed, which the checks on dates see to.
 - Nobody is offered anything after withdrawing, or a course again after declining it. Declining a
   place that has been accepted doesn't count.
-- The standing offers never exceed the places that the latest round was given.
+- A row's holders and borrowers together never exceed the places that the latest round gave it.
 
 **Of the command:** it only saves a record that follows, by the rules of a round, from the record,
 applicants and replies that it has just read. A record's JSON reads back as the same record. A dry
@@ -117,10 +170,10 @@ all on that list (src/intake_files.stet).
 The proofs start from what has been read, and stop at the record. They suppose that nobody edits a
 record.json by hand, and say nothing of a run that crashes or runs out of memory.
 
-**The rest is only tested:** reading the CSV files, finding subjects.csv, picking out the new
-replies and matching them to applicants, checking the dates, finding the latest round's folder,
-saving a round whole or not at all, recording what came of each reply, and all that's printed:
-letters, reports, cutoffs and explanations. The tests compare random seasons with a slow model, play
-others through the files with students who know only their letters, kill the program and cut its
-power while it saves, run two commands at once, and check the rules against the files from a season
-of 100,000 applicants, where a round takes about half a second.
+**The rest is only tested:** reading the CSV files, including the columns on lending, finding
+subjects.csv, picking out the new replies and matching them to applicants, checking the dates,
+finding the latest round's folder, saving a round whole or not at all, recording what came of each
+reply, and all that's printed: letters, reports, cutoffs and explanations. The tests compare random
+seasons with a slow model, play others through the files with students who know only their letters,
+kill the program and cut its power while it saves, run two commands at once, and check the rules
+against the files from a season of 100,000 applicants, where a round takes under a second.
