@@ -42,14 +42,13 @@ fn write(
 ) -> Text {
   offer = standing.offer else panic("a letter is for an offer that this round made")
   course = wording.course(intake, offer.quota.course)
+  category = wording.category(offer.quota)
   var parts: List<Text> = [
     "{wording.long_date(date)}\n",
     "{applicant.name}\nApplicant {applicant.id}\n",
     "Dear {applicant.name},\n",
     paragraph("OFFER OF ADMISSION: {course}"),
-    paragraph(
-      "We are pleased to offer you a place in {course}, in the {wording.category(offer.quota)} category."
-    ),
+    paragraph("We are pleased to offer you a place in {course}, in the {category} category."),
   ]
 
   if from is some(code) {
