@@ -143,6 +143,15 @@ fn apply_replies(intake: Intake, edit standings: List<Standing>, replies: [Reply
     }
 
     outcome = standings[reply.rank].answer(reply.answer, reply.received)
+
+    // This picks out the sender, since the proof otherwise takes a long search.
+    prove rules.late_acceptances_follow(
+      replies[..done + 1],
+      reply.rank,
+      (old standings)[reply.rank],
+      standings[reply.rank],
+    )
+
     change = Change.replied(reply.answer, reply.received, outcome)
     events.push(Event { applicant: intake.applicants[reply.rank].id, change })
   }
