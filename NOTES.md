@@ -1,12 +1,12 @@
 # Notes
 
 ## Open questions about the spec
-- Does a loan that's no longer listed in `lend_to` come last among its own lender's loans, or last
-  of all the course's loans? We take it to be the first. So its holder isn't moved to a loan from a
-  later row, and the place only comes back to its lender when they leave it.
-- Should a borrower who turns out to be a member of the lender's category be reported as no longer
-  eligible? We do report them, since a loan isn't open to members. They keep the place, and wait for
-  one of the lender's own.
+- Should `--drop-silent` drop someone who let one offer lapse, but now holds another? The ticket
+  drops "every applicant" as if they had withdrawn, but that would take away an accepted place or an
+  open offer, against SPEC.md and rules 1 and 6. So we don't drop them while they hold one, and they
+  can still move up. If they decline it or let it lapse, a round with the option then drops them.
+- Is someone whose timely reply was recorded late safe even if they really did ignore another offer,
+  before or after? We take "cancels any drop" and "never dropped afterwards" at their word, so yes.
 
 ## Rules that must always hold
 1. I give up a place that I accepted only for a course that I ranked higher, or by withdrawing.
@@ -34,6 +34,11 @@
 14. A reserved place is never lent, or lent again, while I'm eligible in its category and want it.
     It's only lent as its row says, and to the first category in `lend_to` where someone wants it.
 15. Lending never takes away a standing offer, and nor does stopping it.
+16. I'm only dropped by a round with `--drop-silent`, and only if I let an offer lapse.
+17. While I'm dropped, I get no new offer and count in no line. So in rules 3, 5 and 14, I don't
+    want any place.
+18. Once a round has read that I accepted or declined a lapsed offer in time, any drop is cancelled,
+    and I'm never dropped afterwards. A withdrawal still stands.
 
 ## Other rules
 - There's one ranking for all courses, by a score that the office works out. A tie never adds a
@@ -41,10 +46,10 @@
 - Unfilled reserved places stay empty unless their row lends them, or the office moves them to
   another category.
 - Loans count as filled after all of a course's own rows: by the lender's row, then in `lend_to`
-  order, with any that the row no longer lists last. The cutoffs show several such loans in the
-  order of their own categories' rows.
-- A borrower isn't reported as no longer eligible for being outside the lender's category, or
-  because the row has stopped lending.
+  order, with any that the row no longer lists last among that row's. The cutoffs show several such
+  loans in the order of their own categories' rows.
+- A borrower is only reported as no longer eligible if they're eligible neither for the loan nor
+  under the lender's own category. It makes no difference that the row has stopped lending.
 - Nobody waits for a loan that its row wouldn't make on the latest round's date. `explain` only
   mentions a loan that has a holder, and only to those who hold it or wait for it.
 - If a row has been cut below what it has lent, the cutoffs show it with 0 places until that's put
@@ -52,7 +57,15 @@
 - Mistakes in `lend_to` and `lend_from` are reported once the rest of places.csv is right.
 - A move up from an accepted place needs no reply, and the new place counts as accepted.
 - Declining a course, or missing its deadline, closes only that course. The applicant stays in line
-  for higher and lower choices alike, so a silent one may be offered each in turn.
+  for higher and lower choices alike, so until they're dropped, a silent one may be offered each in
+  turn.
+- A decline that's dated after the deadline cancels no drop. But if it's read before a round has
+  ended the offer, that offer never lapses, so it's no reason for a drop.
+- If an offer moved up and then lapsed, a timely acceptance of the earlier course cancels a drop,
+  but a decline of that course doesn't. A timely acceptance cancels one even if its course has been
+  declined too.
+- Someone who isn't in applicants.csv isn't dropped by that round. Taking a dropped applicant off
+  the list and putting them back doesn't cancel the drop.
 - An accepted place can't be declined. Such a reply is listed to follow up, and the place stands.
 - A reply that arrives on the day of the deadline is in time. A move up never shortens a deadline.
 - An offer that hasn't been answered moves up too. Accepting the earlier offer then accepts the new
