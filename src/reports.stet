@@ -55,7 +55,9 @@ pub fn doubts(intake: Intake, standings: [Standing]) -> Text {
   for rank, standing in standings {
     quota = standing.quota() else continue
     applicant = intake.applicants[rank]
-    if not intake.is_eligible(applicant, quota) {
+
+    // A loan isn't open to the lender's own members, but its place is meant for them.
+    if not (intake.is_eligible(applicant, quota) or intake.is_eligible(applicant, quota.row())) {
       notes.push("{applicant.id} keeps a place in {quota.course}, but is no longer eligible for it")
     }
   }

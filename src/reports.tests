@@ -68,12 +68,24 @@ test "what may be a misspelling is pointed out, and so is a holder who is no lon
   ]
 }
 
-test "a borrower is listed under the loan, and is only doubted if the loan isn't open to them" {
+test "a borrower is listed under the loan, and isn't doubted for being in the lender's category" {
   intake = intake_of([(elds("LAW"), 2)], [applicant("A", 80, "LAW"), in_elds("B", 70, "LAW")])
   borrower = Standing { offer: Offer { quota: from_elds(merit("LAW")), status: :accepted } }
   expect offers_csv(intake, [borrower, Standing {}]).lines()[1]
     == "A,Student A,80,LAW,merit (from elds),accepted,"
   expect doubts(intake, [borrower, Standing {}]) == ""
-  expect doubts(intake, [borrower, borrower])
-    == "Check: B keeps a place in LAW, but is no longer eligible for it.\n"
+  expect doubts(intake, [borrower, borrower]) == ""
+}
+
+test "a borrower is doubted if they're in neither category, or don't qualify for the course" {
+  intake = Intake(
+    Map.of_pairs([("LAW", Course { name: "Law", minimum_score: 65 })]),
+    Map.of_pairs([(elds("LAW"), Size(3))]),
+    [applicant("A", 80, "LAW"), in_elds("B", 70, "LAW"), in_elds("C", 60, "LAW")],
+  )
+  borrower = Standing { offer: Offer { quota: from_elds(catchment("LAW")), status: :accepted } }
+  expect doubts(intake, [borrower, borrower, borrower]).lines() == [
+    "Check: A keeps a place in LAW, but is no longer eligible for it.",
+    "Check: C keeps a place in LAW, but is no longer eligible for it.",
+  ]
 }
