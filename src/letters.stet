@@ -14,7 +14,7 @@ pub fn write_all(intake: Intake, standings: [Standing], round: Round, letterhead
     match event.change {
       :offered(_) => courses_left[event.applicant] = none
       :moved_up(from, _) => courses_left[event.applicant] = from
-      :replied(..) | :lapsed(..) | :changed_category(_) => {}
+      :replied(..) | :lapsed(..) | :changed_category(_) | :dropped => {}
     }
   }
 

@@ -115,7 +115,13 @@ pub fn Record.ranked_standings(self, intake: Intake) -> List<Standing> {
 
 // Plays the next round and adds it. If nothing would happen in it, this returns false and adds
 // nothing, so it's harmless to run a round twice.
-pub fn Record.add_round(edit self, intake: Intake, replies: [Reply], dates: Dates) -> Bool {
+pub fn Record.add_round(
+  edit self,
+  intake: Intake,
+  replies: [Reply],
+  dates: Dates,
+  drop_silent: Bool = false,
+) -> Bool {
   claim if fails or not result { identical(self, old self) }
 
   claim if succeeds and result {
@@ -141,7 +147,7 @@ pub fn Record.add_round(edit self, intake: Intake, replies: [Reply], dates: Date
   }
 
   var standings = @ranked_standings(intake)
-  events = round.play(intake, edit standings, replies, dates) catch e {
+  events = round.play(intake, edit standings, replies, dates, drop_silent) catch e {
     held = standings.count(standing => standing.counts_against(e.row)).with_noun("place", "places")
     name = "{e.row.course} {e.row.category}"
     fail sheet.mistake("places.csv has to give {name} at least {held}, for its standing offers")

@@ -115,3 +115,15 @@ test "a place can be cut in the round that frees it" {
   )
   expect record.ranked_standings(smaller).all(standing => standing.offer is none)
 }
+
+test "a round that only drops is recorded, and the drop outlasts being taken off the list" {
+  var record = after_first_round()
+  expect record.add_round(ada_and_bola(), [], on(10))
+  only_bola = law_for([applicant("BOLA", 70, "LAW")])
+  expect not record.add_round(only_bola, [], on(11), drop_silent: true)
+  expect record.add_round(ada_and_bola(), [], on(11), drop_silent: true)
+  expect record.add_round(only_bola, [], on(18))
+
+  back = intake_of([(merit("ECO"), 1)], [applicant("ADA", 80, "LAW ECO")])
+  expect not record.add_round(back, [], on(19))
+}

@@ -63,7 +63,7 @@ fn replies_dealt_with(record: Record) -> Set<(Text, Answer, Date)> {
           _ = replies.swap_remove((event.applicant, :accept(course), round.date))
           _ = replies.swap_remove((event.applicant, :keep(course), round.date))
         }
-        :lapsed(..) | :changed_category(_) => {}
+        :lapsed(..) | :changed_category(_) | :dropped => {}
       }
     }
   }

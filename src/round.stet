@@ -1,4 +1,5 @@
-// One round: apply the new replies, end the overdue offers, and then fill the vacancies.
+// One round: apply the new replies, end the overdue offers, drop the silent if the office asks, and
+// then fill the vacancies.
 import time { Date }
 import ./intake { Intake, Quota }
 import ./rules { Turn, answers_to, asks_to_stay, declines, is_accepted, is_kept, withdraws }
@@ -16,6 +17,7 @@ pub type Change =
   | offered(offer: Offer)
   | moved_up(from: Text, offer: Offer)
   | changed_category(quota: Quota)
+  | dropped
 
 pub data Event { applicant: Text, change: Change }
 
@@ -26,6 +28,7 @@ pub fn play(
   edit standings: List<Standing>,
   replies: [Reply],
   dates: Dates,
+  drop_silent: Bool = false,
 ) -> List<Event> {
   require standings.size == intake.applicants.size
   claim standings.size == old standings.size
@@ -72,6 +75,7 @@ pub fn play(
 
   var events = apply_replies(intake, edit standings, replies)
   events += end_overdue_offers(intake, edit standings, dates.today)
+  if drop_silent { events += drop_the_silent(intake, edit standings) }
   prove every rank, was in old standings {
     standings[rank].quota()
       == if rules.still_stands(replies, rank, was, dates.today) { was.quota() } else { none }
@@ -178,6 +182,17 @@ fn end_overdue_offers(intake: Intake, edit standings: List<Standing>, today: Dat
     lapse = standings[rank].lapse_if_overdue(today) else continue
     change = Change.lapsed(lapse.course, lapse.reply_by)
     events.push(Event { applicant: intake.applicants[rank].id, change })
+  }
+
+  events
+}
+
+fn drop_the_silent(intake: Intake, edit standings: List<Standing>) -> List<Event> {
+  var events = List<Event>()
+  for rank in 0..standings.size {
+    if standings[rank].drop_if_silent() {
+      events.push(Event { applicant: intake.applicants[rank].id, change: :dropped })
+    }
   }
 
   events

@@ -136,6 +136,35 @@ test "a late-recorded acceptance stops counting with a decline, and while its co
   expect status_after(edit unchosen, 12, "ART MED") == "ART accepted"
 }
 
+test "only a missed deadline gets an applicant dropped, and then for later rounds too" {
+  var (intake, standings) = after_a_move_up()
+  replies = each(List<Reply>(), [from_a(:decline("MED"), each(10, 11))], [from_a(:withdraw, 4)])
+  events = play(intake, edit standings, replies, week_from(11), drop_silent: true)
+  expect events.has(event("A", :dropped)) == replies.is_empty()
+  expect standings[0].holds(merit("LAW")) == replies.any(it => it.answer is :decline(_))
+  expect play(intake, edit standings, [], week_from(12), drop_silent: each(false, true)) == []
+}
+
+test "an earlier lapse never costs an accepted place or an open offer, or a move up from it" {
+  var standings = after_a_lapse()
+  expect status_after(edit standings, 9, "ECO") == "ECO pending"
+  intake = intake_of([(merit("ECO"), 1)], [applicant("A", 90, "MED LAW ECO")])
+  replies = each(List<Reply>(), [from_a(:accept("ECO"), 10)])
+  status = if replies.is_empty() { "pending" } else { "accepted" }
+  events = play(intake, edit standings, replies, week_from(16), drop_silent: true)
+  expect events.size == replies.size and standings[0].holds(merit("ECO"))
+  expect status_after(edit standings, 16, "MED ECO") == "MED {status}"
+}
+
+test "someone who was spared for an open offer is dropped once it ends" {
+  var standings = after_a_lapse()
+  expect status_after(edit standings, 9, "ECO") == "ECO pending"
+  intake = intake_of([(merit("ECO"), 1), (merit("MED"), 1)], [applicant("A", 90, "MED LAW ECO")])
+  replies = each(List<Reply>(), [from_a(:decline("ECO"), 10)])
+  events = play(intake, edit standings, replies, week_from(17), drop_silent: true)
+  expect events.last() == event("A", :dropped) and standings[0].offer is none
+}
+
 // The rest of this file plays whole seasons against a slow model, which shares no code with the
 // program and fills places another way: one move at a time, always by the best applicant who can.
 
@@ -161,6 +190,8 @@ type Student {
   missed: List<Missed> = [],
   found_accepts: List<Int> = [],  // the courses named by timely replies that were recorded late
   found_keeps: List<Int> = [],
+  is_dropped: Bool = false,
+  was_not_silent: Bool = false,
 }
 
 // What a row says about lending. `from` is a day in September.
@@ -184,6 +215,7 @@ fn Model.seats(self, course: Int) -> List<Seat> {
 // MED needs biology, and LAW needs a score of 2.
 fn Student.would_take(self, seat: Seat, in_order: [Seat]) -> Bool {
   if seat.lender is some(lender) and @is_in[lender] { return false }
+  if @is_dropped { return false }
   if @is_gone or @declined.has(seat.course) or not @is_in[seat.category] { return false }
   if @missed.any(it => it.courses.last() == seat.course and not it.is_forgiven) { return false }
   if (seat.course == 0 and not @has_biology) or (seat.course == 1 and @score < 2) { return false }
@@ -232,12 +264,15 @@ fn Model.move_someone(edit self, day: Int) -> Bool {
   false
 }
 
-fn Model.play(edit self, day: Int) {
+fn Model.play(edit self, day: Int, drops: Bool) {
   for edit student in @students {
     if student.seat is some(seat) and student.deadline is some(deadline) and deadline < day {
       student.missed.push(Missed { courses: student.courses_held, deadline })
       student.seat = none
     }
+
+    is_spared = student.is_gone or student.was_not_silent or student.seat is not none
+    if drops and student.missed.size > 0 and not is_spared { student.is_dropped = true }
   }
 
   before = copy @students
@@ -258,7 +293,11 @@ fn Model.play(edit self, day: Int) {
   }
 }
 
-fn Student.decline(edit self, course: Int) -> Answer {
+fn Student.decline(edit self, course: Int, day: Int) -> Answer {
+  if not @is_gone and @missed.any(it => it.courses.last() == course and day <= it.deadline) {
+    (@is_dropped, @was_not_silent) = (false, true)
+  }
+
   is_held = @seat?.course == course
   if not is_held or @deadline is not none {
     @declined.push(course)
@@ -269,6 +308,10 @@ fn Student.decline(edit self, course: Int) -> Answer {
 }
 
 fn Student.accept(edit self, course: Int, day: Int, stays: Bool) -> Answer {
+  if not @is_gone and @missed.any(it => it.courses.has(course) and day <= it.deadline) {
+    (@is_dropped, @was_not_silent) = (false, true)
+  }
+
   if not @declined.has(course) {
     for edit missed in @missed {
       if not missed.courses.has(course) or day > missed.deadline { continue }
@@ -296,7 +339,7 @@ fn Student.reply(edit self, edit rng: random.Rng, day: Int) -> Answer? {
 
   course = try @seat?.course
   if dice > 7 { return none }
-  if dice <= 3 { @decline(course) } else { @accept(course, day, stays: dice == 7) }
+  if dice <= 3 { @decline(course, day) } else { @accept(course, day, stays: dice == 7) }
 }
 
 // Now and then the office finds a reply to a lapsed offer, which came on its last day or the next.
@@ -305,7 +348,7 @@ fn Student.mislaid_reply(edit self, edit rng: random.Rng) -> (Answer, Int)? {
   course = copy try rng.choice(missed.courses)
   day = missed.deadline + if rng.below(4) == 0 { 1 } else { 0 }
   match rng.below(10) {
-    0 => (@decline(course), day)
+    0 => (@decline(course, day), day)
     1..=2 => (@accept(course, day, stays: true), day)
     3..=5 => (@accept(course, day, stays: false), day)
     else => none
@@ -391,6 +434,7 @@ fn Model.intake(self) -> Intake {
 
 test "a season matches the model after every round" (seed: u64) {
   lends = each(false, true)
+  may_drop = each(false, true)
   var rng = random.new(seed)
   var model = random_model(edit rng), day = 1
   var standings = List.filled(model.students.size, Standing {})
@@ -416,10 +460,12 @@ test "a season matches the model after every round" (seed: u64) {
       for _ in 0..rng.below(6) { model.change_terms(edit rng, day) }
     }
 
-    model.play(day)
+    drops = may_drop and rng.below(2) == 0
+    model.play(day, drops)
     dates = Dates { today: september(day), reply_by: september(day + 3) }
-    _ = play(model.intake(), edit standings, replies, dates)
+    _ = play(model.intake(), edit standings, replies, dates, drops)
     for rank, student in model.students {
+      expect standings[rank].is_dropped() == student.is_dropped
       expect standings[rank].quota() == student.seat.map(seat => seat.quota())
       expect standings[rank].has_accepted()
         == (student.seat is not none and student.deadline is none)

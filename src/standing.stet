@@ -17,6 +17,11 @@ pub data Lapse { course: Text, reply_by: Date, replaced: List<Text> = [] }
 // An `accept` or a `keep` of this course that came in time, but was recorded after the lapse.
 pub data LateAcceptance { course: Text, wants_to_stay: Bool }
 
+// What has come of letting an offer lapse, beyond closing its course.
+pub type Silence =
+  | dropped  // out of the season
+  | excused  // a lapsed offer had been answered in time, so never to be dropped
+
 // `reopened` has the lapses that were undone, since a second reply may have come in time too.
 pub data Standing {
   offer: Offer? = none,
@@ -25,6 +30,7 @@ pub data Standing {
   has_withdrawn: Bool = false,
   reopened: List<Lapse> = [],
   late_acceptances: List<LateAcceptance> = [],
+  silence: Silence? = none,
 }
 
 pub type Answer = accept(course: Text) | keep(course: Text) | decline(course: Text) | withdraw
@@ -57,6 +63,10 @@ pub fn Standing.counts_against(self, row: Quota) -> Bool {
 pub fn Standing.has_accepted(self) -> Bool {
   @offer is some(offer) and offer.status is :accepted | :kept
 }
+
+pub fn Standing.is_dropped(self) -> Bool { @silence == :dropped }
+
+pub fn Standing.is_excused(self) -> Bool { @silence == :excused }
 
 // Whether the applicant has declined this course, or let an offer of it lapse.
 pub fn Standing.has_closed(self, course: Str) -> Bool {
@@ -108,6 +118,7 @@ pub fn Standing.answer(edit self, answer: Answer, received: Date) -> Outcome {
   }
 
   if @has_withdrawn { return :had_withdrawn }
+  if @lapsed.any(lapse => lapse.was_answered_by(answer, received)) { @silence = :excused }
   match answer {
     :accept(course) => @accept(course, received, wants_to_stay: false)
     :keep(course) => @accept(course, received, wants_to_stay: true)
@@ -154,6 +165,16 @@ fn Lapse.is_undone_by(self, accepted: Str, received: Date) -> Bool {
   @answers_to(accepted) and received <= @reply_by
 }
 
+// Whether this reply accepted or declined the offer in time. Declining a course that the offer had
+// moved up from leaves it unanswered.
+pub fn Lapse.was_answered_by(self, answer: Answer, received: Date) -> Bool {
+  match answer {
+    :accept(course) | :keep(course) => @is_undone_by(course, received)
+    :decline(course) => course == @course and received <= @reply_by
+    :withdraw => false
+  }
+}
+
 fn Standing.decline(edit self, course: Str) -> Outcome {
   if @offer is some(offer) and offer.quota.course == course {
     if @has_accepted() { return :needs_withdrawal }
@@ -179,6 +200,15 @@ pub fn Standing.lapse_if_overdue(edit self, today: Date) -> Lapse? {
   @lapsed.push(lapse)
   @offer = none
   lapse
+}
+
+// Drops an applicant who has let an offer lapse, and returns whether it did. It spares anyone who
+// holds another offer, since an accepted place or an open offer can't be taken away.
+pub fn Standing.drop_if_silent(edit self) -> Bool {
+  if @lapsed.is_empty() or @offer is not none { return false }
+  if @has_withdrawn or @is_dropped() or @is_excused() { return false }
+  @silence = :dropped
+  true
 }
 
 // Gives the applicant a place in this quota, instead of any that they hold.

@@ -78,6 +78,7 @@ test "an acceptance that came in time, but was recorded late, reopens the course
   expect standing == Standing {
     reopened: [Lapse { course: "MED", reply_by: september(8), replaced: ["LAW"] }],
     late_acceptances: [LateAcceptance { course, wants_to_stay: false }],
+    silence: :excused,
   }
 }
 
@@ -113,4 +114,51 @@ test "a change of category sends no letter, so it keeps the deadline" {
   var standing = offered_law()
   standing.move_to(Quota { course: "LAW", category: "catchment" }, september(20))
   expect standing.offer?.status == :pending(september(8))
+}
+
+// The offer of LAW moved up to MED, which lapsed after 8 September.
+fn dropped() -> Standing {
+  var standing = offered_law()
+  standing.move_to(merit("MED"), september(8))
+  _ = standing.lapse_if_overdue(september(9))
+  expect standing.drop_if_silent()
+  standing
+}
+
+test "a drop is cancelled just by a reply that accepted or declined the lapsed offer in time" {
+  var standing = dropped()
+  course = each("MED", "LAW", "ECO")
+  answer = each(Answer.accept(course), :keep(course), :decline(course))
+  day = each(8, 9)
+  _ = standing.answer(answer, september(day))
+  expect standing.is_dropped() == (day == 9 or course == "ECO" or answer == :decline("LAW"))
+  expect not standing.drop_if_silent()
+}
+
+test "a dropped applicant's reply counts, and is reported, as anyone else's" {
+  var standing = dropped(), other = Standing { ..dropped(), silence: none }
+  answer = each(Answer.accept("MED"), :keep("LAW"), :decline("MED"), :withdraw)
+  day = september(each(8, 9))
+  expect standing.answer(answer, day) == other.answer(answer, day)
+  expect standing == Standing { ..other, silence: standing.silence }
+}
+
+test "a timely reply cancels a drop even if a late decline was recorded first" {
+  var standing = dropped()
+  expect standing.answer(:decline("MED"), september(10)) == :applied and standing.is_dropped()
+  _ = standing.answer(each(Answer.accept("MED"), :decline("MED")), september(8))
+  expect not standing.is_dropped()
+}
+
+test "one timely reply that was recorded late excuses every other lapse, earlier or later" {
+  var standing = offered_law()
+  _ = standing.lapse_if_overdue(september(9))
+  standing.move_to(merit("ECO"), september(16))
+  _ = standing.lapse_if_overdue(september(17))
+  expect standing.drop_if_silent()
+  _ = standing.answer(each(Answer.accept("ECO"), :decline("ECO")), september(16))
+  expect not standing.is_dropped()
+
+  standing.move_to(merit("ART"), september(24))
+  expect standing.lapse_if_overdue(september(25)) is not none and not standing.drop_if_silent()
 }

@@ -5,7 +5,8 @@ import ./standing { Standing }
 
 // Whether an applicant could be given a place in this quota, leaving aside what they hold.
 pub fn is_in_line(intake: Intake, applicant: Applicant, standing: Standing, quota: Quota) -> Bool {
-  if standing.has_withdrawn or standing.has_closed(quota.course) { return false }
+  if standing.has_withdrawn or standing.is_dropped() { return false }
+  if standing.has_closed(quota.course) { return false }
   if standing.offer is some(offer)
       and offer.status is :kept
       and offer.quota.course != quota.course {
@@ -23,11 +24,12 @@ fn would_move(intake: Intake, applicant: Applicant, held: Quota?, quota: Quota) 
 // Whether an applicant is eligible for a place in this quota, and still wants it.
 pub fn wants(intake: Intake, applicant: Applicant, standing: Standing, quota: Quota) -> Bool {
   // Someone who is eligible wants each choice that they haven't closed, unless they've withdrawn,
-  // asked to stay where they are, or hold a place that they ranked as high.
+  // been dropped, asked to stay where they are, or hold a place that they ranked as high.
   claim every at, course in applicant.choices {
     if course == quota.course
         and intake.is_eligible(applicant, quota)
         and not standing.has_withdrawn
+        and not standing.is_dropped()
         and not standing.declined.has(course)
         and standing.lapsed.all(lapse => lapse.course != course)
         and not (standing.offer is some(offer)
@@ -42,6 +44,7 @@ pub fn wants(intake: Intake, applicant: Applicant, standing: Standing, quota: Qu
       and applicant.choices.has(quota.course)
       and intake.is_eligible(applicant, quota)
       and not standing.has_withdrawn
+      and not standing.is_dropped()
       and not standing.has_closed(quota.course) {
     every at, listed in intake.places.keys() {
       if listed == quota {

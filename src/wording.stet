@@ -44,6 +44,7 @@ pub fn change(intake: Intake, value: Change) -> Text {
         + " in the {category(offer.quota)} category"
     :changed_category(quota) =>
       "the place in {course(intake, quota.course)} is now in the {category(quota)} category"
+    :dropped => "dropped for letting an offer lapse"
   }
 }
 
