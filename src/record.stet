@@ -6,7 +6,7 @@ import ./intake { Intake, Quota }
 import ./round { Dates, Event, Reply }
 import ./rules { Turn }
 import ./sheet { Mistakes }
-import ./standing { Standing }
+import ./standing { Lapse, Standing }
 import ./vacancies { places_in }
 
 pub data Round { date: Date, events: List<Event> }
@@ -16,7 +16,49 @@ pub data Record {
   standings: Map<Text, Standing> = Map(),  // of those to whom anything has happened
 }
 
-pub Record is Json { is_saved = true }
+pub Record is Json {
+  is_saved = true
+  version = 2
+
+  fn upgrade(take old: RecordV1) -> Record {
+    var record = Record { rounds: old.rounds, standings: old.standings }
+    for id in answered_a_lapse_in_time(record.rounds) {
+      record.standings.get_or_insert(id, Standing {}).silence = :excused
+    }
+
+    record
+  }
+}
+
+// A record from before --drop-silent, in which nobody is marked as excused.
+data RecordV1 { rounds: List<Round> = [], standings: Map<Text, Standing> = Map() }
+
+pub RecordV1 is Json
+
+// Returns the ids of those whom these rounds' replies would have excused. Their standings can't
+// tell us, since those don't have the date of a decline.
+fn answered_a_lapse_in_time(rounds: [Round]) -> List<Text> {
+  var moved_from = Map<Text, List<Text>>(), lapses = Map<Text, List<Lapse>>(), ids = List<Text>()
+  for round in rounds {
+    for event in round.events {
+      id = event.applicant
+      match event.change {
+        :offered(offer) | :moved_up(_, offer) => moved_from[id] = offer.replaced
+        :lapsed(course, reply_by) => {
+          replaced = moved_from.swap_remove(id) else []
+          lapses.get_or_insert(id, []).push(Lapse { course, reply_by, replaced })
+        }
+        :replied(_, _, :had_withdrawn) | :changed_category(_) | :dropped => {}
+        :replied(answer, received, _) => {
+          earlier = lapses.get(id) else continue
+          if earlier.any(lapse => lapse.was_answered_by(answer, received)) { ids.push(id) }
+        }
+      }
+    }
+  }
+
+  ids
+}
 
 // The next run reads just what this one saved.
 pub proof fn reads_back(record: Record) {

@@ -70,6 +70,44 @@ test "a lapse that an earlier release saved can be accepted late" {
   expect record.standings["ADA"].holds(merit("LAW")) and record.standings["ADA"].has_accepted()
 }
 
+// Takes a record in which nobody is dropped through the JSON of a release from before drops.
+fn as_saved_earlier(take record: Record) -> Record {
+  for _, edit standing in record.standings { standing.silence = none }
+  json.decode_saved<Record>(json.encode(RecordV1 {
+    rounds: record.rounds,
+    standings: record.standings,
+  }))
+}
+
+test "a timely reply that an earlier release recorded late excuses its sender" {
+  applicants: List<Applicant> = [applicant("ADA", 80, "MED LAW")]
+  no_places = intake_of([], applicants)
+  var record = Record {}
+  expect record.add_round(intake_of([(merit("LAW"), 1)], applicants), [], on(1))
+  both = intake_of([(merit("MED"), 1), (merit("LAW"), 1)], applicants)
+  expect record.add_round(both, [], on(2))
+  expect record.add_round(no_places, [], on(10))
+
+  course = each("MED", "LAW")
+  answer = each(Answer.accept(course), :keep(course), :decline(course))
+  day = each(9, 10)
+  expect record.add_round(no_places, [Reply { rank: 0, answer, received: september(day) }], on(11))
+
+  var opened = as_saved_earlier(record)
+  expect opened == record
+  expect opened.add_round(no_places, [], on(12), drop_silent: true)
+    == (day == 10 or answer == :decline("LAW"))
+}
+
+test "a lapse that an even earlier release undid, and then forgot, excuses its applicant too" {
+  var record = after_first_round()
+  expect record.add_round(ada_and_bola(), [], on(10))
+  found = Reply { rank: 0, answer: :accept("LAW"), received: september(9) }
+  expect record.add_round(ada_and_bola(), [found], on(11))
+  record.standings["ADA"] = Standing {}
+  expect as_saved_earlier(record).standings["ADA"].is_excused()
+}
+
 test "an edit that would take an offer away is refused" {
   expect refusal(law_for([])) == "applicants.csv has to list ADA, who holds an offer of LAW"
   expect refusal(law_for([applicant("ADA", 80, "ECO")]))
