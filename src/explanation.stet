@@ -82,6 +82,7 @@ fn shortfall(applicant: Applicant, requirement: Requirement) -> Text {
 
 fn reason_not_in_line(applicant: Applicant, standing: Standing, code: Str) -> Text? {
   if standing.has_withdrawn { return "You have withdrawn." }
+  if standing.is_dropped() { return "You were dropped for letting an offer lapse." }
   if standing.declined.has(code) { return "You declined this course." }
   if standing.lapsed.first_where(lapse => lapse.course == code) is some(lapse) {
     return "Your offer lapsed, as it wasn't accepted by {wording.long_date(lapse.reply_by)}."

@@ -19,9 +19,10 @@ type Command =
   | explain(folder: cli.File, id: Text)    // tell an applicant where they stand, and why
 
 data RoundOptions {
-  reply_by: Date,  // the last day to answer this round's offers
-  date: Date?,     // the day of this round, if it isn't today
-  dry_run: Bool,   // show what would happen, and save nothing
+  reply_by: Date,     // the last day to answer this round's offers
+  date: Date?,        // the day of this round, if it isn't today
+  dry_run: Bool,      // show what would happen, and save nothing
+  drop_silent: Bool,  // drop those who have let an offer lapse, and hold no other
 }
 
 Command is cli.Cli
@@ -68,7 +69,7 @@ fn run_round(folder: Path, options: RoundOptions) -> Text {
   var record = office.read_record(folder)
   replies_csv = office.read_file(folder, "replies.csv")
   replies = replies_file.read_new_replies(replies_csv, intake, record, dates.today)
-  is_added = record.add_round(intake, replies, dates)
+  is_added = record.add_round(intake, replies, dates, options.drop_silent)
   standings = record.ranked_standings(intake)
   doubts = reports.doubts(intake, standings)
   if not is_added {

@@ -543,6 +543,164 @@ test "a mistake in lending stops every command" with scenarios {
   })
 }
 
+const silent_applicants = """
+  id,name,score,tie_break,categories,subjects,choices
+  U01,Ada,90,,,,ART; ECO
+  U02,Bola,85,,,,LAW
+  U03,Chidi,80,,,,LAW
+  U04,Dayo,75,,,,ECO
+  U05,Efe,70,,,,ART; ECO
+  U06,Femi,65,,,,ECO; ART
+  U07,Gozie,60,,,,ART; ECO
+  U08,Hauwa,55,,,,ECO; ART
+  U09,Ife,50,,elds,,ECO
+  """
+
+fn add_replies(rows: Str) {
+  earlier = read_file("uni/replies.csv") else panic("the office has the file")
+  write_file("uni/replies.csv", "{earlier}{rows}\n")
+}
+
+// Runs a round that has to succeed, and returns the lines that it prints.
+fn round_lines(day: Int, reply_by: Int, options: Str = "") -> List<Text> {
+  played = run_command(
+    "round uni --date {in_september(day)} --reply-by {in_september(reply_by)} {options}"
+  )
+  expect played.exit_code == 0
+  played.stdout.lines().map(line => copy line)
+}
+
+// U01 is dropped in round 3 for an earlier lapse, and U05 and U06 in round 5, as theirs lapse.
+fn after_drops(scene: fn()) {
+  with_office(() => {
+    write_file(
+      "uni/courses.csv",
+      "code,name,minimum_score,subjects\nLAW,Law,,\nECO,Economics,,\nART,Art,,\n",
+    )
+    write_file(
+      "uni/places.csv",
+      "course,category,places,lend_to\nLAW,merit,1,\nLAW,elds,1,merit\nECO,merit,1,\nART,merit,1,",
+    )
+    write_file("uni/applicants.csv", silent_applicants)
+    expect round_lines(1, 8, "--drop-silent") == [
+      "Round 1, 1 September 2026: 0 replies, 0 lapsed offers, 4 new offers, 0 moves up.",
+      "On loan: 1 place.",
+      "Saved in round-1.",
+    ]
+
+    add_replies("U02,2026-09-02,accept,LAW\nU03,2026-09-03,accept,LAW\nU04,2026-09-04,accept,ECO")
+    expect round_lines(9, 16) == [
+      "Round 2, 9 September 2026: 3 replies, 1 lapsed offer, 1 new offer, 0 moves up.",
+      "On loan: 1 place.",
+      "Saved in round-2.",
+    ]
+    expect round_lines(10, 16, "--drop-silent") == [
+      "Round 3, 10 September 2026: 0 replies, 0 lapsed offers, 0 new offers, 0 moves up.",
+      "On loan: 1 place.",
+      "Dropped: 1 applicant.",
+      "Saved in round-3.",
+    ]
+
+    add_replies("U04,2026-09-11,withdraw,")
+    expect round_lines(11, 16) == [
+      "Round 4, 11 September 2026: 1 reply, 0 lapsed offers, 1 new offer, 0 moves up.",
+      "On loan: 1 place.",
+      "Saved in round-4.",
+    ]
+    expect round_lines(17, 24, "--drop-silent") == [
+      "Round 5, 17 September 2026: 0 replies, 2 lapsed offers, 2 new offers, 0 moves up.",
+      "On loan: 1 place.",
+      "Dropped: 2 applicants.",
+      "Saved in round-5.",
+    ]
+    scene()
+  })
+}
+
+test "the dropped are listed after the lapses, get no letter and count in no line" with scenarios {
+  after_drops(() => {
+    expect lines_of("uni/round-5/changes.txt")[4..] == [
+      "U05: the offer of Art (ART) lapsed, as it wasn't accepted by 16 September 2026.",
+      "U06: the offer of Economics (ECO) lapsed, as it wasn't accepted by 16 September 2026.",
+      "U05: dropped for letting an offer lapse.",
+      "U06: dropped for letting an offer lapse.",
+      "U07: offered Art (ART) in the merit category.",
+      "U08: offered Economics (ECO) in the merit category.",
+    ]
+    expect read_file("uni/round-3/letters.txt") == ""
+    expect lines_of("uni/round-5/letters.txt").filter(line => line.starts_with("Applicant"))
+      == ["Applicant U07", "Applicant U08"]
+    expect run_command("cutoffs uni").stdout.lines() == [
+      "As of round 5, 17 September 2026.",
+      "",
+      "course  category           cutoff  places  offers  accepted  waiting",
+      "LAW     merit                  85       1       1         1        1",
+      "LAW     elds                 none       0       0         0        0",
+      "LAW     merit (from elds)      80       1       1         1        0",
+      "ECO     merit                  55       1       1         0        1",
+      "ART     merit                  60       1       1         0        0",
+    ]
+  })
+}
+
+test "a drop is explained, until the applicant withdraws" with scenarios {
+  after_drops(() => {
+    expect run_command("explain uni U05").stdout == """
+      Efe, applicant U05
+      As of round 5, 17 September 2026.
+
+      Your score is 70, which ranks 5 of 9. You are considered under merit.
+
+      Choice 1: Art (ART)
+        You were dropped for letting an offer lapse.
+
+      Choice 2: Economics (ECO)
+        You were dropped for letting an offer lapse.
+
+      What has happened so far
+        Round 2: offered Art (ART) in the merit category.
+        Round 5: the offer of Art (ART) lapsed, as it wasn't accepted by 16
+        September 2026.
+        Round 5: dropped for letting an offer lapse.
+
+      """
+
+    add_replies("U05,2026-09-17,accept,ART\nU05,2026-09-18,withdraw,")
+    expect round_lines(18, 25)[2..] == [
+      "Follow up: U05 accepted Art (ART) on 17 September 2026, but that was after the deadline.",
+      "Saved in round-6.",
+    ]
+    expect run_command("explain uni U05").stdout.count("\n  You have withdrawn.\n") == 2
+  })
+}
+
+test "a timely reply that's recorded late cancels a drop in time for that round's offers"
+    with scenarios {
+  after_drops(() => {
+    // U03, who borrows from elds, turns out to be a member, which is no reason for doubt.
+    write_file("uni/applicants.csv", silent_applicants.replace("Chidi,80,,", "Chidi,80,,elds"))
+    add_replies("U05,2026-09-12,decline,ART\nU06,2026-09-13,accept,ECO\nU08,2026-09-18,decline,ECO")
+    found = "accepted Economics (ECO) on 13 September 2026, but the offer lapsed before this was"
+      + " recorded, so is back in line for it."
+    expect round_lines(25, 30, "--drop-silent --dry-run") == [
+      "Round 6, 25 September 2026: 3 replies, 1 lapsed offer, 2 new offers, 0 moves up.",
+      "On loan: 1 place.",
+      "Dropped: 1 applicant.",
+      "Follow up: U06 {found}",
+      "",
+      "U05: declined Art (ART) on 12 September 2026.",
+      "U06: {found}",
+      "U08: declined Economics (ECO) on 18 September 2026.",
+      "U07: the offer of Art (ART) lapsed, as it wasn't accepted by 24 September 2026.",
+      "U07: dropped for letting an offer lapse.",
+      "U05: offered Economics (ECO) in the merit category.",
+      "U06: offered Art (ART) in the merit category.",
+      "",
+      "That was a dry run, so nothing was saved.",
+    ]
+  })
+}
+
 test "the office is told to follow up a `keep` that crossed with a move up" with scenarios {
   after_a_move_up(() => {
     write_file("uni/replies.csv", "{no_replies}A,2026-09-02,keep,LAW\n")
@@ -643,6 +801,7 @@ test "a wrong command line exits with 2" with scenarios {
 table Concurrent | arguments: Str {
   round          | "round uni --date 2026-09-09 --reply-by 2026-09-16"
   other_round    | "round uni --date 2026-09-10 --reply-by 2026-09-20"
+  dropping_round | "round uni --date 2026-09-09 --reply-by 2026-09-16 --drop-silent"
   cutoffs        | "cutoffs uni"
 }
 

@@ -21,6 +21,10 @@ pub fn summary(intake: Intake, standings: [Standing], number: Int, round: Round)
   var text = "Round {number}, {wording.long_date(round.date)}: {counts.join(", ")}.\n"
   lent = standings.count(it => it.offer is some(offer) and offer.quota.is_loan())
   if lent > 0 { text.add("On loan: {lent.with_noun("place", "places")}.\n") }
+  dropped = events.count(it => it.change is :dropped)
+  if dropped > 0 {
+    text.add("Dropped: {dropped.with_noun("applicant", "applicants")}.\n")
+  }
 
   // The sender of such a reply expects something that hasn't happened.
   for event in events {
