@@ -20,6 +20,7 @@ SHARES = {"catchment": 0.25, "elds": 0.25, "staff": 0.02, "sport": 0.02}
 CATEGORIES = ["merit", *SHARES]
 LEND_TO = {"elds": ["merit"], "staff": ["sport", "catchment"], "sport": ["merit"]}
 FIRST_ROUND_TO_LEND = 3
+ROUNDS_THAT_DROP = [3, 5]
 SUBJECTS = ["biology", "chemistry", "physics", "economics", "government"]
 
 Applicant = collections.namedtuple("Applicant", "id score categories subjects choices")
@@ -132,7 +133,15 @@ def check_round(folder, before, after, closed, staying, lends):
         assert [line.strip() for line in file if line.startswith("Applicant ")] == owed_letters
 
 
-def reply_to(offers, day, closed, staying):
+def check_drops(folder, summary, dropped):
+    lines = [line for line in summary.splitlines() if line.startswith("Dropped")]
+    assert lines == ([f"Dropped: {len(dropped):,} applicants."] if dropped else []), summary
+    with open(f"{folder}/changes.txt") as file:
+        listed = [line.split(":")[0] for line in file if ": dropped for" in line]
+    assert listed == [applicant.id for applicant in ranked if applicant.id in dropped]
+
+
+def reply_to(offers, day, closed, staying, silent):
     """Returns a week's replies, and leaves in `offers` those that should outlast the week."""
     replies = []
     for id, offer in list(offers.items()):
@@ -145,6 +154,10 @@ def reply_to(offers, day, closed, staying):
 
         if reply:
             replies.append([id, day, reply, offer["course"]])
+        else:
+            silent.add(id)
+        if reply == "withdraw":
+            silent.discard(id)
         if reply in ("accept", "keep"):
             offer["status"] = "accepted" if reply == "accept" else "kept"
             if reply == "keep":
@@ -164,6 +177,7 @@ write("applicants.csv", "id name score tie_break categories subjects choices",
       [[a.id, "Adébáyọ̀ Òjó", a.score, "", *map(";".join, a[2:])] for a in applicants])
 
 offers, replies, closed, staying = {}, [], collections.defaultdict(set), set()
+silent = set()  # those who have let an offer lapse, and haven't withdrawn or been dropped
 for number in range(1, ROUNDS + 1):
     day = datetime.date(2025, 9, 1) + datetime.timedelta(weeks=number)
     deadline = day + datetime.timedelta(days=6)
@@ -172,13 +186,19 @@ for number in range(1, ROUNDS + 1):
               [[*row, count, ";".join(LEND_TO.get(row[1], []))] for row, count in places.items()])
     lends = number >= FIRST_ROUND_TO_LEND
     write("replies.csv", "id date reply course", replies)
-    summary = run("round", "uni", "--date", str(day), "--reply-by", str(deadline))
+    options = ["--drop-silent"] if number in ROUNDS_THAT_DROP else []
+    summary = run("round", "uni", "--date", str(day), "--reply-by", str(deadline), *options)
+    dropped = silent - offers.keys() if options else set()
+    check_drops(f"uni/round-{number}", summary, dropped)
+    silent -= dropped
+    for id in dropped:
+        closed[id].update(courses)
     after = {row["id"]: row for row in read(f"uni/round-{number}/offers.csv")}
     check_round(f"uni/round-{number}", offers, after, closed, staying, lends)
     loans = [quota_of(offer) for offer in after.values() if offer["category"] not in CATEGORIES]
     assert (f"On loan: {len(loans):,} places." == summary.splitlines()[1]) == lends, summary
     offers = after
-    replies += reply_to(offers, deadline, closed, staying)
+    replies += reply_to(offers, deadline, closed, staying, silent)
 
 assert len(run("cutoffs", "uni").splitlines()) == 3 + len(places) + len(set(loans))
 assert f"ranks 50000 of {APPLICANTS}" in run("explain", "uni", ranked[49_999].id)
