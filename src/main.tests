@@ -701,6 +701,23 @@ test "a timely reply that's recorded late cancels a drop in time for that round'
   })
 }
 
+test "in a folder from before drops, a decline that was recorded late goes by its date"
+    with scenarios {
+  after_a_move_up(() => {
+    write_file("uni/places.csv", "course,category,places\nMED,merit,1\nLAW,merit,0\nECO,merit,0")
+    expect round_on(11).stdout.contains("1 lapsed offer, 0 new offers")
+    day = each(10, 11)
+    add_replies("A,{in_september(day)},decline,MED")
+    expect round_on(12).stdout.ends_with("Saved in round-4.\n")
+
+    saved = read_file("uni/round-4/record.json") else panic("the round was saved")
+    earlier = saved.replace(`,"silence":"excused"`, "")
+    expect not earlier.contains("silence")
+    write_file("uni/round-4/record.json", earlier)
+    expect round_lines(13, 20, "--drop-silent").has("Dropped: 1 applicant.") == (day == 11)
+  })
+}
+
 test "the office is told to follow up a `keep` that crossed with a move up" with scenarios {
   after_a_move_up(() => {
     write_file("uni/replies.csv", "{no_replies}A,2026-09-02,keep,LAW\n")

@@ -62,8 +62,12 @@ pub fn read_record(folder: Path) -> Record {
     fail sheet.mistake("{name} is missing, and has to be put back: it holds the standing offers")
   }
 
-  record = json.decode_saved<Record>(saved) catch e { fail sheet.mistake("{name} is damaged: {e}") }
+  var record = json.decode_saved<Record>(saved) catch e {
+    fail sheet.mistake("{name} is damaged: {e}")
+  }
+
   if record.rounds.size != number { fail sheet.mistake("{name} is another round's record") }
+  record.add_missing_excuses()
   record
 }
 

@@ -16,24 +16,25 @@ pub data Record {
   standings: Map<Text, Standing> = Map(),  // of those to whom anything has happened
 }
 
-pub Record is Json {
-  is_saved = true
-  version = 2
+pub Record is Json { is_saved = true }
 
-  fn upgrade(take old: RecordV1) -> Record {
-    var record = Record { rounds: old.rounds, standings: old.standings }
-    for id in answered_a_lapse_in_time(record.rounds) {
-      record.standings.get_or_insert(id, Standing {}).silence = :excused
-    }
-
-    record
-  }
+// The next run reads just what this one saved.
+pub proof fn reads_back(record: Record) {
+  claim json.decode_saved<Record>(json.encode(record)) == record
 }
 
-// A record from before --drop-silent, in which nobody is marked as excused.
-data RecordV1 { rounds: List<Round> = [], standings: Map<Text, Standing> = Map() }
+// A release from before --drop-silent excused nobody, so this does it from the history.
+pub fn Record.add_missing_excuses(edit self) {
+  claim @rounds == old @rounds
+  claim every id: Text {
+    was = (old self).standing_of(id)
+    @standing_of(id) == was or @standing_of(id) == Standing { ..was, silence: :excused }
+  }
 
-pub RecordV1 is Json
+  for id in answered_a_lapse_in_time(@rounds) {
+    @standings.get_or_insert(id, Standing {}).silence = :excused
+  }
+}
 
 // Returns the ids of those whom these rounds' replies would have excused. Their standings can't
 // tell us, since those don't have the date of a decline.
@@ -58,11 +59,6 @@ fn answered_a_lapse_in_time(rounds: [Round]) -> List<Text> {
   }
 
   ids
-}
-
-// The next run reads just what this one saved.
-pub proof fn reads_back(record: Record) {
-  claim json.decode_saved<Record>(json.encode(record)) == record
 }
 
 pub fn Record.latest_date(self) -> Date? { @rounds.last()?.date }

@@ -70,13 +70,11 @@ test "a lapse that an earlier release saved can be accepted late" {
   expect record.standings["ADA"].holds(merit("LAW")) and record.standings["ADA"].has_accepted()
 }
 
-// Takes a record in which nobody is dropped through the JSON of a release from before drops.
+// Reads a record, in which nobody is dropped, as if a release from before drops had saved it.
 fn as_saved_earlier(take record: Record) -> Record {
   for _, edit standing in record.standings { standing.silence = none }
-  json.decode_saved<Record>(json.encode(RecordV1 {
-    rounds: record.rounds,
-    standings: record.standings,
-  }))
+  record.add_missing_excuses()
+  record
 }
 
 test "a timely reply that an earlier release recorded late excuses its sender" {
