@@ -35,7 +35,8 @@ claim before office.save_round(_, now, _) {
     and last office.read_intake returned intake
     and last replies_file.read_new_replies returned replies
     and last dates_of returned dates
-    and now.follows_from(was, intake, replies, dates)
+    and last cli.read<Command>(_, _, _, _, _) returned :round(_, options)
+    and now.follows_from(was, intake, replies, dates, options.drop_silent)
     and now.rounds.size == was.rounds.size + 1
 }
 

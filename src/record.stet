@@ -96,11 +96,20 @@ pub spec fn Record.follows_from(
   intake: Intake,
   replies: [Reply],
   dates: Dates,
+  drop_silent: Bool,
 ) -> Bool {
   // Each applicant's standing is carried on under their own id, whatever their rank is now.
   is_right_for_each = every rank, applicant in intake.applicants {
     (before, now) = (was.standing_of(applicant.id), @standing_of(applicant.id))
-    Turn { choices: applicant.choices, replies, rank, dates, was: before, now }.is_right()
+    Turn {
+      choices: applicant.choices,
+      replies,
+      rank,
+      dates,
+      drop_silent,
+      was: before,
+      now,
+    }.is_right()
   }
 
   // Someone who has been taken off the list holds no offer, and is remembered in case they return.
@@ -168,7 +177,7 @@ pub fn Record.add_round(
       and @rounds.last()?.date == dates.today
   }
 
-  claim if succeeds { @follows_from(old self, intake, replies, dates) } by {
+  claim if succeeds { @follows_from(old self, intake, replies, dates, drop_silent) } by {
     no_offer_is_missed(self, intake)
   }
 

@@ -35,7 +35,7 @@ pub fn play(
 
   claim every rank, was in old standings {
     choices = intake.applicants[rank].choices
-    Turn { choices, replies, rank, dates, was, now: standings[rank] }.is_right()
+    Turn { choices, replies, rank, dates, drop_silent, was, now: standings[rank] }.is_right()
   }
 
   claim if succeeds { rules.is_within_places(intake, standings) }
@@ -111,6 +111,14 @@ spec fn lapses_follow(replies: [Reply], rank: Int, was: Standing, now: Standing)
     and every lapse in was.lapsed { now.lapsed.has(lapse) or rules.reopens(replies, rank, lapse) }
 }
 
+// A reply can only excuse, and it undoes no lapse without doing so.
+spec fn silence_follows(replies: [Reply], rank: Int, was: Standing, now: Standing) -> Bool {
+  rules.excuses_follow(replies, rank, was, now)
+    and if not now.is_excused() {
+      now.silence == was.silence and every lapse in was.lapsed { now.lapsed.has(lapse) }
+    }
+}
+
 spec fn only_replied(replies: [Reply], rank: Int, was: Standing, now: Standing) -> Bool {
   offer_follows(replies, rank, was, now)
     and now.has_withdrawn == (was.has_withdrawn or withdraws(replies, rank))
@@ -123,6 +131,7 @@ fn apply_replies(intake: Intake, edit standings: List<Standing>, replies: [Reply
   claim every event in result { rules.announced(event) is none }
   claim every rank, now in standings { only_replied(replies, rank, (old standings)[rank], now) }
   claim every rank, now in standings { lapses_follow(replies, rank, (old standings)[rank], now) }
+  claim every rank, now in standings { silence_follows(replies, rank, (old standings)[rank], now) }
   claim every rank, now in standings { rules.no_lapse_was_accepted(replies, rank, now) }
   claim every rank, now in standings {
     rules.late_acceptances_follow(replies, rank, (old standings)[rank], now)
@@ -144,6 +153,10 @@ fn apply_replies(intake: Intake, edit standings: List<Standing>, replies: [Reply
 
     invariant every rank, now in standings {
       rules.late_acceptances_follow(replies[..done], rank, (old standings)[rank], now)
+    }
+
+    invariant every rank, now in standings {
+      silence_follows(replies[..done], rank, (old standings)[rank], now)
     }
 
     outcome = standings[reply.rank].answer(reply.answer, reply.received)
@@ -188,6 +201,17 @@ fn end_overdue_offers(intake: Intake, edit standings: List<Standing>, today: Dat
 }
 
 fn drop_the_silent(intake: Intake, edit standings: List<Standing>) -> List<Event> {
+  claim standings.size == old standings.size
+  claim if result.is_empty() { standings == old standings }
+  claim every event in result { rules.announced(event) is none }
+  claim every rank, was in old standings {
+    if was.lapsed.is_empty() or was.offer is not none or was.has_withdrawn or was.is_excused() {
+      standings[rank] == was
+    } else {
+      standings[rank] == Standing { ..was, silence: :dropped }
+    }
+  }
+
   var events = List<Event>()
   for rank in 0..standings.size {
     if standings[rank].drop_if_silent() {

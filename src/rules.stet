@@ -126,11 +126,26 @@ pub spec fn is_accepted_late(choices: [Text], standing: Standing, course: Text) 
   }
 }
 
-// Whether the applicant holds no place that they've given up. That's so before the first round, and
-// stays so. Only a record that was edited by hand could say otherwise.
+// Whether one of these replies accepted or declined, by its deadline, an offer that has lapsed.
+pub spec fn answers_a_lapse(replies: [Reply], rank: Int, was: Standing) -> Bool {
+  any reply in replies {
+    reply.rank == rank and any lapse in was.lapsed {
+      reply.received <= lapse.reply_by and match reply.answer {
+        :accept(named) | :keep(named) => named == lapse.course or lapse.replaced.has(named)
+        :decline(named) => named == lapse.course
+        :withdraw => false
+      }
+    }
+  }
+}
+
+// Whether the applicant holds no place that they've given up, and none while dropped. That's so
+// before the first round, and stays so. Only a record that was edited by hand could say otherwise.
 pub spec fn is_consistent(standing: Standing) -> Bool {
   if standing.offer is some(offer) {
-    not standing.has_withdrawn and not standing.has_closed(offer.quota.course)
+    not standing.has_withdrawn
+      and not standing.is_dropped()
+      and not standing.has_closed(offer.quota.course)
   }
 }
 
@@ -140,6 +155,7 @@ pub spec data Turn {
   replies: List<Reply>,
   rank: Int,
   dates: Dates,
+  drop_silent: Bool,
   was: Standing,
   now: Standing,
 }
@@ -158,6 +174,9 @@ pub spec fn Turn.is_right(self) -> Bool {
     and @timely_acceptance_keeps_the_turn()
     and @late_acceptances_are_remembered()
     and @late_acceptance_counts()
+    and @just_the_silent_are_dropped()
+    and @dropped_get_no_offer()
+    and @timely_reply_excuses()
     and if is_consistent(@was) { is_consistent(@now) }
 }
 
@@ -234,8 +253,8 @@ pub spec fn Turn.deadline_is_fair(self) -> Bool {
   reply_by == @dates.reply_by or (reply_by > @dates.reply_by and is_unchanged)
 }
 
-// Rules 3 to 5 go by who has withdrawn, declined or let an offer lapse. So the next rules say both
-// that each of those takes effect, and that nobody is counted out for any other reason.
+// Rules 3 to 5 go by who has withdrawn, declined, let an offer lapse or been dropped. So the next
+// rules say both that each of those takes effect, and that nobody is counted out otherwise.
 
 pub spec fn Turn.withdrawal_is_final(self) -> Bool {
   @now.has_withdrawn == (@was.has_withdrawn or withdraws(@replies, @rank))
@@ -329,6 +348,33 @@ pub spec fn late_acceptances_follow(
 // Rule 12. A new course that a late-recorded acceptance covers needs no reply.
 pub spec fn Turn.late_acceptance_counts(self) -> Bool {
   (if @comes_accepted() { @now.has_accepted() }) and if @comes_kept() { is_kept(@now) }
+}
+
+// Rule 16. With the option, a round drops just those who have let an offer lapse and are left with
+// no other, unless they've withdrawn. That lasts until they're excused.
+pub spec fn Turn.just_the_silent_are_dropped(self) -> Bool {
+  is_silent = not @now.lapsed.is_empty()
+    and not @now.has_withdrawn
+    and not still_stands(@replies, @rank, @was, @dates.today)
+  @now.is_dropped()
+    == (not @now.is_excused() and (@was.is_dropped() or (@drop_silent and is_silent)))
+}
+
+// Rule 17. Whoever ends a round dropped got no new offer in it.
+pub spec fn Turn.dropped_get_no_offer(self) -> Bool {
+  if @now.is_dropped() { @now.offer is none or @now.quota() == @was.quota() }
+}
+
+// Rule 18. A timely reply to a lapsed offer excuses its sender for good, and nothing else does.
+pub spec fn Turn.timely_reply_excuses(self) -> Bool { excuses_follow(@replies, @rank, @was, @now) }
+
+pub spec fn excuses_follow(replies: [Reply], rank: Int, was: Standing, now: Standing) -> Bool {
+  is_new = answers_a_lapse(replies, rank, was)
+  if now.is_excused() {
+    was.is_excused() or is_new
+  } else {
+    not was.is_excused() and (not is_new or now.has_withdrawn)
+  }
 }
 
 // Rule 2. A row's own holders and its borrowers together never exceed its places.

@@ -9,7 +9,7 @@ import ./standing { Lapse, LateAcceptance, Standing }
 import ./vacancies { places_in }
 
 // One run of the round command. The office may have changed anything in the intake since the last.
-pub data Run { intake: Intake, replies: List<Reply>, dates: Dates }
+pub data Run { intake: Intake, replies: List<Reply>, dates: Dates, drop_silent: Bool = false }
 
 spec fn Run.is_from(self, reply: Reply, id: Text) -> Bool {
   @intake.applicants.get(reply.rank) is some(sender) and sender.id == id
@@ -143,6 +143,15 @@ spec fn refusals_are_final(runs: [Run], id: Text, was: Standing, now: Standing) 
     and if is_consistent(was) { is_consistent(now) }
 }
 
+// Rules 16 and 18. It takes a run with the option to be dropped, and that never happens to someone
+// who has been excused.
+spec fn drops_have_cause(runs: [Run], was: Standing, now: Standing) -> Bool {
+  (if was.is_excused() { now.is_excused() and not now.is_dropped() })
+    and if now.is_dropped() and not was.is_dropped() {
+      any run in runs { run.drop_silent }
+    }
+}
+
 // Takes the record through some runs, and returns those that weren't refused.
 pub fn play(edit record: Record, runs: [Run]) -> List<Run> {
   claim every id: Text {
@@ -155,6 +164,10 @@ pub fn play(edit record: Record, runs: [Run]) -> List<Run> {
 
   claim every id: Text {
     never_has_to_accept_again(result, id, (old record).standing_of(id), record.standing_of(id))
+  }
+
+  claim every id: Text {
+    drops_have_cause(result, (old record).standing_of(id), record.standing_of(id))
   }
 
   // Rule 2. The standing offers never exceed the places that the latest round was given.
@@ -188,8 +201,12 @@ pub fn play(edit record: Record, runs: [Run]) -> List<Run> {
         )
     }
 
+    invariant every id: Text {
+      drops_have_cause(played, (old record).standing_of(id), record.standing_of(id))
+    }
+
     spec before = record
-    _ = record.add_round(run.intake, run.replies, run.dates) catch _ { continue }
+    _ = record.add_round(run.intake, run.replies, run.dates, run.drop_silent) catch _ { continue }
 
     // Without this step, the proof takes a long search.
     prove every id: Text {
@@ -232,7 +249,7 @@ proof fn one_more_run(
   before: Record,
   after: Record,
 ) {
-  require after.follows_from(before, run.intake, run.replies, run.dates)
+  require after.follows_from(before, run.intake, run.replies, run.dates, run.drop_silent)
   require refusals_are_final(runs, id, first, before.standing_of(id))
   require open_offer_is_safe(runs, id, first, before.standing_of(id))
   claim open_offer_is_safe(runs + [run], id, first, after.standing_of(id))
@@ -244,6 +261,7 @@ proof fn one_more_run(
       replies: run.replies,
       rank,
       dates: run.dates,
+      drop_silent: run.drop_silent,
       was: before.standing_of(id),
       now: after.standing_of(id),
     }.is_right()
@@ -260,7 +278,7 @@ proof fn late_acceptances_outlast_a_run(
   before: Record,
   after: Record,
 ) {
-  require after.follows_from(before, run.intake, run.replies, run.dates)
+  require after.follows_from(before, run.intake, run.replies, run.dates, run.drop_silent)
   require refusals_are_final(runs, id, first, before.standing_of(id))
   require late_acceptances_last(runs, id, first, before.standing_of(id))
   require never_has_to_accept_again(runs, id, first, before.standing_of(id))
@@ -273,6 +291,7 @@ proof fn late_acceptances_outlast_a_run(
       replies: run.replies,
       rank,
       dates: run.dates,
+      drop_silent: run.drop_silent,
       was: before.standing_of(id),
       now: after.standing_of(id),
     }

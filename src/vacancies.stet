@@ -38,6 +38,9 @@ pub fn wants(intake: Intake, applicant: Applicant, standing: Standing, quota: Qu
     }
   }
 
+  // Every line is of those who want its quota, so the dropped count in none.
+  claim if standing.is_dropped() { not result }
+
   // A holder wants their own course in another category just if that one is filled earlier.
   claim if standing.offer is some(offer)
       and offer.quota.course == quota.course
