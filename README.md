@@ -47,7 +47,7 @@ subjects, or for the letters A to Z in ids and codes.
 |-|-|
 | `accept` | Takes the place, and moves up automatically if a higher choice comes free. |
 | `keep` | Takes the place, and is never moved to another course. |
-| `decline` | Turns down that course, and stays in line for the other choices. Missing the deadline does the same. |
+| `decline` | Turns down that course, and stays in line for the other choices. Missing the deadline does the same, until a round [drops the silent](#dropping-applicants-who-dont-answer). |
 | `withdraw` | Gives up any place, and all choices, for good. |
 
 An acceptance that arrived in time still counts if it's recorded after the offer has lapsed. It
@@ -100,6 +100,31 @@ The round's summary says `On loan: 1 place.`, and the cutoffs end with:
 **Once a place has been lent, don't go back to a release from before lending.** It would take each
 borrower for an ordinary holder.
 
+## Dropping applicants who don't answer
+Someone who ignores an offer stays in line for their other choices, and can tie up each in turn.
+`--drop-silent` stops that. Here U06 never answers, and is dropped as the offer lapses:
+
+    cp -r example /tmp/silent
+    ./offers round /tmp/silent --date 2026-09-01 --reply-by 2026-09-08
+    cp /tmp/demo/replies.csv /tmp/silent
+    ./offers round /tmp/silent --date 2026-09-09 --reply-by 2026-09-16 --drop-silent
+    ./offers explain /tmp/silent U06
+
+The round's summary says `Dropped: 1 applicant.`, and changes.txt says who.
+
+- After its replies and lapses, and before it fills any vacancy, the round drops those who have let
+  an offer lapse, then or earlier, and haven't withdrawn. Declining isn't letting an offer lapse.
+- **Nobody is dropped while they hold another offer,** accepted or still open. If they decline it or
+  let it lapse, a round with the option then drops them.
+- A dropped applicant is out of the season as if they had withdrawn, in later rounds too, with or
+  without the option. They get no letter, and their replies are still read and reported.
+- If a lapsed offer turns out to have been accepted or declined in time, record the reply with the
+  date that it arrived. It counts as usual and cancels any drop, and they're never dropped
+  afterwards.
+
+A folder in mid-season can use the option, and such replies count even if they were recorded before
+it existed. Once anyone has been dropped, an earlier release can't read the folder.
+
 ## What a round writes
 A folder such as round-2, which has to stay where it is, with:
 - letters.txt: a page for each new offer and each move up.
@@ -144,6 +169,13 @@ To undo the latest round before its letters go out, delete its folder and latest
 - The holder of an ordinary place never becomes a borrower in the same course. The promises above on
   accepted places and open offers hold for borrowed places too, whatever is lent or stops being
   lent.
+- A student is only dropped by a round with `--drop-silent`. It drops just those who have a lapsed
+  offer, hold no other after its replies and lapses, and haven't withdrawn or been excused. The
+  promises above on accepted places and open offers hold with the option too.
+- A dropped student gets no new offer, and counts as wanting no place. That lasts until they're
+  excused.
+- A round excuses a student if it reads that they accepted or declined a lapsed offer in time,
+  unless they've withdrawn, and for no other reason. That cancels any drop.
 - The round's record lists each newly offered course, and no other, as an offer or a move up.
 - Once its files and dates have been read, a round is refused just if it's dated before the latest
   one, a holder or their course is gone from applicants.csv, or places were cut below the offers
@@ -160,20 +192,23 @@ To undo the latest round before its letters go out, delete its folder and latest
   before the one that was missed, which the checks on dates see to.
 - Nobody is offered anything after withdrawing, or a course again after declining it. Declining a
   place that has been accepted doesn't count.
+- Nobody is dropped unless one of the rounds had `--drop-silent`, or ever after being excused.
+  Nobody holds an offer while they're dropped.
 - A row's holders and borrowers together never exceed the places that the latest round gave it.
 
 **Of the command:** it only saves a record that follows, by the rules of a round, from the record,
-applicants and replies that it has just read. A record's JSON reads back as the same record. A dry
-run saves nothing. Given a list of subjects, it only reads courses and applicants whose subjects are
-all on that list (src/intake_files.stet).
+applicants and replies that it has just read, and it drops just if the command line says to. A
+record's JSON reads back as the same record. A dry run saves nothing. Given a list of subjects, it
+only reads courses and applicants whose subjects are all on that list (src/intake_files.stet).
 
 The proofs start from what has been read, and stop at the record. They suppose that nobody edits a
 record.json by hand, and say nothing of a run that crashes or runs out of memory.
 
 **The rest is only tested:** reading the CSV files, including the columns on lending, finding
 subjects.csv, picking out the new replies and matching them to applicants, checking the dates,
-finding the latest round's folder, saving a round whole or not at all, recording what came of each
-reply, and all that's printed: letters, reports, cutoffs and explanations. The tests compare random
-seasons with a slow model, play others through the files with students who know only their letters,
-kill the program and cut its power while it saves, run two commands at once, and check the rules
-against the files from a season of 100,000 applicants, where a round takes under a second.
+finding the latest round's folder, finding in its history whom an earlier release's replies excuse,
+saving a round whole or not at all, recording each drop and what came of each reply in that history,
+and all that's printed: letters, reports, cutoffs and explanations. The tests compare random seasons
+with a slow model, play others through the files with students who know only their letters, kill the
+program and cut its power while it saves, run two commands at once, and check the rules against the
+files from a season of 100,000 applicants, where a round takes under a second.
