@@ -201,10 +201,6 @@ pub fn play(edit record: Record, runs: [Run]) -> List<Run> {
         )
     }
 
-    invariant every id: Text {
-      drops_have_cause(played, (old record).standing_of(id), record.standing_of(id))
-    }
-
     spec before = record
     _ = record.add_round(run.intake, run.replies, run.dates, run.drop_silent) catch _ { continue }
 

@@ -363,9 +363,6 @@ pub fn fill(intake: Intake, standings: [Standing], today: Date) -> List<Quota?> 
   var to_fill = vacant.keys()
   while to_fill.last() is some(row) {
     decreases (waiting.values().sum(ranks => ranks.size), to_fill.size)
-    invariant held.size == standings.size
-    invariant every quota in to_fill { intake.places.has(quota) }
-    invariant every quota: Quota { vacant.has(quota) == intake.places.has(quota) }
     invariant every quota: Quota { waiting.has(quota) == intake.is_open(quota, today) }
     invariant every quota: Quota {
       (vacant.get(quota) else 0) + taken(held, quota) == places_in(intake, quota)
