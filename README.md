@@ -119,8 +119,8 @@ The round's summary says `Dropped: 1 applicant.`, and changes.txt says who.
 - A dropped applicant is out of the season as if they had withdrawn, in later rounds too, with or
   without the option. They get no letter, and their replies are still read and reported.
 - If a lapsed offer turns out to have been accepted or declined in time, record the reply with the
-  date that it arrived. It counts as usual and cancels any drop, and they're never dropped
-  afterwards.
+  date that it arrived. It counts as usual, and *excuses* them: any drop is cancelled, and they're
+  never dropped afterwards.
 
 A folder in mid-season can use the option, and such replies count even if they were recorded before
 it existed. Once anyone has been dropped, an earlier release can't read the folder.
@@ -206,7 +206,7 @@ record.json by hand, and say nothing of a run that crashes or runs out of memory
 
 **The rest is only tested:** reading the CSV files, including the columns on lending, finding
 subjects.csv, picking out the new replies and matching them to applicants, checking the dates,
-finding the latest round's folder, finding in its history whom an earlier release's replies excuse,
+finding the latest round's folder, finding timely replies in its history as the record is read,
 saving a round whole or not at all, recording each drop and what came of each reply in that history,
 and all that's printed: letters, reports, cutoffs and explanations. The tests compare random seasons
 with a slow model, play others through the files with students who know only their letters, kill the
