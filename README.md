@@ -137,78 +137,103 @@ A folder such as round-2, which has to stay where it is, with:
 To undo the latest round before its letters go out, delete its folder and latest-round.txt.
 
 ## What's proved, and what's tested
-**Of each round,** for any record, applicants, places and replies (src/rules.stet):
-- A student who holds an accepted place and doesn't withdraw keeps one, in that course or in
-  one that they ranked higher. After a `keep` of an offer that stands, it's the course that they
-  held when the reply was read.
-- An acceptance by the deadline of an offer that still stands counts, even if it names the course
-  from before a move up, unless the student declined first or withdraws.
-- An acceptance that came in time for an offer that has lapsed is remembered, unless the student has
-  withdrawn, or declined the course that it names. While that course is chosen and not declined, it
-  comes kept after `keep`, and it or any higher choice comes accepted after `accept`, whenever it's
-  newly given. Apart from these two ways, no reply accepts an offer.
-- An offer whose deadline hasn't passed is only lost by declining it, withdrawing or moving up. Its
-  deadline is never brought forward, and a newly offered course that needs a reply has at least the
-  round's.
+Here a student *wants* a course that they chose, unless they've declined it, let it lapse,
+withdrawn or been dropped, or they hold a kept place or a higher choice. Someone who holds the
+course itself only wants it in a category that's filled earlier.
+
+A reply is *in time* if it's dated on or before the offer's deadline. **Nothing proves that it came
+after the offer was made.** So if a course is offered twice, an acceptance that was too late for the
+first offer can count for the second, and cancel a drop. REVIEWS.md has an example.
+
+### Proved of each round
+These hold for any record, applicants, places and replies (src/rules.stet).
+
+**Who gets a place**
+- No row of places.csv ends with more standing offers than places, counting its borrowers.
+- Nobody is given a place that a better-ranked, eligible applicant still wants in that category.
+  Ranks go by score, then tie-break, then id, and no two applicants share an id.
+- Every new place is in a course that its holder chose and qualifies for, and in their category.
+- No place is left empty while an eligible applicant wants it, in its own category or in one that
+  its row lends to on that day.
+
+**Keeping a place,** whatever is lent or stops being lent, and with or without `--drop-silent`
+- A student who has accepted a place and doesn't withdraw keeps that course, or gets one that they
+  ranked higher. After a `keep` of a standing offer, they stay in the course that they held when the
+  reply was read.
+- Until its deadline has passed, an offer is only lost by declining it, withdrawing or moving up.
+- A deadline is never brought forward. A newly offered course can be answered at least until the
+  round's `--reply-by`.
+
+**Replies**
+- Accepting a standing offer in time secures it, unless the student declined first or withdraws.
+  The reply may name the course from before a move up.
+- If an offer was accepted in time but has lapsed, the round that reads the reply undoes the lapse
+  and remembers the acceptance, unless the student has withdrawn or declined the course it names.
+- After such an `accept`, that course or a higher choice comes already accepted whenever it's newly
+  given. After such a `keep`, that course comes already kept. Both last while the course is among
+  the student's choices and they haven't declined it.
+- An offer is never accepted in any other way.
 - A withdrawal frees the student's place, as does declining an open offer or missing its deadline.
   Each is remembered, and nobody is marked as withdrawn, declined, lapsed or staying without cause.
-- The round that reads an acceptance, however late, undoes every lapse that it came in time for,
-  unless the student has withdrawn, or declined the course that it names.
-- No row of places.csv ends with more standing offers than places, counting its own holders and its
-  borrowers together.
-- Nobody gets a place that a better-ranked, eligible applicant still wants in that category. Ranks
-  go by score, then tie-break, then id, and no two applicants share an id.
-- Every new place is in a course that its holder chose and qualifies for, and in their category. A
-  new borrower is in the category that's lent to, and isn't in the lender's.
-- No place is left empty while an eligible applicant wants it, in its own category or in one that
-  its row lends to on that day. That includes someone who holds the same course in a category that's
-  filled later.
-- A place is only lent, or lent again, to a category that its row lists, and not before `lend_from`.
-  No eligible applicant is then left wanting it in its own category, or in one that's listed
-  earlier.
-- The holder of an ordinary place never becomes a borrower in the same course. The promises above on
-  accepted places and open offers hold for borrowed places too, whatever is lent or stops being
-  lent.
-- A student is only dropped by a round with `--drop-silent`. It drops just those who have a lapsed
-  offer, hold no other after its replies and lapses, and haven't withdrawn or been excused. The
-  promises above on accepted places and open offers hold with the option too.
-- A dropped student gets no new offer, and counts as wanting no place. That lasts until they're
-  excused.
-- A round excuses a student if it reads that they accepted or declined a lapsed offer in time,
-  unless they've withdrawn, and for no other reason. That cancels any drop.
-- The round's record lists each newly offered course, and no other, as an offer or a move up.
-- Once its files and dates have been read, a round is refused just if it's dated before the latest
-  one, a holder or their course is gone from applicants.csv, or places were cut below the offers
-  that outlast its replies and lapses.
 
-**Across any number of rounds,** whatever the office edits between them (src/season.stet):
-- A student who holds an accepted place and never withdraws always holds one. It's never a lower
+**Lending**
+- A place is only lent to a category that its row lists, and not before `lend_from`. The new
+  borrower is in that category, and isn't in the lender's.
+- A place isn't lent, or lent again, while an eligible applicant wants it in its own category or in
+  one that's listed earlier.
+- The holder of an ordinary place never becomes a borrower in the same course.
+
+**Dropping**
+- Only a round with `--drop-silent` drops anyone. It drops just those in applicants.csv who have let
+  an offer lapse, hold no other after its replies and lapses, and haven't withdrawn or been excused.
+- Until they're excused, a dropped student gets no new offer and wants no place.
+- A round excuses a student just when it reads that they accepted or declined a lapsed offer in
+  time, unless they've withdrawn. That cancels any drop.
+
+**The round itself**
+- Its record lists each newly offered course, and no other, as an offer or a move up.
+- Once its files and dates have been read, it's refused for just three reasons: it's dated before
+  the latest round, a holder or their course is gone from applicants.csv, or a row has fewer places
+  than the offers that still stand after the replies and lapses.
+
+### Proved across any number of rounds
+These hold whatever the office edits between rounds (src/season.stet).
+- A student who has accepted a place and never withdraws always holds one. It's never a lower
   choice, so long as their choices aren't edited, and once it's kept it's always the same course.
 - For a student who doesn't decline anything or withdraw, an open offer stands until its deadline,
-  however often it moves up. Accepting by then secures it, if the reply is recorded before the first
+  however often it moves up. Accepting in time secures it, if the reply is recorded before the first
   round that's dated after the deadline.
-- Once a round has read an acceptance that came in time for a lapsed offer, the student never again
-  holds an unaccepted offer of the course that it names. This supposes that no later deadline is
-  before the one that was missed, which the checks on dates see to.
+- Once a round has read that a lapsed offer was accepted in time, the student never has to accept
+  the course that they named again. This relies on the checks on dates, which keep later deadlines
+  from falling before the one that was missed.
 - Nobody is offered anything after withdrawing, or a course again after declining it. Declining a
   place that has been accepted doesn't count.
 - Nobody is dropped unless one of the rounds had `--drop-silent`, or ever after being excused.
   Nobody holds an offer while they're dropped.
 - A row's holders and borrowers together never exceed the places that the latest round gave it.
 
-**Of the command:** it only saves a record that follows, by the rules of a round, from the record,
-applicants and replies that it has just read, and it drops just if the command line says to. A
-record's JSON reads back as the same record. A dry run saves nothing. Given a list of subjects, it
-only reads courses and applicants whose subjects are all on that list (src/intake_files.stet).
+### Proved of the command
+- It only saves a record that follows by the rules above from the record, applicants and replies
+  that it has just read, and from whether `--drop-silent` was given.
+- A record's JSON reads back as the same record.
+- A dry run saves nothing.
+- Given a list of subjects, it refuses any course or applicant with a subject that isn't on it
+  (src/intake_files.stet).
 
 The proofs start from what has been read, and stop at the record. They suppose that nobody edits a
 record.json by hand, and say nothing of a run that crashes or runs out of memory.
 
-**The rest is only tested:** reading the CSV files, including the columns on lending, finding
-subjects.csv, picking out the new replies and matching them to applicants, checking the dates,
-finding the latest round's folder, finding timely replies in its history as the record is read,
-saving a round whole or not at all, recording each drop and what came of each reply in that history,
-and all that's printed: letters, reports, cutoffs and explanations. The tests compare random seasons
-with a slow model, play others through the files with students who know only their letters, kill the
-program and cut its power while it saves, run two commands at once, and check the rules against the
-files from a season of 100,000 applicants, where a round takes under a second.
+### Only tested
+- **Reading:** the CSV files, including the columns on lending, finding subjects.csv and the latest
+  round's folder, picking out the new replies and matching them to applicants, and checking dates.
+- **Excusing from the history:** each command looks through the earlier rounds for lapsed offers
+  that were answered in time, and excuses those students, which cancels any drop. That it finds just
+  the right ones isn't proved.
+- **Saving:** that a round is saved whole or not at all, and that its history shows each drop and
+  what came of each reply.
+- **All that's printed:** letters, reports, cutoffs and explanations.
+
+The tests compare random seasons with a slow model, and play others through the files with students
+who know only their letters. They kill the program and cut its power while it saves, and run two
+commands at once. They also check the rules against the files from a season of 100,000 applicants,
+where a round takes under a second.
