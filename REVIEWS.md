@@ -73,3 +73,76 @@ Each of these was seen, and follows from README.md or NOTES.md, but could hurt s
   a link, and six rounds at once.
 - 100,000 applicants, at under a second a round. With 300,000, and 400 courses that each have 37
   lending rows, a round took up to 25 s and `explain` 9 s.
+
+## 9 January 2027, second review, at 5863361
+The code is as it was for the first review, so all that it found is still open. Its bug also happens
+with a decline: `U2,2026-09-11,decline,BCH` in the last line of its table cancels the drop too.
+
+### Bug: a student is said to be back in line when they aren't
+The places go to the right people here, but the office and the student are told something false.
+MED, PHM and BCH each have one merit place, and no requirements. The applicants are:
+
+    id,name,score,tie_break,categories,subjects,choices
+    U1,Ada,90,,,,MED
+    U2,Bola,80,,,,MED;PHM;BCH
+    U3,Chidi,70,,,,PHM
+    U4,Dayo,60,,,,PHM
+
+Add each line's replies to replies.csv, and then run its round.
+
+| Replies | Round | What happens |
+|-|-|-|
+| | `--date 2026-09-01 --reply-by 2026-09-08` | U2 is offered PHM. |
+| `U1,2026-09-02,accept,MED` | `--date 2026-09-09 --reply-by 2026-09-16` | PHM lapses and goes to U3. U2 is offered BCH. |
+| `U2,2026-09-10,keep,BCH` | `--date 2026-09-11 --reply-by 2026-09-18` | U2 keeps BCH. |
+| `U2,2026-09-03,accept,PHM` and `U3,2026-09-12,decline,PHM` | `--date 2026-09-13 --reply-by 2026-09-20` | See below. |
+
+**The right answer:** U4 is offered PHM, and U2's reply is listed to follow up without saying that
+U2 is in line for it. A `keep` is final (rule 8), so U2 can never be given PHM.
+
+**What the program did:** it printed "Follow up: U2 accepted Pharmacy (PHM) on 3 September 2026, but
+the offer lapsed before this was recorded, so is back in line for it", and in that same round offered
+PHM to U4, who ranks lower. An office that follows this up promises U2 a turn that will never come.
+U2's `explain` has that sentence in its history, while under PHM it says "You asked not to be moved".
+
+### For the owner to decide
+Each of these was seen. They're numbered on from the first review's.
+
+9. **Ditto marks in an extra column hide a row.** Give a hand-typed replies.csv a column `how`, with
+   `phone` in one row and `"` in the next two. The last row is read as part of a quoted cell, with no
+   warning. Its timely acceptance was lost, the student was dropped, and the place went to another.
+   In applicants.csv, the same thing hid the best applicant. That's valid CSV, but README.md says
+   that other columns are ignored.
+10. **Undoing a round forgets the replies that it read.** README.md lets the office replace
+    replies.csv for each round, and doesn't say to put the rows back after an undo. When round 2 was
+    undone and run again with just a mislaid reply, an acceptance that it had read was gone, and that
+    offer lapsed.
+11. **A comma in a requirement means "and".** `1 of Biology, Agric` asks for both subjects, and passed
+    over the best applicant, who had only Biology. There's no warning, even with subjects.csv.
+12. **Nothing says that a drop was cancelled.** After a timely decline is recorded late, the summary
+    has no line about it, and the history in `explain` reads "dropped", then "declined". Yet the
+    student is back in line for their other choices.
+13. **A deadline that has already passed gets no warning.** On 9 January 2027, a first round with
+    last year's `--date 2026-01-09 --reply-by 2026-01-16` was saved. A second, run that same day with
+    no `--date` and with `--drop-silent`, lapsed every offer and dropped its holder.
+14. **A broken link counts as no subjects.csv.** If it's a link to a file in the folder that's then
+    renamed, the check stops without a word, and `englsh` cost the best applicant the place.
+15. **Long lists of choices are slow.** A first round of 100,000 applicants took 2 s with 4 choices
+    each, 13 s with 30, and 88 s with all 150 courses, when `explain` took 38 s.
+
+README.md also says that a release from before lending "would take each borrower for an ordinary
+holder". The one at 9d1d837, built with today's toolchain, refuses the folder instead, which is safer.
+
+### What else was tried, with no bug found
+- 1,500 random seasons of ten rounds, over half of them begun by one of four releases from before
+  lending. Each was played twice: once with a growing replies.csv, and once with it replaced and
+  doubled, the applicants shuffled and the case changed. The two gave the same papers. Repeating a
+  round changed nothing, and whoever `explain` called number 1 in line for a row was given a place
+  or a move when one was added to it.
+- 40 rounds of 100,000 applicants, at about 2 s a round. Each round keeps the whole history, so the
+  folder grew to 3.4 GB. Also 2,000,000 applicants (36 s a round), a chain of 19,999 moves up, one
+  course with 200,000 offers, and 200,000 bad rows.
+- Misworded requirements, extra cells, blank headings, tied scores of 100, misused options, another
+  time zone, and a letterhead that isn't UTF-8, which only the real round notices.
+- A write that fails partway through a save, an older round's folder removed, and the modes of the
+  saved files.
