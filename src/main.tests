@@ -775,6 +775,40 @@ test "the office is told to delete a row that would accept a new offer by itself
   })
 }
 
+// Medicine, Pharmacy and Biochemistry each have one merit place, and no requirements.
+fn with_three_courses(applicant_rows: Str, scene: fn()) {
+  with_office(() => {
+    write_file(
+      "uni/courses.csv",
+      "code,name,minimum_score,subjects\nMED,Medicine,,\nPHM,Pharmacy,,\nBCH,Biochemistry,,\n",
+    )
+    write_file("uni/places.csv", "course,category,places\nMED,merit,1\nPHM,merit,1\nBCH,merit,1\n")
+    write_file("uni/applicants.csv", applicants_header + applicant_rows)
+    scene()
+  })
+}
+
+test "ditto marks stop the round, and don't hide an acceptance" with scenarios {
+  rows = "U1,Ada,90,,,,MED\nU2,Bola,80,,,,PHM\nU3,Chidi,70,,,,BCH\nU4,Dayo,60,,,,BCH\n"
+  with_three_courses(rows, () => {
+    _ = round_lines(1, 8)
+    write_file(
+      "uni/replies.csv",
+      """
+        id,date,reply,course,how
+        U1,2026-09-02,accept,MED,phone
+        U2,2026-09-02,accept,PHM,"
+        U3,2026-09-02,accept,BCH,"
+        """,
+    )
+    expect run_command("{second_round} --drop-silent") == refused(
+      "replies.csv line 3: a cell has a line break in it, which can hide rows, so look for a stray"
+        + " quote such as a ditto mark"
+    )
+    expect read_file("uni/round-2/record.json") is none
+  })
+}
+
 test "a lost or damaged record is never taken for a fresh start" with scenarios {
   after_a_week(() => {
     write_file("uni/latest-round.txt", "round-2\n")
