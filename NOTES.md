@@ -39,6 +39,7 @@
     want any place.
 18. Once a round has read that I accepted or declined a lapsed offer in time, any drop is cancelled,
     and I'm never dropped afterwards. A withdrawal still stands.
+19. No row of the office's files is hidden inside another.
 
 ## Other rules
 - There's one ranking for all courses, by a score that the office works out. A tie never adds a

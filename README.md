@@ -33,6 +33,9 @@ there. Apart from the two for [lending](#lending-reserved-places), others are ig
 may have the same heading. Lists are separated by `;` or `,`. Case doesn't matter in categories or
 subjects, or for the letters A to Z in ids and codes.
 
+**No cell may run over more than one line,** even in a heading or an ignored column. Such a file is
+refused, with the line where the row begins. The usual cause is a stray `"`, such as a ditto mark.
+
 | File | Columns | |
 |-|-|-|
 | courses.csv | `code,name,minimum_score,subjects` | The last two may be empty. `subjects` is a list of requirements, such as `English; Biology\|Agric; 2 of Physics\|Chemistry\|Maths`. |

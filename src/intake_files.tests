@@ -76,9 +76,15 @@ test "every mistake among the applicants is reported, with its line" {
     "applicants.csv line 9: MED isn't in courses.csv",
     "applicants.csv line 10: LAW is chosen twice",
     "applicants.csv line 11: choices is empty",
-    "applicants.csv line 12: name has a line break or another control character in it",
+    "applicants.csv line 12: a cell has a line break in it, which can hide rows, so look for a"
+      + " stray quote such as a ditto mark",
     "applicants.csv line 14: a row has a different number of cells than the header",
   ]
+}
+
+test "a control character is refused in a cell that's read" {
+  expect mistakes_in(applicants: "U1,Ife{each("\t", "\u{2028}")}Oba,70,,,,LAW")
+    == ["applicants.csv line 2: name has a line break or another control character in it"]
 }
 
 test "mistakes in the courses and their places" {

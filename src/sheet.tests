@@ -1,5 +1,13 @@
 import random
 
+test "a line break is refused even in a blank row, or in the heading that's asked for" {
+  line_break = each("\n", "\r\n", "\r")
+  (text, line) = each(("id\nU1\n\"{line_break}\"\n", 3), ("\n\"id{line_break}\"\nU1\n", 2))
+  expect each_row("a.csv", text, ["id"], _ => {}) fails Mistakes {
+    messages: ["a.csv line {line}: {runs_over}"],
+  }
+}
+
 // What someone might type in a column that the program ignores. The last three leave a quote open.
 fn typed_cell(edit rng: random.Rng, word: Str) -> Text {
   match rng.below(12) {
@@ -13,9 +21,10 @@ fn typed_cell(edit rng: random.Rng, word: Str) -> Text {
   }
 }
 
-fn is_a_whole_row(line: Str) -> Bool {
-  rows = csv.rows(line, ',') catch _ { return false }
-  rows is [cells] and cells.size == 3
+// How many cells a line has when it's read by itself, or none if it can't be.
+fn width_of(line: Str) -> Int? {
+  rows = csv.rows(line, ',') catch _ { return none }
+  rows.first()?.size
 }
 
 test "each line is read as a row of its own, or the first that isn't one is named" (seed: u64) {
@@ -28,7 +37,9 @@ test "each line is read as a row of its own, or the first that isn't one is name
     if row > 0 { ids.push(id) }
   }
 
-  first_broken = lines.find_where(line => not line.is_empty() and not is_a_whole_row(line))
+  width = width_of(lines.first_where(line => not line.is_empty()) else panic("there's a heading"))
+  first_broken =
+    lines.find_where(line => not line.is_empty() and (width is none or width_of(line) != width))
   var ids_read = List<Text>()
   each_row("a.csv", lines.join(line_end), ["id"], row => ids_read.push(row.text("id"))) catch e {
     expect first_broken is some(at) and e.messages[0].starts_with("a.csv line {at + 1}: ")
