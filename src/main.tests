@@ -809,6 +809,64 @@ test "ditto marks stop the round, and don't hide an acceptance" with scenarios {
   })
 }
 
+// Bola (U2) is offered BCH on 1 September, and moves up to MED on the 3rd, due by the 10th. She
+// declines that or lets it lapse. BCH is offered again on the 13th and lapses, and she's dropped.
+fn after_a_second_offer(declines_medicine: Bool, scene: fn()) {
+  rows = """
+    U1,Ada,90,,,,MED
+    U2,Bola,80,,,,MED; BCH
+    U3,Chidi,70,,,,BCH
+    U4,Dayo,60,,,,BCH
+    U5,Efe,50,,,,BCH
+    U6,Femi,40,,,,MED
+    """
+  with_three_courses(rows, () => {
+    _ = round_lines(1, 8)
+    add_replies("U1,2026-09-02,withdraw,")
+    _ = round_lines(3, 10)
+    add_replies("U3,2026-09-04,decline,BCH")
+    if declines_medicine { add_replies("U2,2026-09-04,decline,MED") }
+    _ = round_lines(13, 20)
+    add_replies("U6,2026-09-14,accept,MED")
+    expect round_lines(21, 28, "--drop-silent").has("Dropped: 1 applicant.")
+    add_replies("U4,2026-09-22,decline,BCH")
+    scene()
+  })
+}
+
+test "an acceptance only counts for a lapsed offer that had been made by its date" with scenarios {
+  back_in_line = "the offer lapsed before this was recorded, so is back in line for it"
+  (declines_medicine, day, remark, offered) = each(
+    (false, 11, "that was after the deadline", "U5"),
+    (true, 2, "that offer no longer stood", "U5"),
+    (false, 1, back_in_line, "U2"),
+    (false, 13, back_in_line, "U2"),
+  )
+  after_a_second_offer(declines_medicine, () => {
+    add_replies("U2,{in_september(day)},accept,BCH")
+    accepted = "accepted Biochemistry (BCH) on {day} September 2026, but {remark}."
+    expect round_lines(23, 30, "--drop-silent --dry-run") == [
+      "Round 5, 23 September 2026: 2 replies, 0 lapsed offers, 1 new offer, 0 moves up.",
+      "Follow up: U2 {accepted}",
+      "",
+      "U2: {accepted}",
+      "U4: declined Biochemistry (BCH) on 22 September 2026.",
+      "{offered}: offered Biochemistry (BCH) in the merit category.",
+      "",
+      "That was a dry run, so nothing was saved.",
+    ]
+  })
+}
+
+test "a decline only cancels a drop if its offer had been made by its date" with scenarios {
+  after_a_second_offer(declines_medicine: false, () => {
+    day = each(11, 13)
+    add_replies("U2,{in_september(day)},decline,BCH")
+    _ = round_lines(23, 30)
+    expect run_command("explain uni U2").stdout.contains("You were dropped") == (day == 11)
+  })
+}
+
 test "a lost or damaged record is never taken for a fresh start" with scenarios {
   after_a_week(() => {
     write_file("uni/latest-round.txt", "round-2\n")
