@@ -173,8 +173,17 @@ const category_names: List<Text> = ["merit", "catchment", "elds"]
 
 type Seat { course: Int, category: Int, lender: Int? = none }
 
-// An offer that lapsed. It began as the first of these courses, and moved up to the last.
-type Missed { courses: List<Int>, deadline: Int, is_forgiven: Bool = false }
+// An offer that lapsed. It began as the first of these courses and moved up to the last, and it
+// came to each on the matching day.
+type Missed { courses: List<Int>, days: List<Int>, deadline: Int, is_forgiven: Bool = false }
+
+fn Missed.was_open(self, course: Int, day: Int) -> Bool {
+  @courses.find(course) is some(at) and @days[at] <= day <= @deadline
+}
+
+fn Missed.was_declined(self, course: Int, day: Int) -> Bool {
+  @courses.last() == course and @was_open(course, day)
+}
 
 type Student {
   score: Int,
@@ -186,7 +195,9 @@ type Student {
   is_staying: Bool = false,
   is_gone: Bool = false,
   declined: List<Int> = [],
-  courses_held: List<Int> = [],  // since the student last had no seat
+  courses_held: List<Int> = [],         // since the student last had no seat
+  days_given: List<Int> = [],           // for each of those
+  first_offers: Map<Int, Int> = Map(),  // the day, by course
   missed: List<Missed> = [],
   found_accepts: List<Int> = [],  // the courses named by timely replies that were recorded late
   found_keeps: List<Int> = [],
@@ -267,7 +278,12 @@ fn Model.move_someone(edit self, day: Int) -> Bool {
 fn Model.play(edit self, day: Int, drops: Bool) {
   for edit student in @students {
     if student.seat is some(seat) and student.deadline is some(deadline) and deadline < day {
-      student.missed.push(Missed { courses: student.courses_held, deadline })
+      student.missed.push(Missed {
+        courses: student.courses_held,
+        days: student.days_given,
+        deadline,
+      })
+
       student.seat = none
     }
 
@@ -281,8 +297,10 @@ fn Model.play(edit self, day: Int, drops: Bool) {
     edit student = @students[at]
     course = student.seat?.course else continue
     if course == was.seat?.course { continue }
-    if was.seat is none { student.courses_held = [] }
+    if was.seat is none { (student.courses_held, student.days_given) = ([], []) }
     student.courses_held.push(course)
+    student.days_given.push(day)
+    _ = student.first_offers.get_or_insert(course, day)
     if was.seat is none or was.deadline is not none { student.deadline = day + 3 }
 
     if student.found_keeps.has(course) { (student.deadline, student.is_staying) = (none, true) }
@@ -294,7 +312,7 @@ fn Model.play(edit self, day: Int, drops: Bool) {
 }
 
 fn Student.decline(edit self, course: Int, day: Int) -> Answer {
-  if not @is_gone and @missed.any(it => it.courses.last() == course and day <= it.deadline) {
+  if not @is_gone and @missed.any(it => it.was_declined(course, day)) {
     (@is_dropped, @was_not_silent) = (false, true)
   }
 
@@ -308,13 +326,12 @@ fn Student.decline(edit self, course: Int, day: Int) -> Answer {
 }
 
 fn Student.accept(edit self, course: Int, day: Int, stays: Bool) -> Answer {
-  if not @is_gone and @missed.any(it => it.courses.has(course) and day <= it.deadline) {
-    (@is_dropped, @was_not_silent) = (false, true)
-  }
+  was_in_time = not @is_gone and @missed.any(it => it.was_open(course, day))
+  if was_in_time { (@is_dropped, @was_not_silent) = (false, true) }
 
   if not @declined.has(course) {
     for edit missed in @missed {
-      if not missed.courses.has(course) or day > missed.deadline { continue }
+      if not was_in_time or not missed.courses.has(course) or day > missed.deadline { continue }
       missed.is_forgiven = true
       if stays { @found_keeps.push(course) } else { @found_accepts.push(course) }
     }
@@ -353,6 +370,15 @@ fn Student.mislaid_reply(edit self, edit rng: random.Rng) -> (Answer, Int)? {
     3..=5 => (@accept(course, day, stays: false), day)
     else => none
   }
+}
+
+// A reply about any course that has been offered, of any date that replies.csv may give it.
+fn Student.stray_reply(edit self, edit rng: random.Rng, today: Int) -> (Answer, Int)? {
+  course = copy try rng.choice(@first_offers.keys())
+  first = @first_offers[course]
+  day = first + rng.below(today - first + 1)
+  dice = rng.below(6)
+  (if dice < 3 { @decline(course, day) } else { @accept(course, day, stays: dice == 5) }, day)
 }
 
 // The office reorders the choices, and may leave out any but the course that's held.
@@ -432,6 +458,34 @@ fn Model.intake(self) -> Intake {
   Intake(courses, places, applicants, lending)
 }
 
+// Day 1 is 1 September.
+fn date_of(day: Int) -> Date {
+  september(1).plus_days(day - 1) else panic("a season is short")
+}
+
+// Plays a round in the program and in the model, which has already had the replies.
+fn check_round(
+  edit model: Model,
+  edit standings: List<Standing>,
+  replies: [Reply],
+  day: Int,
+  drops: Bool,
+) {
+  model.play(day, drops)
+  dates = Dates { today: date_of(day), reply_by: date_of(day + 3) }
+  _ = play(model.intake(), edit standings, replies, dates, drops)
+  for rank, student in model.students {
+    expect standings[rank].is_dropped() == student.is_dropped
+    expect standings[rank].quota() == student.seat.map(seat => seat.quota())
+    expect standings[rank].has_accepted() == (student.seat is not none and student.deadline is none)
+    expect (standings[rank].offer?.status == :kept)
+      == (student.seat is not none and student.is_staying)
+    expect standings[rank].is_excused() == student.was_not_silent
+    expect standings[rank].lapsed.map(it => it.reply_by)
+      == student.missed.filter(it => not it.is_forgiven).map(it => date_of(it.deadline))
+  }
+}
+
 test "a season matches the model after every round" (seed: u64) {
   lends = each(false, true)
   may_drop = each(false, true)
@@ -460,19 +514,33 @@ test "a season matches the model after every round" (seed: u64) {
       for _ in 0..rng.below(6) { model.change_terms(edit rng, day) }
     }
 
-    drops = may_drop and rng.below(2) == 0
-    model.play(day, drops)
-    dates = Dates { today: september(day), reply_by: september(day + 3) }
-    _ = play(model.intake(), edit standings, replies, dates, drops)
-    for rank, student in model.students {
-      expect standings[rank].is_dropped() == student.is_dropped
-      expect standings[rank].quota() == student.seat.map(seat => seat.quota())
-      expect standings[rank].has_accepted()
-        == (student.seat is not none and student.deadline is none)
-      expect (standings[rank].offer?.status == :kept)
-        == (student.seat is not none and student.is_staying)
+    check_round(edit model, edit standings, replies, day, drops: may_drop and rng.below(2) == 0)
+    day += 1 + rng.below(4)
+  }
+}
+
+// It takes many rounds and few replies for a course to move up, lapse and be offered again.
+test "a long, quiet season matches the model, whatever dates its replies have" (seed: u64) {
+  var rng = random.new(seed), day = 1
+  var model = random_model(edit rng), standings = List.filled(1, Standing {})
+  is_in: List<Bool> = [true, false, false]
+  model.students = [Student { score: 5, is_in, has_biology: true, choices: [0, 1, 2] }]
+  first_to_reply = each(0, 4, 8, 12)
+  for round in 0..20 {
+    edit student = model.students[0]
+    var replies = List<Reply>()
+    while round >= first_to_reply and rng.below(3) == 0 {
+      (answer, received) = student.stray_reply(edit rng, day) else break
+      replies.push(Reply { rank: 0, answer, received: date_of(received) })
     }
 
-    day += 1 + rng.below(4)
+    if rng.below(12) == 0 { student.correct_choices(edit rng) }
+    for course in 0..3 {
+      has_place = student.seat?.course == course or rng.below(3) == 0
+      model.places[course][0] = if has_place { 1 } else { 0 }
+    }
+
+    check_round(edit model, edit standings, replies, day, drops: rng.below(12) == 0)
+    day += rng.below(4)
   }
 }
