@@ -1,8 +1,11 @@
 // Helpers for the tests of several modules.
 import time { Date }
 import ./intake { Applicant, Course, Intake, Lending, Quota, Score }
+import ./standing { Letter }
 
 pub fn september(day: Int) -> Date { Date.of(2026, 9, day) else panic("September has 30 days") }
+
+pub fn letter(course: Str, day: Int) -> Letter { Letter { course, date: september(day) } }
 
 pub fn merit(course: Str) -> Quota { Quota { course, category: "merit" } }
 

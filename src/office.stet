@@ -67,7 +67,7 @@ pub fn read_record(folder: Path) -> Record {
   }
 
   if record.rounds.size != number { fail sheet.mistake("{name} is another round's record") }
-  record.add_missing_excuses()
+  record.catch_up()
   record
 }
 

@@ -2,11 +2,12 @@
 // the office may correct scores or add applicants between rounds.
 import json { Json }
 import time { Date }
+import ./history
 import ./intake { Intake, Quota }
 import ./round { Dates, Event, Reply }
 import ./rules { Turn }
 import ./sheet { Mistakes }
-import ./standing { Lapse, Standing }
+import ./standing { Standing }
 import ./vacancies { places_in }
 
 pub data Round { date: Date, events: List<Event> }
@@ -23,42 +24,16 @@ pub proof fn reads_back(record: Record) {
   claim json.decode_saved<Record>(json.encode(record)) == record
 }
 
-// A release from before --drop-silent excused nobody, so this does it from the history.
-pub fn Record.add_missing_excuses(edit self) {
+// Earlier releases saved less about each applicant, so this adds the rest from the history.
+pub fn Record.catch_up(edit self) {
   claim @rounds == old @rounds
   claim every id: Text {
-    was = (old self).standing_of(id)
-    @standing_of(id) == was or @standing_of(id) == Standing { ..was, silence: :excused }
+    history.takes_nothing_away((old self).standing_of(id), @standing_of(id))
   }
 
-  for id in answered_a_lapse_in_time(@rounds) {
-    @standings.get_or_insert(id, Standing {}).silence = :excused
+  for id, past in history.replay(@rounds) {
+    if edit @standings.get(id) is some(saved) { history.catch_up(edit saved, past) }
   }
-}
-
-// Returns the ids of those whom these rounds' replies would have excused. Their standings can't
-// tell us, since those don't have the date of a decline.
-fn answered_a_lapse_in_time(rounds: [Round]) -> List<Text> {
-  var moved_from = Map<Text, List<Text>>(), lapses = Map<Text, List<Lapse>>(), ids = List<Text>()
-  for round in rounds {
-    for event in round.events {
-      id = event.applicant
-      match event.change {
-        :offered(offer) | :moved_up(_, offer) => moved_from[id] = offer.replaced
-        :lapsed(course, reply_by) => {
-          replaced = moved_from.swap_remove(id) else []
-          lapses.get_or_insert(id, []).push(Lapse { course, reply_by, replaced })
-        }
-        :replied(_, _, :had_withdrawn) | :changed_category(_) | :dropped => {}
-        :replied(answer, received, _) => {
-          earlier = lapses.get(id) else continue
-          if earlier.any(lapse => lapse.was_answered_by(answer, received)) { ids.push(id) }
-        }
-      }
-    }
-  }
-
-  ids
 }
 
 pub fn Record.latest_date(self) -> Date? { @rounds.last()?.date }

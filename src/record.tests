@@ -1,3 +1,4 @@
+import random
 import ./helpers { applicant, catchment, elds, from_elds, intake_of, merit, september }
 import ./intake { Applicant }
 import ./standing { Answer, Offer }
@@ -62,19 +63,54 @@ test "a lapse is undone in the record too, and displaces nobody" {
 }
 
 test "a lapse that an earlier release saved can be accepted late" {
-  saved = `{"standings":{"ADA":{"declined":[],"lapsed":[`
+  saved = `{"rounds":[{"date":"2026-09-02","events":[{"applicant":"ADA","change":{"offered":{`
+    + `"quota":{"course":"LAW","category":"merit"},"status":{"pending":"2026-09-09"},`
+    + `"replaced":[]}}}]},{"date":"2026-09-10","events":[`
+    + `{"applicant":"ADA","change":{"lapsed":["LAW","2026-09-09"]}}]}],`
+    + `"standings":{"ADA":{"declined":[],"lapsed":[`
     + `{"course":"LAW","reply_by":"2026-09-09","replaced":[]}],"has_withdrawn":false}}}`
   var record = json.decode_saved<Record>(saved)
+  record.catch_up()
   found = Reply { rank: 0, answer: :accept("LAW"), received: september(9) }
   expect record.add_round(ada_and_bola(), [found], on(11))
   expect record.standings["ADA"].holds(merit("LAW")) and record.standings["ADA"].has_accepted()
 }
 
-// Reads a record, in which nobody is dropped, as if a release from before drops had saved it.
+// Reads a record as if it had been saved by a release that dated no offer and excused nobody.
 fn as_saved_earlier(take record: Record) -> Record {
-  for _, edit standing in record.standings { standing.silence = none }
-  record.add_missing_excuses()
+  for _, edit standing in record.standings {
+    if standing.is_excused() { standing.silence = none }
+    if edit standing.offer is some(offer) { offer.letters = [] }
+    for edit lapse in standing.lapsed { lapse.letters = [] }
+    for edit lapse in standing.reopened { lapse.letters = [] }
+  }
+
+  record.catch_up()
   record
+}
+
+test "the history has all that an earlier release left out of a standing" (seed: u64) {
+  var rng = random.new(seed), record = Record {}, day = 1
+  codes: List<Text> = ["MED", "LAW", "ECO"]
+  first_to_reply = each(0, 4, 8)
+  for round in 0..12 {
+    var replies = List<Reply>()
+    while round >= first_to_reply and rng.below(3) == 0 {
+      course = codes[rng.below(3)]
+      answer =
+        [Answer.accept(course), :keep(course), :decline(course), :decline(course)][rng.below(4)]
+      replies.push(Reply { rank: 0, answer, received: september(max(1, day - rng.below(8))) })
+    }
+
+    held = record.standings.get("ADA")?.offer?.quota.course
+    open = codes.filter(code => held == code or rng.below(3) == 0)
+    intake =
+      intake_of(open.map(code => (merit(code), Size(1))), [applicant("ADA", 80, "MED LAW ECO")])
+    dates = Dates { today: september(day), reply_by: september(day + rng.below(3)) }
+    _ = record.add_round(intake, replies, dates, drop_silent: rng.below(8) == 0)
+    expect as_saved_earlier(record) == record
+    day += rng.below(3)
+  }
 }
 
 test "a timely reply that an earlier release recorded late excuses its sender" {

@@ -88,7 +88,7 @@ pub fn play(
   }
 
   places = vacancies.fill(intake, standings, dates.today)
-  events + make_offers(intake, edit standings, places, dates.reply_by)
+  events + make_offers(intake, edit standings, places, dates)
 }
 
 // What an applicant's replies do to their offer.
@@ -182,7 +182,13 @@ fn end_overdue_offers(intake: Intake, edit standings: List<Standing>, today: Dat
   claim every event in result { rules.announced(event) is none }
   claim every rank, was in old standings {
     if was.offer is some(offer) and offer.status is :pending(reply_by) and reply_by < today {
-      lapse = Lapse { course: offer.quota.course, reply_by, replaced: offer.replaced }
+      lapse = Lapse {
+        course: offer.quota.course,
+        reply_by,
+        replaced: offer.replaced,
+        letters: offer.letters,
+      }
+
       standings[rank] == Standing { ..was, offer: none, lapsed: standings[rank].lapsed }
         and standings[rank].lapsed == was.lapsed + [lapse]
     } else {
@@ -250,7 +256,7 @@ fn make_offers(
   intake: Intake,
   edit standings: List<Standing>,
   places: [Quota?],
-  reply_by: Date,
+  dates: Dates,
 ) -> List<Event> {
   proved require places.size == standings.size, standings.size == intake.applicants.size
   proved require every rank, place in places { place is not none or standings[rank].offer is none }
@@ -259,7 +265,7 @@ fn make_offers(
   claim rules.offers_are_announced(intake, old standings, standings, result)
   claim every rank, now in standings {
     now.quota() == places[rank]
-      and only_moved(intake.applicants[rank].choices, (old standings)[rank], now, reply_by)
+      and only_moved(intake.applicants[rank].choices, (old standings)[rank], now, dates.reply_by)
   }
 
   var events = List<Event>()
@@ -268,7 +274,7 @@ fn make_offers(
     held = standings[rank].quota()
     if held == quota { continue }
 
-    standings[rank].move_to(quota, reply_by)
+    standings[rank].move_to(quota, dates.today, dates.reply_by)
     if held?.course != quota.course {
       standings[rank].honor_late_acceptances(intake.applicants[rank])
     }

@@ -1,5 +1,5 @@
 import random
-import ./helpers { applicant, intake_of, merit, september }
+import ./helpers { applicant, intake_of, letter, merit, september }
 import ./intake { Applicant, Course, Lending, Requirement, Score }
 
 fn week_from(day: Int) -> Dates {
@@ -24,8 +24,13 @@ test "a missed deadline is passed down the lists in the same round" {
       quota: merit("MED"),
       status: :accepted,
       replaced: ["LAW"],
+      letters: [letter("LAW", 1), letter("MED", 9)],
     })),
-    event("C", :offered(Offer { quota: merit("LAW"), status: :pending(september(16)) })),
+    event("C", :offered(Offer {
+      quota: merit("LAW"),
+      status: :pending(september(16)),
+      letters: [letter("LAW", 9)],
+    })),
   ]
   expect play(intake, edit standings, [], week_from(9)) == []
 }
@@ -76,7 +81,11 @@ test "a round with an earlier deadline doesn't shorten an open offer's" {
 
 // A's offer of LAW, due on 8 September, lapsed on the 9th.
 fn after_a_lapse() -> List<Standing> {
-  [Standing { lapsed: [Lapse { course: "LAW", reply_by: september(8) }] }]
+  [
+    Standing {
+      lapsed: [Lapse { course: "LAW", reply_by: september(8), letters: [letter("LAW", 1)] }],
+    },
+  ]
 }
 
 // Plays a round for A alone, with a place in each of the `open` courses, and returns the status of

@@ -7,12 +7,25 @@ pub type Status =
   | accepted  // and willing to move up
   | kept      // accepted, and asked not to be moved
 
+// An offer came to this course on this day, by being made or by moving up.
+pub data Letter { course: Text, date: Date }
+
 // `replaced` has the courses that the applicant moved up from. A reply about one of those may have
 // crossed with the new letter, so accepting it accepts this offer.
-pub data Offer { quota: Quota, status: Status, replaced: List<Text> = [] }
+pub data Offer {
+  quota: Quota,
+  status: Status,
+  replaced: List<Text> = [],
+  letters: List<Letter> = [],
+}
 
 // An offer that wasn't answered. It's remembered in case a reply turns out to have come in time.
-pub data Lapse { course: Text, reply_by: Date, replaced: List<Text> = [] }
+pub data Lapse {
+  course: Text,
+  reply_by: Date,
+  replaced: List<Text> = [],
+  letters: List<Letter> = [],
+}
 
 // An `accept` or a `keep` of this course that came in time, but was recorded after the lapse.
 pub data LateAcceptance { course: Text, wants_to_stay: Bool }
@@ -196,7 +209,13 @@ pub fn Standing.lapse_if_overdue(edit self, today: Date) -> Lapse? {
   :pending(reply_by) = offer.status else return none
   if today <= reply_by { return none }
 
-  lapse = Lapse { course: offer.quota.course, reply_by, replaced: offer.replaced }
+  lapse = Lapse {
+    course: offer.quota.course,
+    reply_by,
+    replaced: offer.replaced,
+    letters: offer.letters,
+  }
+
   @lapsed.push(lapse)
   @offer = none
   lapse
@@ -212,19 +231,21 @@ pub fn Standing.drop_if_silent(edit self) -> Bool {
 }
 
 // Gives the applicant a place in this quota, instead of any that they hold.
-pub fn Standing.move_to(edit self, quota: Quota, reply_by: Date) {
+pub fn Standing.move_to(edit self, quota: Quota, today: Date, reply_by: Date) {
   claim @holds(quota)
 
   // An acceptance moves with the student, so that no later deadline can cost them their place.
   claim @has_accepted() == (old self).has_accepted()
 
+  letter = Letter { course: quota.course, date: today }
   edit offer = @offer else {
-    @offer = Offer { quota, status: :pending(reply_by) }
+    @offer = Offer { quota, status: :pending(reply_by), letters: [letter] }
     return
   }
 
   if offer.quota.course != quota.course {
     offer.replaced.push(offer.quota.course)
+    offer.letters.push(letter)
     if offer.status is :pending(promised) and promised < reply_by {
       offer.status = :pending(reply_by)
     }

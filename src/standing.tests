@@ -1,8 +1,8 @@
-import ./helpers { merit, september }
+import ./helpers { letter, merit, september }
 
 fn offered_law() -> Standing {
   var standing = Standing {}
-  standing.move_to(merit("LAW"), september(8))
+  standing.move_to(merit("LAW"), september(1), september(8))
   standing
 }
 
@@ -48,14 +48,14 @@ test "a later acceptance doesn't undo a request to stay" {
 
 test "an acceptance that crossed with a move up accepts the new place" {
   var standing = offered_law()
-  standing.move_to(merit("MED"), september(12))
+  standing.move_to(merit("MED"), september(5), september(12))
   expect standing.answer(:accept("LAW"), september(7)) == :applied
   expect standing.has_accepted() and standing.holds(merit("MED"))
 }
 
 test "a decline that crossed with a move up leaves the new offer open" {
   var standing = offered_law()
-  standing.move_to(merit("MED"), september(12))
+  standing.move_to(merit("MED"), september(5), september(12))
   expect standing.answer(:decline("LAW"), september(7)) == :applied
   expect standing.answer(:accept("LAW"), september(8)) == :offer_closed
   expect standing.offer?.status == :pending(september(12)) and standing.has_closed("LAW")
@@ -64,19 +64,26 @@ test "a decline that crossed with a move up leaves the new offer open" {
 test "accepting a lapsed offer doesn't accept a later one for another course" {
   var standing = offered_law()
   _ = standing.lapse_if_overdue(september(9))
-  standing.move_to(merit("ECO"), september(16))
+  standing.move_to(merit("ECO"), september(9), september(16))
   expect standing.answer(:accept("LAW"), september(10)) == :too_late
   expect standing.has_closed("LAW") and not standing.has_accepted()
 }
 
 test "an acceptance that came in time, but was recorded late, reopens the course" {
   var standing = offered_law()
-  standing.move_to(merit("MED"), september(8))
+  standing.move_to(merit("MED"), september(3), september(8))
   _ = standing.lapse_if_overdue(september(9))
   course = each("LAW", "MED")
   expect standing.answer(:accept(course), september(8)) == :back_in_line
   expect standing == Standing {
-    reopened: [Lapse { course: "MED", reply_by: september(8), replaced: ["LAW"] }],
+    reopened: [
+      Lapse {
+        course: "MED",
+        reply_by: september(8),
+        replaced: ["LAW"],
+        letters: [letter("LAW", 1), letter("MED", 3)],
+      },
+    ],
     late_acceptances: [LateAcceptance { course, wants_to_stay: false }],
     silence: :excused,
   }
@@ -94,9 +101,9 @@ test "a second reply to a lapsed offer counts too, but only if it came in time" 
 
 test "an acceptance only reopens the lapses that it came in time for" {
   var standing = offered_law()
-  standing.move_to(merit("MED"), september(8))
+  standing.move_to(merit("MED"), september(3), september(8))
   _ = standing.lapse_if_overdue(september(9))
-  standing.move_to(merit("LAW"), september(16))
+  standing.move_to(merit("LAW"), september(9), september(16))
   _ = standing.lapse_if_overdue(september(17))
   day = each(8, 9, 16, 17)
   outcome = standing.answer(:accept("LAW"), september(day))
@@ -106,20 +113,21 @@ test "an acceptance only reopens the lapses that it came in time for" {
 
 test "a move up never shortens the time to reply" {
   var standing = offered_law()
-  standing.move_to(merit("MED"), september(5))
+  standing.move_to(merit("MED"), september(3), september(5))
   expect standing.offer?.status == :pending(september(8))
 }
 
 test "a change of category sends no letter, so it keeps the deadline" {
   var standing = offered_law()
-  standing.move_to(Quota { course: "LAW", category: "catchment" }, september(20))
+  standing.move_to(Quota { course: "LAW", category: "catchment" }, september(3), september(20))
   expect standing.offer?.status == :pending(september(8))
+  expect standing.offer?.letters == [letter("LAW", 1)]
 }
 
 // The offer of LAW moved up to MED, which lapsed after 8 September.
 fn dropped() -> Standing {
   var standing = offered_law()
-  standing.move_to(merit("MED"), september(8))
+  standing.move_to(merit("MED"), september(3), september(8))
   _ = standing.lapse_if_overdue(september(9))
   expect standing.drop_if_silent()
   standing
@@ -153,12 +161,12 @@ test "a timely reply cancels a drop even if a late decline was recorded first" {
 test "one timely reply that was recorded late excuses every other lapse, earlier or later" {
   var standing = offered_law()
   _ = standing.lapse_if_overdue(september(9))
-  standing.move_to(merit("ECO"), september(16))
+  standing.move_to(merit("ECO"), september(9), september(16))
   _ = standing.lapse_if_overdue(september(17))
   expect standing.drop_if_silent()
   _ = standing.answer(each(Answer.accept("ECO"), :decline("ECO")), september(16))
   expect not standing.is_dropped()
 
-  standing.move_to(merit("ART"), september(24))
+  standing.move_to(merit("ART"), september(17), september(24))
   expect standing.lapse_if_overdue(september(25)) is not none and not standing.drop_if_silent()
 }
