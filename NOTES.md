@@ -1,12 +1,9 @@
 # Notes
 
 ## Open questions about the spec
-- Should `--drop-silent` drop someone who let one offer lapse, but now holds another? The ticket
-  drops "every applicant" as if they had withdrawn, but that would take away an accepted place or an
-  open offer, against SPEC.md and rules 1 and 6. So we don't drop them while they hold one, and they
-  can still move up. If they decline it or let it lapse, a round with the option then drops them.
-- Is someone whose timely reply was recorded late safe even if they really did ignore another offer,
-  before or after? We take "cancels any drop" and "never dropped afterwards" at their word, so yes.
+- Should a *decline* that was in time for no lapsed offer be listed to follow up, with "but that was
+  after the deadline" or "but that offer no longer stood"? We say those only of an `accept` or a
+  `keep`, since the decline still does what it asks and closes its course. It cancels no drop.
 
 ## Rules that must always hold
 1. I give up a place that I accepted only for a course that I ranked higher, or by withdrawing.
@@ -40,6 +37,7 @@
 18. Once a round has read that I accepted or declined a lapsed offer in time, any drop is cancelled,
     and I'm never dropped afterwards. A withdrawal still stands.
 19. No row of the office's files is hidden inside another.
+20. No reply undoes a lapse unless it was in time for an offer that lapsed.
 
 ## Other rules
 - There's one ranking for all courses, by a score that the office works out. A tie never adds a
@@ -60,6 +58,7 @@
 - Declining a course, or missing its deadline, closes only that course. The applicant stays in line
   for higher and lower choices alike, so until they're dropped, a silent one may be offered each in
   turn.
+- Someone who is excused is safe even if they really did ignore another offer, before or after.
 - A decline that's dated after the deadline cancels no drop. But if it's read before a round has
   ended the offer, that offer never lapses, so it's no reason for a drop.
 - If an offer moved up and then lapsed, a timely acceptance of the earlier course cancels a drop,
@@ -68,7 +67,9 @@
 - Someone who isn't in applicants.csv isn't dropped by that round. Taking a dropped applicant off
   the list and putting them back doesn't cancel the drop.
 - An accepted place can't be declined. Such a reply is listed to follow up, and the place stands.
-- A reply that arrives on the day of the deadline is in time. A move up never shortens a deadline.
+- A move up never shortens a deadline.
+- A reply accepts or declines a standing offer even if it's dated before that offer was made, so
+  long as its course had been offered before.
 - An offer that hasn't been answered moves up too. Accepting the earlier offer then accepts the new
   one, and declining the earlier one leaves the new one open.
 - An acceptance that arrived in time, but is recorded after the offer has lapsed, puts the applicant
@@ -83,8 +84,11 @@
   `keep`, that course comes kept, and a higher one accepted.
 - An offer that was declined didn't lapse, so a late-recorded acceptance of it, or of a course that
   it had moved up from, isn't remembered. It's listed to follow up.
-- If a release from before rule 12 undid a lapse, no reply to that offer makes a later one come
-  accepted.
+- An acceptance that was in time for no lapsed offer, and accepts no standing one, is called "after
+  the deadline" if it missed that of any offer of its course that lapsed. That's so even if the
+  lapse has been undone, or the course declined. Otherwise "that offer no longer stood".
+- A turn, an acceptance or an excuse that a saved round gave stands, even if its reply wouldn't count
+  today. Whoever such a round called back in line is never dropped.
 - `decline` and `keep` are final, and an `accept` after a `keep` is listed to follow up.
 - A `keep` that crosses with a move up holds the student in the new course, not the one that it
   names, and is listed to follow up.

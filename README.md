@@ -53,10 +53,13 @@ refused, with the line where the row begins. The usual cause is a stray `"`, suc
 | `decline` | Turns down that course, and stays in line for the other choices. Missing the deadline does the same, until a round [drops the silent](#dropping-applicants-who-dont-answer). |
 | `withdraw` | Gives up any place, and all choices, for good. |
 
+A reply is *in time* for an offer from the day when that offer came to the course that the reply
+names, until its deadline, both days included.
+
 An acceptance that arrived in time still counts if it's recorded after the offer has lapsed. It
-displaces nobody, but gives back the student's turn in line. After `accept`, that course or a higher
-choice then comes already accepted, and after `keep`, that course comes already kept. The letter
-says that there's no need to reply.
+displaces nobody, but gives back the student's turn in line, and undoes any later lapse of that
+course too. After `accept`, that course or a higher choice then comes already accepted, and after
+`keep`, that course comes already kept. The letter says that there's no need to reply.
 
 If the folder has a letterhead.txt, it goes at the top of each letter. The files may be edited
 between rounds, but no edit takes a standing offer away. NOTES.md has the finer rules.

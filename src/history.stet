@@ -24,7 +24,12 @@ pub fn replay(rounds: [Round]) -> Map<Text, Standing> {
             letters: offer.letters,
           })
         }
-        :replied(answer, received, _) => _ = standing.answer(answer, received)
+        :replied(answer, received, outcome) => {
+          _ = standing.answer(answer, received)
+
+          // A turn that a saved round gave back stands, even if the reply wouldn't count today.
+          if outcome is :back_in_line { standing.silence = :excused }
+        }
         :changed_category(_) | :dropped => {}
       }
     }
@@ -42,7 +47,7 @@ pub spec fn takes_nothing_away(was: Standing, now: Standing) -> Bool {
     and now.declined == was.declined
     and are_the_same_offers(was.lapsed, now.lapsed)
     and now.has_withdrawn == was.has_withdrawn
-    and are_the_same_offers(was.reopened, now.reopened)
+    and are_the_same_offers(was.reopened, now.reopened.first_items(was.reopened.size))
     and now.late_acceptances == was.late_acceptances
     and (now.silence == was.silence or now.is_excused())
 }
@@ -64,6 +69,9 @@ pub fn catch_up(edit saved: Standing, past: Standing) {
   for lapse in past.lapsed + past.reopened {
     add_letters(edit saved.lapsed, lapse)
     add_letters(edit saved.reopened, lapse)
+
+    // The first releases forgot a lapse when they undid it.
+    if not saved.any_lapse(it => it.reply_by == lapse.reply_by) { saved.reopened.push(lapse) }
   }
 
   if past.is_excused() { saved.silence = :excused }

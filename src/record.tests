@@ -1,7 +1,7 @@
 import random
 import ./helpers { applicant, catchment, elds, from_elds, intake_of, merit, september }
 import ./intake { Applicant }
-import ./standing { Answer, Offer }
+import ./standing { Answer, LateAcceptance, Offer }
 
 fn on(day: Int) -> Dates {
   Dates { today: september(day), reply_by: september(day + 7) }
@@ -138,8 +138,49 @@ test "a lapse that an even earlier release undid, and then forgot, excuses its a
   expect record.add_round(ada_and_bola(), [], on(10))
   found = Reply { rank: 0, answer: :accept("LAW"), received: september(9) }
   expect record.add_round(ada_and_bola(), [found], on(11))
+  reopened = copy record.standings["ADA"].reopened
   record.standings["ADA"] = Standing {}
-  expect as_saved_earlier(record).standings["ADA"].is_excused()
+  expect as_saved_earlier(record).standings["ADA"] == Standing { reopened, silence: :excused }
+}
+
+// ADA's offer of LAW moved up to MED, and lapsed after the 9th. A second offer of LAW was made on
+// the 12th and lapsed too. The latest round has read a reply dated the 11th, which counted for
+// nothing.
+fn after_an_untimely(answer: Answer) -> Record {
+  applicants: List<Applicant> = [applicant("ADA", 80, "MED LAW")]
+  law = intake_of([(merit("LAW"), 1)], applicants)
+  var record = Record {}
+  expect record.add_round(law, [], on(1))
+  expect record.add_round(intake_of([(merit("MED"), 1), (merit("LAW"), 1)], applicants), [], on(2))
+  expect record.add_round(law, [], on(12))
+  expect record.add_round(law, [], on(20))
+  expect record.add_round(law, [Reply { rank: 0, answer, received: september(11) }], on(21))
+  record
+}
+
+test "the history excuses nobody for a reply that came between two offers" {
+  record = after_an_untimely(each(Answer.accept("LAW"), :decline("LAW")))
+  expect as_saved_earlier(record) == record and not record.standings["ADA"].is_excused()
+}
+
+test "an excuse that an earlier release gave for such a reply stands" {
+  var record = after_an_untimely(:decline("LAW"))
+  record.standings["ADA"].silence = :excused
+  record.catch_up()
+  expect record.standings["ADA"].is_excused()
+}
+
+test "a turn that an earlier release gave back for such a reply stands, and can't be dropped" {
+  var record = after_an_untimely(:accept("LAW"))
+  record.rounds[4].events[0].change = :replied(:accept("LAW"), september(11), :back_in_line)
+  edit ada = record.standings["ADA"]
+  ada.reopened = ada.lapsed.split_off(1)
+  ada.late_acceptances = [LateAcceptance { course: "LAW", wants_to_stay: false }]
+
+  var opened = as_saved_earlier(record)
+  law = intake_of([(merit("LAW"), 1)], [applicant("ADA", 80, "MED LAW")])
+  expect opened.add_round(law, [], on(22), drop_silent: true)
+  expect opened.standings["ADA"].has_accepted()
 }
 
 test "an edit that would take an offer away is refused" {

@@ -123,7 +123,7 @@ pub fn Standing.answer(edit self, answer: Answer, received: Date) -> Outcome {
   claim every lapse: Lapse {
     if answer is :accept(course) | :keep(course)
         and ((old @lapsed).has(lapse) or (old @reopened).has(lapse))
-        and lapse.is_undone_by(course, received) {
+        and lapse.was_open_for(course, received) {
       @has_withdrawn
         or @declined.has(course)
         or @late_acceptances.has(LateAcceptance { course, wants_to_stay: answer is :keep(_) })
@@ -131,7 +131,7 @@ pub fn Standing.answer(edit self, answer: Answer, received: Date) -> Outcome {
   }
 
   if @has_withdrawn { return :had_withdrawn }
-  if @lapsed.any(lapse => lapse.was_answered_by(answer, received)) { @silence = :excused }
+  if @any_lapse(lapse => lapse.was_answered_by(answer, received)) { @silence = :excused }
   match answer {
     :accept(course) => @accept(course, received, wants_to_stay: false)
     :keep(course) => @accept(course, received, wants_to_stay: true)
@@ -144,15 +144,22 @@ pub fn Standing.answer(edit self, answer: Answer, received: Date) -> Outcome {
   }
 }
 
+// Whether this is so of any offer that has lapsed, even if that has since been undone.
+pub fn Standing.any_lapse(self, is_so: fn(Lapse) -> Bool) -> Bool {
+  @lapsed.any(is_so) or @reopened.any(is_so)
+}
+
 fn Standing.accept(edit self, course: Str, received: Date, wants_to_stay: Bool) -> Outcome {
-  if @declined.has(course) { return :offer_closed }
+  was_in_time = @any_lapse(lapse => lapse.was_open_for(course, received))
+  was_late = @any_lapse(lapse => lapse.answers_to(course) and received > lapse.reply_by)
+  refusal: Outcome = if was_late and not was_in_time { :too_late } else { :offer_closed }
+  if @declined.has(course) { return refusal }
 
   // A lapsed place may be someone else's by now, so we give back the turn and remember the reply.
-  // One acceptance can be about several offers, if its course moved up and was then offered again.
-  @reopened += @lapsed.filter(lapse => lapse.is_undone_by(course, received))
-  @lapsed.retain(lapse => not lapse.is_undone_by(course, received))
-  was_in_time = @reopened.any(lapse => lapse.is_undone_by(course, received))
+  // Having accepted once, the applicant didn't have to answer a later offer of the course either.
   if was_in_time {
+    @reopened += @lapsed.filter(lapse => lapse.is_undone_by(course, received))
+    @lapsed.retain(lapse => not lapse.is_undone_by(course, received))
     @late_acceptances.push_unique(LateAcceptance { course, wants_to_stay })
   }
 
@@ -168,22 +175,28 @@ fn Standing.accept(edit self, course: Str, received: Date, wants_to_stay: Bool) 
     return :applied
   }
 
-  if was_in_time { return :back_in_line }
-  if @lapsed.any(lapse => lapse.answers_to(course)) { :too_late } else { :offer_closed }
+  if was_in_time { :back_in_line } else { refusal }
 }
 
 fn Lapse.answers_to(self, course: Str) -> Bool { @course == course or @replaced.has(course) }
 
+// Whether a reply that names this course was in time for the offer.
+fn Lapse.was_open_for(self, course: Str, received: Date) -> Bool {
+  @answers_to(course)
+    and @letters.any(letter => letter.course == course and letter.date <= received <= @reply_by)
+}
+
+// Whether an acceptance undoes this lapse, given that it was in time for this offer or another.
 fn Lapse.is_undone_by(self, accepted: Str, received: Date) -> Bool {
   @answers_to(accepted) and received <= @reply_by
 }
 
 // Whether this reply accepted or declined the offer in time. Declining a course that the offer had
 // moved up from leaves it unanswered.
-pub fn Lapse.was_answered_by(self, answer: Answer, received: Date) -> Bool {
+fn Lapse.was_answered_by(self, answer: Answer, received: Date) -> Bool {
   match answer {
-    :accept(course) | :keep(course) => @is_undone_by(course, received)
-    :decline(course) => course == @course and received <= @reply_by
+    :accept(course) | :keep(course) => @was_open_for(course, received)
+    :decline(course) => course == @course and @was_open_for(course, received)
     :withdraw => false
   }
 }

@@ -94,7 +94,7 @@ test "a second reply to a lapsed offer counts too, but only if it came in time" 
   _ = standing.lapse_if_overdue(september(9))
   _ = standing.answer(:accept("LAW"), september(5))
   before = copy standing
-  expect standing.answer(:keep("LAW"), september(9)) == :offer_closed and standing == before
+  expect standing.answer(:keep("LAW"), september(9)) == :too_late and standing == before
   expect standing.answer(:keep("LAW"), september(8)) == :back_in_line
   expect standing.late_acceptances.map(it => it.wants_to_stay) == [false, true]
 }
@@ -109,6 +109,53 @@ test "an acceptance only reopens the lapses that it came in time for" {
   outcome = standing.answer(:accept("LAW"), september(day))
   expect outcome == if day <= 16 { :back_in_line } else { :too_late }
   expect standing.has_closed("MED") == (day > 8) and standing.has_closed("LAW") == (day > 16)
+}
+
+// LAW was offered on 1 September, and moved up on the 3rd to MED, which lapsed after the 10th. LAW
+// was offered again on the 13th, and lapsed after the 20th.
+fn lapsed_twice() -> Standing {
+  var standing = offered_law()
+  standing.move_to(merit("MED"), september(3), september(10))
+  _ = standing.lapse_if_overdue(september(13))
+  standing.move_to(merit("LAW"), september(13), september(20))
+  _ = standing.lapse_if_overdue(september(21))
+  standing
+}
+
+test "a reply is in time from the day that the offer came to its course, until the deadline" {
+  (course, day, outcome, lapses_left) = each(
+    ("LAW", 1, Outcome.back_in_line, 0),
+    ("LAW", 10, Outcome.back_in_line, 0),
+    ("LAW", 11, Outcome.too_late, 2),
+    ("LAW", 12, Outcome.too_late, 2),
+    ("LAW", 13, Outcome.back_in_line, 1),
+    ("LAW", 20, Outcome.back_in_line, 1),
+    ("LAW", 21, Outcome.too_late, 2),
+    ("MED", 2, Outcome.offer_closed, 2),
+    ("MED", 3, Outcome.back_in_line, 1),
+  )
+  var standing = lapsed_twice()
+  expect standing.answer(each(Answer.accept(course), :keep(course)), september(day)) == outcome
+  expect standing.lapsed.size == lapses_left
+  expect (standing == lapsed_twice()) == (lapses_left == 2)
+}
+
+test "an acceptance of a declined course is only called late if it was in time for no lapsed offer" {
+  var standing = lapsed_twice()
+  _ = standing.answer(:decline("LAW"), september(22))
+  (day, outcome) = each((11, Outcome.too_late), (13, Outcome.offer_closed))
+  expect standing.answer(:accept("LAW"), september(day)) == outcome and standing.lapsed.size == 2
+}
+
+test "a reply that's dated before a standing offer still answers it, but undoes no lapse" {
+  var standing = offered_law()
+  standing.move_to(merit("MED"), september(3), september(10))
+  _ = standing.lapse_if_overdue(september(13))
+  standing.move_to(merit("LAW"), september(13), september(20))
+  answer = each(Answer.accept("LAW"), :decline("LAW"))
+  expect standing.answer(answer, september(11)) == :applied
+  expect standing.has_accepted() == (answer is :accept(_)) and standing.has_closed("MED")
+  expect standing.holds(merit("LAW")) == (answer is :accept(_)) and not standing.is_excused()
 }
 
 test "a move up never shortens the time to reply" {
