@@ -867,6 +867,45 @@ test "a decline only cancels a drop if its offer had been made by its date" with
   })
 }
 
+test "declining a later offer in time keeps the letter's promise, and a day late doesn't"
+    with scenarios {
+  with_three_courses("U1,Ada,90,,,,MED; PHM; BCH\nU2,Bola,80,,,,PHM; MED; BCH\n", () => {
+    _ = round_lines(1, 8)
+    _ = round_lines(9, 16)
+    add_replies("U1,2026-09-16,decline,PHM\nU2,2026-09-17,decline,MED")
+    expect round_lines(17, 24, "--drop-silent --dry-run") == [
+      "Round 3, 17 September 2026: 2 replies, 0 lapsed offers, 1 new offer, 0 moves up.",
+      "Dropped: 1 applicant.",
+      "",
+      "U1: declined Pharmacy (PHM) on 16 September 2026.",
+      "U2: declined Medicine (MED) on 17 September 2026.",
+      "U2: dropped for letting an offer lapse.",
+      "U1: offered Biochemistry (BCH) in the merit category.",
+      "",
+      "That was a dry run, so nothing was saved.",
+    ]
+  })
+}
+
+// An earlier release saved this. U1 let MED lapse and then declined PHM in time, while U2 declined
+// PHM in time and then let BCH lapse. Both were dropped.
+const dropped_after_declining: [u8] = embed "../test/dropped_after_declining.json"
+
+test "in mid-season, a drop is cancelled if a later offer had been declined in time"
+    with scenarios {
+  with_three_courses("U1,Ada,90,,,,MED; PHM; BCH\nU2,Bola,80,,,,PHM; BCH; MED\n", () => {
+    write_file("uni/round-4/record.json", dropped_after_declining)
+    add_replies("U2,2026-09-02,decline,PHM\nU1,2026-09-10,decline,PHM")
+    expect round_lines(13, 20, "--drop-silent --dry-run") == [
+      "Round 5, 13 September 2026: 0 replies, 0 lapsed offers, 1 new offer, 0 moves up.",
+      "",
+      "U1: offered Biochemistry (BCH) in the merit category.",
+      "",
+      "That was a dry run, so nothing was saved.",
+    ]
+  })
+}
+
 test "a lost or damaged record is never taken for a fresh start" with scenarios {
   after_a_week(() => {
     write_file("uni/latest-round.txt", "round-2\n")
