@@ -182,7 +182,7 @@ const category_names: List<Text> = ["merit", "catchment", "elds"]
 
 type Seat { course: Int, category: Int, lender: Int? = none }
 
-// An offer that lapsed. It began as the first of these courses and moved up to the last, and it
+// An offer that ended. It began as the first of these courses and moved up to the last, and it
 // came to each on the matching day.
 type Missed { courses: List<Int>, days: List<Int>, deadline: Int, is_forgiven: Bool = false }
 
@@ -208,7 +208,8 @@ type Student {
   days_given: List<Int> = [],           // for each of those
   first_offers: Map<Int, Int> = Map(),  // the day, by course
   missed: List<Missed> = [],
-  found_accepts: List<Int> = [],  // the courses named by timely replies that were recorded late
+  refused_since: List<Missed> = [],  // the offers that were declined after one was missed
+  found_accepts: List<Int> = [],     // the courses named by timely replies that were recorded late
   found_keeps: List<Int> = [],
   is_dropped: Bool = false,
   was_not_silent: Bool = false,
@@ -321,11 +322,15 @@ fn Model.play(edit self, day: Int, drops: Bool) {
 }
 
 fn Student.decline(edit self, course: Int, day: Int) -> Answer {
-  if not @is_gone and @missed.any(it => it.was_declined(course, day)) {
+  is_held = @seat?.course == course
+  if is_held and @deadline is some(deadline) and not @missed.is_empty() {
+    @refused_since.push(Missed { courses: @courses_held, days: @days_given, deadline })
+  }
+
+  if not @is_gone and (@missed + @refused_since).any(it => it.was_declined(course, day)) {
     (@is_dropped, @was_not_silent) = (false, true)
   }
 
-  is_held = @seat?.course == course
   if not is_held or @deadline is not none {
     @declined.push(course)
     if is_held { @seat = none }
