@@ -4,6 +4,9 @@
 - Should a *decline* that was in time for no lapsed offer be listed to follow up, with "but that was
   after the deadline" or "but that offer no longer stood"? We say those only of an `accept` or a
   `keep`, since the decline still does what it asks and closes its course. It cancels no drop.
+- After a lapse, does a timely decline excuse if it names a course that the later offer has since
+  moved up from? It leaves the new offer open, and doesn't excuse when it's recorded late. So we say
+  no: that student has to answer the second letter in time, or can be dropped.
 
 ## Rules that must always hold
 1. I give up a place that I accepted only for a course that I ranked higher, or by withdrawing.
@@ -38,6 +41,7 @@
     and I'm never dropped afterwards. A withdrawal still stands.
 19. No row of the office's files is hidden inside another.
 20. No reply undoes a lapse unless it was in time for an offer that lapsed.
+21. If I decline an offer in time, no earlier lapse gets me dropped.
 
 ## Other rules
 - There's one ranking for all courses, by a score that the office works out. A tie never adds a
@@ -61,6 +65,8 @@
 - Someone who is excused is safe even if they really did ignore another offer, before or after.
 - A decline that's dated after the deadline cancels no drop. But if it's read before a round has
   ended the offer, that offer never lapses, so it's no reason for a drop.
+- A timely decline of an offer that followed a lapse excuses even if a late decline had already ended
+  that offer. So it cancels a drop, by rule 21, although that offer never lapsed.
 - If an offer moved up and then lapsed, a timely acceptance of the earlier course cancels a drop,
   but a decline of that course doesn't. A timely acceptance cancels one even if its course has been
   declined too.

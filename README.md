@@ -120,16 +120,18 @@ The round's summary says `Dropped: 1 applicant.`, and changes.txt says who.
 
 - After its replies and lapses, and before it fills any vacancy, the round drops those who have let
   an offer lapse, then or earlier, and haven't withdrawn. Declining isn't letting an offer lapse.
-- **Nobody is dropped while they hold another offer,** accepted or still open. If they decline it or
-  let it lapse, a round with the option then drops them.
+- **Nobody is dropped while they hold another offer,** accepted or still open. If they let it lapse
+  or decline it too late, a round with the option then drops them.
 - A dropped applicant is out of the season as if they had withdrawn, in later rounds too, with or
   without the option. They get no letter, and their replies are still read and reported.
 - If a lapsed offer turns out to have been accepted or declined in time, record the reply with the
   date that it arrived. It counts as usual, and *excuses* them: any drop is cancelled, and they're
   never dropped afterwards.
+- Once someone has let an offer lapse, declining a later one in time excuses them too. Declining
+  after the deadline, or before any lapse, doesn't.
 
-A folder in mid-season can use the option, and such replies count even if they were recorded before
-it existed. Once anyone has been dropped, an earlier release can't read the folder.
+A folder in mid-season can use the option, and such replies count even if an earlier release
+recorded them. Once anyone has been dropped, an earlier release can't read the folder.
 
 ## What a round writes
 A folder such as round-2, which has to stay where it is, with:

@@ -74,6 +74,10 @@ pub fn catch_up(edit saved: Standing, past: Standing) {
     if not saved.any_lapse(it => it.reply_by == lapse.reply_by) { saved.reopened.push(lapse) }
   }
 
+  if saved.declined_after_lapse.is_empty() {
+    saved.declined_after_lapse = past.declined_after_lapse
+  }
+
   if past.is_excused() { saved.silence = :excused }
 }
 

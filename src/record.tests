@@ -83,6 +83,7 @@ fn as_saved_earlier(take record: Record) -> Record {
     if edit standing.offer is some(offer) { offer.letters = [] }
     for edit lapse in standing.lapsed { lapse.letters = [] }
     for edit lapse in standing.reopened { lapse.letters = [] }
+    standing.declined_after_lapse = []
   }
 
   record.catch_up()

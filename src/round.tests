@@ -165,13 +165,17 @@ test "an earlier lapse never costs an accepted place or an open offer, or a move
   expect status_after(edit standings, 16, "MED ECO") == "MED {status}"
 }
 
-test "someone who was spared for an open offer is dropped once it ends" {
+test "someone who was spared for an open offer is dropped once it ends, if not declined in time" {
   var standings = after_a_lapse()
   expect status_after(edit standings, 9, "ECO") == "ECO pending"
   intake = intake_of([(merit("ECO"), 1), (merit("MED"), 1)], [applicant("A", 90, "MED LAW ECO")])
-  replies = each(List<Reply>(), [from_a(:decline("ECO"), 10)])
+  replies = each(List<Reply>(), [from_a(:decline("ECO"), each(9, 16, 17))])
   events = play(intake, edit standings, replies, week_from(17), drop_silent: true)
-  expect events.last() == event("A", :dropped) and standings[0].offer is none
+  if replies.any(it => it.received <= september(16)) {
+    expect standings[0].is_excused() and standings[0].holds(merit("MED"))
+  } else {
+    expect events.last() == event("A", :dropped) and standings[0].offer is none
+  }
 }
 
 // The rest of this file plays whole seasons against a slow model, which shares no code with the

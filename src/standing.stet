@@ -33,9 +33,10 @@ pub data LateAcceptance { course: Text, wants_to_stay: Bool }
 // What has come of letting an offer lapse, beyond closing its course.
 pub type Silence =
   | dropped  // out of the season
-  | excused  // a lapsed offer had been answered in time, so never to be dropped
+  | excused  // never to be dropped, for answering a lapsed offer or declining a later one in time
 
 // `reopened` has the lapses that were undone, since a second reply may have come in time too.
+// Likewise an offer may be ended by a decline that wasn't in time, before one that was is recorded.
 pub data Standing {
   offer: Offer? = none,
   declined: List<Text> = [],
@@ -44,6 +45,7 @@ pub data Standing {
   reopened: List<Lapse> = [],
   late_acceptances: List<LateAcceptance> = [],
   silence: Silence? = none,
+  declined_after_lapse: List<Offer> = [],
 }
 
 pub type Answer = accept(course: Text) | keep(course: Text) | decline(course: Text) | withdraw
@@ -131,8 +133,7 @@ pub fn Standing.answer(edit self, answer: Answer, received: Date) -> Outcome {
   }
 
   if @has_withdrawn { return :had_withdrawn }
-  if @any_lapse(lapse => lapse.was_answered_by(answer, received)) { @silence = :excused }
-  match answer {
+  outcome: Outcome = match answer {
     :accept(course) => @accept(course, received, wants_to_stay: false)
     :keep(course) => @accept(course, received, wants_to_stay: true)
     :decline(course) => @decline(course)
@@ -142,6 +143,13 @@ pub fn Standing.answer(edit self, answer: Answer, received: Date) -> Outcome {
       :applied
     }
   }
+
+  if @any_lapse(lapse => lapse.was_answered_by(answer, received))
+      or @declined_after_lapse.any(offer => offer.was_declined_by(answer, received)) {
+    @silence = :excused
+  }
+
+  outcome
 }
 
 // Whether this is so of any offer that has lapsed, even if that has since been undone.
@@ -182,8 +190,11 @@ fn Lapse.answers_to(self, course: Str) -> Bool { @course == course or @replaced.
 
 // Whether a reply that names this course was in time for the offer.
 fn Lapse.was_open_for(self, course: Str, received: Date) -> Bool {
-  @answers_to(course)
-    and @letters.any(letter => letter.course == course and letter.date <= received <= @reply_by)
+  @answers_to(course) and had_offered(@letters, course, received) and received <= @reply_by
+}
+
+fn had_offered(letters: [Letter], course: Str, day: Date) -> Bool {
+  letters.any(letter => letter.course == course and letter.date <= day)
 }
 
 // Whether an acceptance undoes this lapse, given that it was in time for this offer or another.
@@ -201,9 +212,17 @@ fn Lapse.was_answered_by(self, answer: Answer, received: Date) -> Bool {
   }
 }
 
+// Whether this reply declined the offer in time.
+fn Offer.was_declined_by(self, answer: Answer, received: Date) -> Bool {
+  :decline(course) = answer else return false
+  :pending(reply_by) = @status else return false
+  course == @quota.course and had_offered(@letters, course, received) and received <= reply_by
+}
+
 fn Standing.decline(edit self, course: Str) -> Outcome {
   if @offer is some(offer) and offer.quota.course == course {
     if @has_accepted() { return :needs_withdrawal }
+    if not (@lapsed.is_empty() and @reopened.is_empty()) { @declined_after_lapse.push(offer) }
     @offer = none
   }
 

@@ -217,3 +217,41 @@ test "one timely reply that was recorded late excuses every other lapse, earlier
   standing.move_to(merit("ART"), september(17), september(24))
   expect standing.lapse_if_overdue(september(25)) is not none and not standing.drop_if_silent()
 }
+
+// The offer of LAW lapsed, and ECO was offered on 9 September, due by the 16th.
+fn offered_after_a_lapse() -> Standing {
+  var standing = offered_law()
+  _ = standing.lapse_if_overdue(september(9))
+  standing.move_to(merit("ECO"), september(9), september(16))
+  standing
+}
+
+test "declining a later offer excuses just if it's in time, whether or not the offer still stands" {
+  var standing = offered_after_a_lapse()
+  match each("stands", "lapsed", "declined late") {
+    "lapsed" => _ = standing.lapse_if_overdue(september(17))
+    "declined late" => _ = standing.answer(:decline("ECO"), september(18))
+    else => {}
+  }
+
+  _ = standing.drop_if_silent()
+  day = each(8, 9, 16, 17)
+  expect standing.answer(:decline("ECO"), september(day)) == :applied and standing.offer is none
+  expect standing.is_excused() == (9 <= day <= 16)
+}
+
+test "declining a course that a later offer has moved up from doesn't excuse" {
+  var standing = offered_after_a_lapse()
+  standing.move_to(merit("MED"), september(11), september(18))
+  _ = standing.answer(:decline("ECO"), september(10))
+  expect standing.holds(merit("MED")) and not standing.is_excused()
+}
+
+test "declining before any lapse doesn't excuse, however late it's recorded" {
+  var standing = offered_law()
+  _ = standing.answer(:decline("LAW"), september(each(7, 9)))
+  standing.move_to(merit("ECO"), september(9), september(16))
+  _ = standing.lapse_if_overdue(september(17))
+  _ = standing.answer(:decline("LAW"), september(8))
+  expect standing.drop_if_silent()
+}
