@@ -906,6 +906,22 @@ test "in mid-season, a drop is cancelled if a later offer had been declined in t
   })
 }
 
+test "a comma between alternatives stops the round" with scenarios {
+  rows = "U1,Ada,90,,,English; Biology,BCH\nU2,Bola,80,,,English; Biology; Agric,BCH\n"
+  with_three_courses(rows, () => {
+    remove_file("uni/subjects.csv")
+    write_file("uni/places.csv", "course,category,places\nBCH,merit,1\n")
+    write_file(
+      "uni/courses.csv",
+      "code,name,minimum_score,subjects\nBCH,Biochemistry,,\"English; 1 of Biology, Agric\"\n",
+    )
+    expect run_command(first_round) == refused(
+      "courses.csv line 2: \"1 of Biology\" has a count but just one subject: alternatives are"
+        + " separated by |, and a comma means \"and\""
+    )
+  })
+}
+
 test "a lost or damaged record is never taken for a fresh start" with scenarios {
   after_a_week(() => {
     write_file("uni/latest-round.txt", "round-2\n")
