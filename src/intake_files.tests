@@ -101,6 +101,22 @@ test "mistakes in the courses and their places" {
     ]
 }
 
+test "however a count's subjects are separated, it's refused or admits just those with enough" {
+  listed = ["Biology", "Agric", "Physics"][..each(2, 3)]
+  count = each(1..=3)
+  separator = each("|", " | ", ",", ", ", ";", "; ")
+  cell = "{each("", "English; ", "English, ")}{count} of {listed.join(separator)}"
+  passed = listed.filter(_ => each(false, true))
+  row = "U1,Ada,70,,,English;{passed.join(";")},LAW"
+  intake = read_rows("LAW,Law,,\"{cell}\"", law_places, row) catch e {
+    expect count > listed.size or not separator.has('|')
+    expect e.messages[0].starts_with("courses.csv line 2: ")
+    return
+  }
+
+  expect intake.applicants[0].qualifies_for(intake.courses["LAW"]) == (passed.size >= count)
+}
+
 const lending_header = "course,category,places,lend_to,lend_from\n"
 
 fn lending_in(places_csv: Str) -> Map<Quota, Lending> {
