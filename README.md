@@ -44,6 +44,10 @@ refused, with the line where the row begins. The usual cause is a stray `"`, suc
 | replies.csv | `id,date,reply,course` | `date` is when the reply arrived. Keep adding rows, or replace them for each round. If a round says to delete a row, do so before the next. |
 | subjects.csv | `subject` | Optional, with one subject in each row. A subject in courses.csv or applicants.csv that it doesn't list stops every command. Repeats and unused subjects are harmless. |
 
+**Between requirements, a comma means "and",** just as `;` does. Alternatives are separated by `|`.
+So `Biology, Agric` asks for both subjects, and `Biology|Agric` for either. A requirement with a count
+and just one subject is refused, as the first one in `1 of Biology, Agric` would be.
+
 **Without subjects.csv, misspelled subjects go unnoticed,** and can cost an applicant their place.
 
 | Reply | What it does |

@@ -81,12 +81,19 @@ fn read_courses(text: Str, known_subjects: Set<Text>?) -> Map<Text, Course> {
 fn read_requirement(text: Str, known_subjects: Set<Text>?) -> Requirement {
   claim if succeeds { are_known(result.subjects, known_subjects) }
 
-  var count = 1, names = unicode.name_key(text)
+  var count = 1, has_count = false, names = unicode.name_key(text)
   if names.cut_text(" of ") is (digits, some(rest)) and digits.to_int() is some(number) {
-    (count, names) = (number, copy rest)
+    (count, has_count, names) = (number, true, copy rest)
   }
 
   subjects = Set.of(sheet.items(names, '|')).keys()
+  if has_count and subjects.size == 1 {
+    fail BadRow {
+      message: "\"{text}\" has a count but just one subject: alternatives are separated by |, and a"
+        + " comma means \"and\"",
+    }
+  }
+
   if not 1 <= count <= subjects.size {
     fail BadRow { message: "\"{text}\" asks for {count} of {subjects.size} subjects" }
   }

@@ -89,8 +89,8 @@ test "a control character is refused in a cell that's read" {
 
 test "mistakes in the courses and their places" {
   expect mistakes_in(courses: law + law) == ["courses.csv line 3: LAW is listed twice"]
-  expect mistakes_in(courses: "LAW,Law,,2 of Art|art\n")
-    == ["courses.csv line 2: \"2 of Art|art\" asks for 2 of 1 subjects"]
+  expect mistakes_in(courses: "LAW,Law,,3 of Art|Music|art\n")
+    == ["courses.csv line 2: \"3 of Art|Music|art\" asks for 3 of 2 subjects"]
   expect mistakes_in(places: "") == ["places.csv has no row for LAW"]
   expect mistakes_in(places: "LAW,merit,1\nLAW,Merit,1\nLAW,elds,-1\nLAW,staff,1.5\nMED,merit,1")
     == [
@@ -99,6 +99,14 @@ test "mistakes in the courses and their places" {
       "places.csv line 5: places is \"1.5\", not a whole number from 0 up",
       "places.csv line 6: MED isn't in courses.csv",
     ]
+}
+
+test "a count of just one subject is refused, with advice" {
+  asked = each("1 of Art", "2 OF Art", "1 of Art|", "1 of Art|art", "2 of Art|art")
+  expect mistakes_in(courses: "LAW,Law,,{asked}; Music\n") == [
+    "courses.csv line 2: \"{asked}\" has a count but just one subject: alternatives are separated"
+      + " by |, and a comma means \"and\"",
+  ]
 }
 
 test "however a count's subjects are separated, it's refused or admits just those with enough" {
