@@ -922,6 +922,36 @@ test "a comma between alternatives stops the round" with scenarios {
   })
 }
 
+test "someone who keeps another place isn't said to be back in line" with scenarios {
+  rows = "U1,Ada,90,,,,MED\nU2,Bola,80,,,,MED; PHM; BCH\nU3,Chidi,70,,,,PHM\nU4,Dayo,60,,,,PHM\n"
+  with_three_courses(rows, () => {
+    _ = round_lines(1, 8)
+    add_replies("U1,2026-09-02,accept,MED")
+    _ = round_lines(9, 16)
+    add_replies("U2,2026-09-10,keep,BCH\nU2,2026-09-03,accept,PHM\nU3,2026-09-12,decline,PHM")
+    found =
+      "accepted Pharmacy (PHM) on 3 September 2026, but the offer lapsed before this was recorded."
+    expect round_lines(13, 20, "--dry-run") == [
+      "Round 3, 13 September 2026: 3 replies, 0 lapsed offers, 1 new offer, 0 moves up.",
+      "Follow up: U2 {found}",
+      "",
+      "U2: {found}",
+      "U2: accepted Biochemistry (BCH) and asked not to be moved on 10 September 2026.",
+      "U3: declined Pharmacy (PHM) on 12 September 2026.",
+      "U4: offered Pharmacy (PHM) in the merit category.",
+      "",
+      "That was a dry run, so nothing was saved.",
+    ]
+
+    _ = round_lines(13, 20)
+    expect run_command("explain uni U2").stdout
+      .words()
+      .list()
+      .join(" ")
+      .contains("Round 3: {found}")
+  })
+}
+
 test "a lost or damaged record is never taken for a fresh start" with scenarios {
   after_a_week(() => {
     write_file("uni/latest-round.txt", "round-2\n")
