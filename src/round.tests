@@ -215,6 +215,7 @@ type Student {
   refused_since: List<Missed> = [],  // the offers that were declined after one was missed
   found_accepts: List<Int> = [],     // the courses named by timely replies that were recorded late
   found_keeps: List<Int> = [],
+  back_in_line: List<Int> = [],  // the courses of those replies, if this round has to say so
   is_dropped: Bool = false,
   was_not_silent: Bool = false,
 }
@@ -303,6 +304,9 @@ fn Model.play(edit self, day: Int, drops: Bool) {
 
     is_spared = student.is_gone or student.was_not_silent or student.seat is not none
     if drops and student.missed.size > 0 and not is_spared { student.is_dropped = true }
+
+    student.back_in_line =
+      student.back_in_line.filter(course => student.would_take(Seat { course, category: 0 }, []))
   }
 
   before = copy @students
@@ -354,7 +358,9 @@ fn Student.accept(edit self, course: Int, day: Int, stays: Bool) -> Answer {
       if stays { @found_keeps.push(course) } else { @found_accepts.push(course) }
     }
 
-    if @seat is not none and @courses_held.has(course) and day <= (@deadline else day) {
+    is_about_seat = @seat is not none and @courses_held.has(course)
+    if was_in_time and not is_about_seat { @back_in_line.push(course) }
+    if is_about_seat and day <= (@deadline else day) {
       @deadline = none
       if stays { @is_staying = true }
     }
@@ -481,6 +487,16 @@ fn date_of(day: Int) -> Date {
   september(1).plus_days(day - 1) else panic("a season is short")
 }
 
+fn said_to_be_in_line(events: [Event], id: Str) -> List<Text> {
+  var courses = List<Text>()
+  for it in events {
+    :replied(:accept(course) | :keep(course), _, :back_in_line) = it.change else continue
+    if it.applicant == id { courses.push(course) }
+  }
+
+  courses
+}
+
 // Plays a round in the program and in the model, which has already had the replies.
 fn check_round(
   edit model: Model,
@@ -491,8 +507,11 @@ fn check_round(
 ) {
   model.play(day, drops)
   dates = Dates { today: date_of(day), reply_by: date_of(day + 3) }
-  _ = play(model.intake(), edit standings, replies, dates, drops)
-  for rank, student in model.students {
+  events = play(model.intake(), edit standings, replies, dates, drops)
+  for rank, edit student in model.students {
+    expect said_to_be_in_line(events, rank.zero_pad(2))
+      == student.back_in_line.map(course => course_codes[course])
+    student.back_in_line.clear()
     expect standings[rank].is_dropped() == student.is_dropped
     expect standings[rank].quota() == student.seat.map(seat => seat.quota())
     expect standings[rank].has_accepted() == (student.seat is not none and student.deadline is none)
