@@ -63,7 +63,9 @@ names, until its deadline, both days included.
 An acceptance that arrived in time still counts if it's recorded after the offer has lapsed. It
 displaces nobody, but gives back the student's turn in line, and undoes any later lapse of that
 course too. After `accept`, that course or a higher choice then comes already accepted, and after
-`keep`, that course comes already kept. The letter says that there's no need to reply.
+`keep`, that course comes already kept. The letter says that there's no need to reply. The round only
+calls the student "back in line" if, after all its replies and lapses, they qualify for the course
+that they named and [want](#whats-proved-and-whats-tested) it.
 
 If the folder has a letterhead.txt, it goes at the top of each letter. The files may be edited
 between rounds, but no edit takes a standing offer away. NOTES.md has the finer rules.

@@ -73,8 +73,9 @@ pub fn play(
   // So it succeeds if there are still places for all the offers that it began with.
   claim if rules.is_within_places(intake, old standings) { succeeds }
 
-  var events = apply_replies(intake, edit standings, replies)
-  events += end_overdue_offers(intake, edit standings, dates.today)
+  outcomes = apply_replies(edit standings, replies)
+  lapses = end_overdue_offers(intake, edit standings, dates.today)
+  var events = report_replies(intake, standings, replies, outcomes) + lapses
   if drop_silent { events += drop_the_silent(intake, edit standings) }
   prove every rank, was in old standings {
     standings[rank].quota()
@@ -125,10 +126,9 @@ spec fn only_replied(replies: [Reply], rank: Int, was: Standing, now: Standing) 
     and rules.declines_follow(replies, rank, was, now)
 }
 
-fn apply_replies(intake: Intake, edit standings: List<Standing>, replies: [Reply]) -> List<Event> {
-  claim standings.size == old standings.size
+fn apply_replies(edit standings: List<Standing>, replies: [Reply]) -> List<Outcome> {
+  claim standings.size == old standings.size and result.size == replies.size
   claim if result.is_empty() { standings == old standings }
-  claim every event in result { rules.announced(event) is none }
   claim every rank, now in standings { only_replied(replies, rank, (old standings)[rank], now) }
   claim every rank, now in standings { lapses_follow(replies, rank, (old standings)[rank], now) }
   claim every rank, now in standings { silence_follows(replies, rank, (old standings)[rank], now) }
@@ -137,7 +137,7 @@ fn apply_replies(intake: Intake, edit standings: List<Standing>, replies: [Reply
     rules.late_acceptances_follow(replies, rank, (old standings)[rank], now)
   }
 
-  var events = List<Event>()
+  var outcomes = List<Outcome>()
   for done, reply in replies {
     invariant every rank, now in standings {
       only_replied(replies[..done], rank, (old standings)[rank], now)
@@ -159,7 +159,7 @@ fn apply_replies(intake: Intake, edit standings: List<Standing>, replies: [Reply
       silence_follows(replies[..done], rank, (old standings)[rank], now)
     }
 
-    outcome = standings[reply.rank].answer(reply.answer, reply.received)
+    outcomes.push(standings[reply.rank].answer(reply.answer, reply.received))
 
     // This picks out the sender, since the proof otherwise takes a long search.
     prove rules.late_acceptances_follow(
@@ -168,9 +168,32 @@ fn apply_replies(intake: Intake, edit standings: List<Standing>, replies: [Reply
       (old standings)[reply.rank],
       standings[reply.rank],
     )
+  }
 
-    change = Change.replied(reply.answer, reply.received, outcome)
-    events.push(Event { applicant: intake.applicants[reply.rank].id, change })
+  outcomes
+}
+
+// This waits for all the replies and lapses, since any of them can change what a student wants.
+fn report_replies(
+  intake: Intake,
+  standings: [Standing],
+  replies: [Reply],
+  outcomes: [Outcome],
+) -> List<Event> {
+  claim result.size == replies.size
+  claim every event in result { rules.announced(event) is none }
+
+  var events = List<Event>()
+  for at, reply in replies {
+    applicant = intake.applicants[reply.rank]
+    is_back = outcomes[at] is :recorded_late
+      and reply.answer is :accept(course) | :keep(course)
+      and vacancies.wants_course(intake, applicant, standings[reply.rank], course)
+    outcome: Outcome = if is_back { :back_in_line } else { outcomes[at] }
+    events.push(Event {
+      applicant: applicant.id,
+      change: :replied(reply.answer, reply.received, outcome),
+    })
   }
 
   events

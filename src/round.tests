@@ -145,6 +145,38 @@ test "a late-recorded acceptance stops counting with a decline, and while its co
   expect status_after(edit unchosen, 12, "ART MED") == "ART accepted"
 }
 
+// A holds an open offer of MED, due on 16 September. Returns what a round says of A's acceptance of
+// LAW, which is only now recorded, and comes before the `later` replies.
+fn said_of_late_acceptance(intake: Intake, day: Int, later: [Reply] = []) -> Outcome {
+  var standings = after_a_lapse()
+  expect status_after(edit standings, 9, "MED") == "MED pending"
+  events = play(intake, edit standings, [from_a(:accept("LAW"), 8)] + later, week_from(day))
+  :replied(_, _, outcome) = events[0].change else panic("the replies come first")
+  expect standings[0].late_acceptances.size == 1
+  outcome
+}
+
+fn med_and_law(choices: Str) -> Intake {
+  intake_of([(merit("MED"), 1), (merit("LAW"), each(Size(0), 1))], [applicant("A", 90, choices)])
+}
+
+test "being back in line goes by what's wanted after all of the round's replies and lapses" {
+  expect said_of_late_acceptance(med_and_law("LAW MED"), 10) == :back_in_line
+  expect said_of_late_acceptance(med_and_law("MED LAW"), 17) == :back_in_line
+  expect said_of_late_acceptance(med_and_law(each("MED LAW", "MED")), 16) == :recorded_late
+
+  later = from_a(each(Answer.keep("MED"), :decline("LAW"), :withdraw), 10)
+  expect said_of_late_acceptance(med_and_law("LAW MED"), 10, [later]) == :recorded_late
+}
+
+test "someone who no longer qualifies isn't back in line" {
+  open = med_and_law("LAW MED")
+  var courses = copy open.courses
+  courses["LAW"].minimum_score = 95
+  expect said_of_late_acceptance(Intake(courses, open.places, open.applicants), 10)
+    == :recorded_late
+}
+
 test "only a missed deadline gets an applicant dropped, and then for later rounds too" {
   var (intake, standings) = after_a_move_up()
   replies = each(List<Reply>(), [from_a(:decline("MED"), each(10, 11))], [from_a(:withdraw, 4)])

@@ -52,7 +52,8 @@ pub type Answer = accept(course: Text) | keep(course: Text) | decline(course: Te
 
 pub type Outcome =
   | applied
-  | back_in_line     // it came in time, but was only recorded after the offer had lapsed
+  | recorded_late    // it came in time, but was only recorded after the offer had lapsed
+  | back_in_line     // the same, and the round found that its sender wants the course
   | kept_after_move  // a `keep` that names a course which the offer has moved up from
   | already_kept     // an `accept` that can't undo an earlier `keep`
   | too_late
@@ -183,7 +184,7 @@ fn Standing.accept(edit self, course: Str, received: Date, wants_to_stay: Bool) 
     return :applied
   }
 
-  if was_in_time { :back_in_line } else { refusal }
+  if was_in_time { :recorded_late } else { refusal }
 }
 
 fn Lapse.answers_to(self, course: Str) -> Bool { @course == course or @replaced.has(course) }

@@ -74,7 +74,7 @@ test "an acceptance that came in time, but was recorded late, reopens the course
   standing.move_to(merit("MED"), september(3), september(8))
   _ = standing.lapse_if_overdue(september(9))
   course = each("LAW", "MED")
-  expect standing.answer(:accept(course), september(8)) == :back_in_line
+  expect standing.answer(:accept(course), september(8)) == :recorded_late
   expect standing == Standing {
     reopened: [
       Lapse {
@@ -95,7 +95,7 @@ test "a second reply to a lapsed offer counts too, but only if it came in time" 
   _ = standing.answer(:accept("LAW"), september(5))
   before = copy standing
   expect standing.answer(:keep("LAW"), september(9)) == :too_late and standing == before
-  expect standing.answer(:keep("LAW"), september(8)) == :back_in_line
+  expect standing.answer(:keep("LAW"), september(8)) == :recorded_late
   expect standing.late_acceptances.map(it => it.wants_to_stay) == [false, true]
 }
 
@@ -107,7 +107,7 @@ test "an acceptance only reopens the lapses that it came in time for" {
   _ = standing.lapse_if_overdue(september(17))
   day = each(8, 9, 16, 17)
   outcome = standing.answer(:accept("LAW"), september(day))
-  expect outcome == if day <= 16 { :back_in_line } else { :too_late }
+  expect outcome == if day <= 16 { :recorded_late } else { :too_late }
   expect standing.has_closed("MED") == (day > 8) and standing.has_closed("LAW") == (day > 16)
 }
 
@@ -124,15 +124,15 @@ fn lapsed_twice() -> Standing {
 
 test "a reply is in time from the day that the offer came to its course, until the deadline" {
   (course, day, outcome, lapses_left) = each(
-    ("LAW", 1, Outcome.back_in_line, 0),
-    ("LAW", 10, Outcome.back_in_line, 0),
+    ("LAW", 1, Outcome.recorded_late, 0),
+    ("LAW", 10, Outcome.recorded_late, 0),
     ("LAW", 11, Outcome.too_late, 2),
     ("LAW", 12, Outcome.too_late, 2),
-    ("LAW", 13, Outcome.back_in_line, 1),
-    ("LAW", 20, Outcome.back_in_line, 1),
+    ("LAW", 13, Outcome.recorded_late, 1),
+    ("LAW", 20, Outcome.recorded_late, 1),
     ("LAW", 21, Outcome.too_late, 2),
     ("MED", 2, Outcome.offer_closed, 2),
-    ("MED", 3, Outcome.back_in_line, 1),
+    ("MED", 3, Outcome.recorded_late, 1),
   )
   var standing = lapsed_twice()
   expect standing.answer(each(Answer.accept(course), :keep(course)), september(day)) == outcome

@@ -3,17 +3,31 @@ import time { Date }
 import ./intake { Applicant, Intake, Quota, open_category }
 import ./standing { Standing }
 
-// Whether an applicant could be given a place in this quota, leaving aside what they hold.
-pub fn is_in_line(intake: Intake, applicant: Applicant, standing: Standing, quota: Quota) -> Bool {
+// Whether the applicant chose this course, and has done nothing since that rules it out.
+fn still_chooses(applicant: Applicant, standing: Standing, course: Str) -> Bool {
   if standing.has_withdrawn or standing.is_dropped() { return false }
-  if standing.has_closed(quota.course) { return false }
-  if standing.offer is some(offer)
-      and offer.status is :kept
-      and offer.quota.course != quota.course {
+  if standing.has_closed(course) { return false }
+  if standing.offer is some(offer) and offer.status is :kept and offer.quota.course != course {
     return false
   }
 
-  applicant.choices.has(quota.course) and intake.is_eligible(applicant, quota)
+  applicant.choices.has(course)
+}
+
+// Whether an applicant could be given a place in this quota, leaving aside what they hold.
+pub fn is_in_line(intake: Intake, applicant: Applicant, standing: Standing, quota: Quota) -> Bool {
+  still_chooses(applicant, standing, quota.course) and intake.is_eligible(applicant, quota)
+}
+
+// Whether an applicant qualifies for a course that they don't hold, and still wants it.
+pub fn wants_course(intake: Intake, applicant: Applicant, standing: Standing, code: Str) -> Bool {
+  course = intake.courses.get(code) else return false
+  if not (still_chooses(applicant, standing, code) and applicant.qualifies_for(course)) {
+    return false
+  }
+
+  held = standing.quota() else return true
+  applicant.preference(code) < applicant.preference(held.course)
 }
 
 fn would_move(intake: Intake, applicant: Applicant, held: Quota?, quota: Quota) -> Bool {

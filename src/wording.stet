@@ -59,6 +59,7 @@ fn reply(intake: Intake, answer: Answer) -> Text {
 
 table remark(outcome: Outcome) -> Str {
   :applied          => ""
+  :recorded_late    => ", but the offer lapsed before this was recorded"
   :back_in_line     => ", but the offer lapsed before this was recorded, so is back in line for it"
   :kept_after_move  => ", but had moved up before this was recorded, so stays in the new course"
   :already_kept     => ", but had already asked not to be moved, which is final"
