@@ -3,7 +3,7 @@
 import time { Date }
 import ./intake { Intake, Quota }
 import ./rules { Turn, answers_to, asks_to_stay, declines, is_accepted, is_kept, withdraws }
-import ./standing { Answer, Lapse, Offer, Outcome, Standing, Status }
+import ./standing { Answer, Lapse, Letter, Offer, Outcome, Standing, Status }
 import ./vacancies { Overfull }
 
 pub data Dates { today: Date, reply_by: Date }
@@ -102,14 +102,16 @@ spec fn offer_follows(replies: [Reply], rank: Int, was: Standing, now: Standing)
   not is_lost
     and after.quota == before.quota
     and after.replaced == before.replaced
+    and after.letters == before.letters
     and now.has_accepted() == is_accepted(replies, rank, was)
     and is_kept(now) == (is_kept(was) or asks_to_stay(replies, rank, was))
     and (after.status == before.status or now.has_accepted())
 }
 
 spec fn lapses_follow(replies: [Reply], rank: Int, was: Standing, now: Standing) -> Bool {
-  (every lapse in now.lapsed { was.lapsed.has(lapse) })
-    and every lapse in was.lapsed { now.lapsed.has(lapse) or rules.reopens(replies, rank, lapse) }
+  (every lapse in now.lapsed { was.lapsed.has(lapse) }) and every lapse in was.lapsed {
+    now.lapsed.has(lapse) or rules.reopens(replies, rank, was, lapse)
+  }
 }
 
 // A reply can only excuse, and it undoes no lapse without doing so.
@@ -126,51 +128,76 @@ spec fn only_replied(replies: [Reply], rank: Int, was: Standing, now: Standing) 
     and rules.declines_follow(replies, rank, was, now)
 }
 
+spec fn late_replies_follow(replies: [Reply], rank: Int, was: Standing, now: Standing) -> Bool {
+  lapses_follow(replies, rank, was, now)
+    and rules.no_lapse_was_accepted(replies, rank, was, now)
+    and rules.late_acceptances_follow(replies, rank, was, now)
+}
+
+// All that these replies do to one applicant.
+spec fn replies_follow(replies: [Reply], rank: Int, was: Standing, now: Standing) -> Bool {
+  only_replied(replies, rank, was, now)
+    and late_replies_follow(replies, rank, was, now)
+    and rules.declined_offers_follow(replies, rank, was, now)
+    and silence_follows(replies, rank, was, now)
+}
+
 fn apply_replies(edit standings: List<Standing>, replies: [Reply]) -> List<Outcome> {
   claim standings.size == old standings.size and result.size == replies.size
   claim if result.is_empty() { standings == old standings }
-  claim every rank, now in standings { only_replied(replies, rank, (old standings)[rank], now) }
-  claim every rank, now in standings { lapses_follow(replies, rank, (old standings)[rank], now) }
-  claim every rank, now in standings { silence_follows(replies, rank, (old standings)[rank], now) }
-  claim every rank, now in standings { rules.no_lapse_was_accepted(replies, rank, now) }
-  claim every rank, now in standings {
-    rules.late_acceptances_follow(replies, rank, (old standings)[rank], now)
-  }
+  claim every rank, now in standings { replies_follow(replies, rank, (old standings)[rank], now) }
 
   var outcomes = List<Outcome>()
   for done, reply in replies {
     invariant every rank, now in standings {
-      only_replied(replies[..done], rank, (old standings)[rank], now)
+      replies_follow(replies[..done], rank, (old standings)[rank], now)
     }
 
-    invariant every rank, now in standings {
-      lapses_follow(replies[..done], rank, (old standings)[rank], now)
+    spec before = standings
+    outcomes.push(apply_reply(edit standings[reply.rank], reply))
+    prove every rank, now in standings {
+      replies_follow(replies[..done] + [reply], rank, (old standings)[rank], now)
+    } by {
+      one_more_reply(replies[..done], reply, rank, (old standings)[rank], before[rank], now)
     }
-
-    invariant every rank, now in standings {
-      rules.no_lapse_was_accepted(replies[..done], rank, now)
-    }
-
-    invariant every rank, now in standings {
-      rules.late_acceptances_follow(replies[..done], rank, (old standings)[rank], now)
-    }
-
-    invariant every rank, now in standings {
-      silence_follows(replies[..done], rank, (old standings)[rank], now)
-    }
-
-    outcomes.push(standings[reply.rank].answer(reply.answer, reply.received))
-
-    // This picks out the sender, since the proof otherwise takes a long search.
-    prove rules.late_acceptances_follow(
-      replies[..done + 1],
-      reply.rank,
-      (old standings)[reply.rank],
-      standings[reply.rank],
-    )
   }
 
   outcomes
+}
+
+fn apply_reply(edit standing: Standing, reply: Reply) -> Outcome {
+  claim replies_follow([reply], reply.rank, old standing, standing)
+  claim if old standing.has_withdrawn { standing == old standing }
+
+  standing.answer(reply.answer, reply.received)
+}
+
+proof fn one_more_reply(
+  earlier: [Reply],
+  reply: Reply,
+  rank: Int,
+  was: Standing,
+  before: Standing,
+  now: Standing,
+) {
+  require replies_follow(earlier, rank, was, before)
+  require if rank == reply.rank {
+    replies_follow([reply], rank, before, now)
+  } else {
+    now == before
+  }
+
+  require if before.has_withdrawn { now == before }
+  claim replies_follow(earlier + [reply], rank, was, now)
+
+  prove only_replied(earlier + [reply], rank, was, now)
+  prove every lapse: Lapse {
+    rules.has_ever_lapsed(before, lapse) == rules.has_ever_lapsed(was, lapse)
+  }
+
+  prove late_replies_follow(earlier + [reply], rank, was, now)
+  prove rules.declined_offers_follow(earlier + [reply], rank, was, now)
+  prove silence_follows(earlier + [reply], rank, was, now)
 }
 
 // This waits for all the replies and lapses, since any of them can change what a student wants.
@@ -251,11 +278,13 @@ fn drop_the_silent(intake: Intake, edit standings: List<Standing>) -> List<Event
   events
 }
 
-spec fn only_moved(choices: [Text], was: Standing, now: Standing, reply_by: Date) -> Bool {
+spec fn only_moved(choices: [Text], was: Standing, now: Standing, dates: Dates) -> Bool {
   if now != (Standing { ..was, offer: now.offer }) { return false }
   after = now.offer else return was.offer is none
-  if after.status != status_in(after.quota.course, choices, was, reply_by) { return false }
-  before = was.offer else return after.replaced.is_empty()
+  if after.status != status_in(after.quota.course, choices, was, dates.reply_by) { return false }
+  first_letter = Letter { course: after.quota.course, date: dates.today }
+  before = was.offer else return after.replaced.is_empty() and after.letters == [first_letter]
+  if not rules.letters_follow(before, after, dates.today) { return false }
   every course: Text {
     if answers_to(before, course) {
       answers_to(after, course)
@@ -288,7 +317,7 @@ fn make_offers(
   claim rules.offers_are_announced(intake, old standings, standings, result)
   claim every rank, now in standings {
     now.quota() == places[rank]
-      and only_moved(intake.applicants[rank].choices, (old standings)[rank], now, dates.reply_by)
+      and only_moved(intake.applicants[rank].choices, (old standings)[rank], now, dates)
   }
 
   var events = List<Event>()

@@ -3,7 +3,7 @@
 import time { Date }
 import ./intake { Intake, Quota }
 import ./round { Dates, Event, Reply }
-import ./standing { Lapse, LateAcceptance, Offer, Standing }
+import ./standing { Lapse, LateAcceptance, Letter, Offer, Standing }
 import ./vacancies { places_in, wants }
 
 // Whether `course` is listed above `other`.
@@ -75,13 +75,33 @@ pub spec fn is_kept(standing: Standing) -> Bool {
   standing.offer is some(offer) and offer.status is :kept
 }
 
-// Whether an acceptance that's only now being read came in time for an offer that has lapsed.
-pub spec fn reopens(replies: [Reply], rank: Int, lapse: Lapse) -> Bool {
+// Whether an offer with these letters had come to this course by this day.
+pub spec fn had_come_to(letters: [Letter], course: Text, day: Date) -> Bool {
+  any letter in letters { letter.course == course and letter.date <= day }
+}
+
+// Whether a reply of this day, which names this course, was in time for the lapsed offer.
+pub spec fn is_in_time_for(lapse: Lapse, named: Text, received: Date) -> Bool {
+  (named == lapse.course or lapse.replaced.has(named))
+    and had_come_to(lapse.letters, named, received)
+    and received <= lapse.reply_by
+}
+
+pub spec fn is_in_time_for_a_lapse(was: Standing, named: Text, received: Date) -> Bool {
+  any lapse: Lapse {
+    has_ever_lapsed(was, lapse) and is_in_time_for(lapse, named, received)
+  }
+}
+
+// Whether an acceptance that's only now being read came in time for an offer that has lapsed, and
+// this lapse is that one or a later one of the same course.
+pub spec fn reopens(replies: [Reply], rank: Int, was: Standing, lapse: Lapse) -> Bool {
   any reply in replies {
     reply.rank == rank
       and reply.received <= lapse.reply_by
       and reply.answer is :accept(named) | :keep(named)
       and (named == lapse.course or lapse.replaced.has(named))
+      and is_in_time_for_a_lapse(was, named, reply.received)
   }
 }
 
@@ -97,11 +117,7 @@ pub spec fn accepts_late(
       and reply.answer is :accept(named) | :keep(named)
       and named == acceptance.course
       and (reply.answer is :keep(_)) == acceptance.wants_to_stay
-      and any lapse: Lapse {
-        has_ever_lapsed(was, lapse)
-          and reply.received <= lapse.reply_by
-          and (named == lapse.course or lapse.replaced.has(named))
-      }
+      and is_in_time_for_a_lapse(was, named, reply.received)
   }
 }
 
@@ -126,17 +142,44 @@ pub spec fn is_accepted_late(choices: [Text], standing: Standing, course: Text) 
   }
 }
 
-// Whether one of these replies accepted or declined, by its deadline, an offer that has lapsed.
+// Whether one of these replies accepted or declined, in time, an offer that has lapsed.
 pub spec fn answers_a_lapse(replies: [Reply], rank: Int, was: Standing) -> Bool {
   any reply in replies {
-    reply.rank == rank and any lapse in was.lapsed {
-      reply.received <= lapse.reply_by and match reply.answer {
-        :accept(named) | :keep(named) => named == lapse.course or lapse.replaced.has(named)
-        :decline(named) => named == lapse.course
-        :withdraw => false
+    reply.rank == rank and match reply.answer {
+      :accept(named) | :keep(named) => is_in_time_for_a_lapse(was, named, reply.received)
+      :decline(named) => any lapse: Lapse {
+        has_ever_lapsed(was, lapse)
+          and named == lapse.course
+          and is_in_time_for(lapse, named, reply.received)
       }
+      :withdraw => false
     }
   }
+}
+
+pub spec fn declines_in_time(replies: [Reply], rank: Int, offer: Offer) -> Bool {
+  :pending(reply_by) = offer.status else return false
+  any reply in replies {
+    reply.rank == rank
+      and reply.answer is :decline(named)
+      and named == offer.quota.course
+      and had_come_to(offer.letters, named, reply.received)
+      and reply.received <= reply_by
+  }
+}
+
+// Whether this offer came after a lapse and was declined, earlier or by these replies.
+pub spec fn is_declined_after_lapse(
+  replies: [Reply],
+  rank: Int,
+  was: Standing,
+  offer: Offer,
+) -> Bool {
+  was.declined_after_lapse.has(offer)
+    or (was.offer == offer
+      and (any lapse: Lapse { has_ever_lapsed(was, lapse) })
+      and declines(replies, rank, offer.quota.course)
+      and not is_accepted(replies, rank, was))
 }
 
 // Whether the applicant holds no place that they've given up, and none while dropped. That's so
@@ -167,6 +210,7 @@ pub spec fn Turn.is_right(self) -> Bool {
     and @kept_place_stays()
     and @open_offer_is_safe()
     and @deadline_is_fair()
+    and @letters_are_dated()
     and @withdrawal_is_final()
     and @refused_place_is_freed()
     and @declines_are_remembered()
@@ -177,6 +221,8 @@ pub spec fn Turn.is_right(self) -> Bool {
     and @just_the_silent_are_dropped()
     and @dropped_get_no_offer()
     and @timely_reply_excuses()
+    and @declined_offers_are_remembered()
+    and @timely_decline_is_safe()
     and if is_consistent(@was) { is_consistent(@now) }
 }
 
@@ -253,6 +299,22 @@ pub spec fn Turn.deadline_is_fair(self) -> Bool {
   reply_by == @dates.reply_by or (reply_by > @dates.reply_by and is_unchanged)
 }
 
+// What's in time goes by an offer's letters. It gets one, of the round's date, for each new course.
+pub spec fn Turn.letters_are_dated(self) -> Bool {
+  latest = @now.offer else return true
+  if @was.offer is some(offer) and still_stands(@replies, @rank, @was, @dates.today) {
+    letters_follow(offer, latest, @dates.today)
+  } else {
+    latest.letters == [Letter { course: latest.quota.course, date: @dates.today }]
+  }
+}
+
+pub spec fn letters_follow(before: Offer, after: Offer, today: Date) -> Bool {
+  course = after.quota.course
+  if course == before.quota.course { return after.letters == before.letters }
+  after.letters == before.letters + [Letter { course, date: today }]
+}
+
 // Rules 3 to 5 go by who has withdrawn, declined, let an offer lapse or been dropped. So the next
 // rules say both that each of those takes effect, and that nobody is counted out otherwise.
 
@@ -288,31 +350,43 @@ pub spec fn declines_follow(replies: [Reply], rank: Int, was: Standing, now: Sta
   }
 }
 
-// Only an overdue offer that wasn't accepted lapses, and only a timely acceptance undoes that.
+// Rule 20. Only an overdue offer that wasn't accepted lapses, and only an acceptance that was in
+// time for a lapsed offer undoes that.
 pub spec fn Turn.lapses_are_remembered(self) -> Bool {
-  (every lapse in @was.lapsed { @now.lapsed.has(lapse) or reopens(@replies, @rank, lapse) })
+  (every lapse in @was.lapsed {
+    @now.lapsed.has(lapse) or reopens(@replies, @rank, @was, lapse)
+  })
     and every lapse in @now.lapsed {
       @was.lapsed.has(lapse)
         or (@was.offer is some(offer)
           and offer.quota.course == lapse.course
           and offer.status == :pending(lapse.reply_by)
           and offer.replaced == lapse.replaced
+          and offer.letters == lapse.letters
           and is_overdue(offer, @dates.today)
           and not is_accepted(@replies, @rank, @was))
     }
 }
 
-// However late an acceptance is read, no offer that it came in time for is left counted as lapsed.
+// However late an acceptance is read, no offer that it came in time for is left counted as lapsed,
+// and nor is a later offer of its course.
 pub spec fn Turn.timely_acceptance_keeps_the_turn(self) -> Bool {
-  no_lapse_was_accepted(@replies, @rank, @now)
+  no_lapse_was_accepted(@replies, @rank, @was, @now)
 }
 
 // An acceptance doesn't count if the applicant has withdrawn, or declined the course that it names.
-pub spec fn no_lapse_was_accepted(replies: [Reply], rank: Int, now: Standing) -> Bool {
+pub spec fn no_lapse_was_accepted(
+  replies: [Reply],
+  rank: Int,
+  was: Standing,
+  now: Standing,
+) -> Bool {
   every reply in replies {
     if reply.rank == rank and reply.answer is :accept(named) | :keep(named) {
       now.has_withdrawn or now.declined.has(named) or every lapse in now.lapsed {
-        reply.received > lapse.reply_by or (named != lapse.course and not lapse.replaced.has(named))
+        reply.received > lapse.reply_by
+          or (named != lapse.course and not lapse.replaced.has(named))
+          or (was.lapsed.has(lapse) and not is_in_time_for_a_lapse(was, named, reply.received))
       }
     }
   }
@@ -365,15 +439,50 @@ pub spec fn Turn.dropped_get_no_offer(self) -> Bool {
   if @now.is_dropped() { @now.offer is none or @now.quota() == @was.quota() }
 }
 
-// Rule 18. A timely reply to a lapsed offer excuses its sender for good, and nothing else does.
+// Rules 18 and 21. A timely reply to a lapsed offer excuses its sender for good, as does a timely
+// decline of a later offer, and nothing else does.
 pub spec fn Turn.timely_reply_excuses(self) -> Bool { excuses_follow(@replies, @rank, @was, @now) }
 
 pub spec fn excuses_follow(replies: [Reply], rank: Int, was: Standing, now: Standing) -> Bool {
-  is_new = answers_a_lapse(replies, rank, was)
+  is_new = answers_a_lapse(replies, rank, was) or any offer: Offer {
+    is_declined_after_lapse(replies, rank, was, offer) and declines_in_time(replies, rank, offer)
+  }
+
   if now.is_excused() {
     was.is_excused() or is_new
   } else {
     not was.is_excused() and (not is_new or now.has_withdrawn)
+  }
+}
+
+pub spec fn Turn.declined_offers_are_remembered(self) -> Bool {
+  declined_offers_follow(@replies, @rank, @was, @now)
+}
+
+// Each offer that's declined after a lapse is remembered for good, and no other is.
+pub spec fn declined_offers_follow(
+  replies: [Reply],
+  rank: Int,
+  was: Standing,
+  now: Standing,
+) -> Bool {
+  every offer: Offer {
+    is_declined = is_declined_after_lapse(replies, rank, was, offer)
+    if now.declined_after_lapse.has(offer) {
+      is_declined
+    } else {
+      not was.declined_after_lapse.has(offer) and (not is_declined or now.has_withdrawn)
+    }
+  }
+}
+
+// The harm that a letter promises won't happen. If I decline my offer in time, I'm not dropped, and
+// I'm left with no lapse that a later round could drop me for.
+pub spec fn Turn.timely_decline_is_safe(self) -> Bool {
+  offer = @was.offer else return true
+  if is_consistent(@was) and declines_in_time(@replies, @rank, offer) {
+    not @now.is_dropped()
+      and (@now.lapsed.is_empty() or @now.is_excused() or @now.has_accepted() or @now.has_withdrawn)
   }
 }
 

@@ -87,10 +87,10 @@ spec fn open_offer_is_safe(runs: [Run], id: Text, was: Standing, now: Standing) 
 
 // Whether any of the runs read an acceptance of this course that came in time for the lapsed offer.
 spec fn was_accepted_in_time(runs: [Run], id: Text, course: Text, lapse: Lapse) -> Bool {
-  (course == lapse.course or lapse.replaced.has(course)) and any run in runs {
+  any run in runs {
     any reply in run.replies {
       run.is_from(reply, id)
-        and reply.received <= lapse.reply_by
+        and rules.is_in_time_for(lapse, course, reply.received)
         and reply.answer is :accept(named) | :keep(named)
         and named == course
     }
