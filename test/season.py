@@ -141,7 +141,7 @@ def check_drops(folder, summary, dropped):
     assert listed == [applicant.id for applicant in ranked if applicant.id in dropped]
 
 
-def reply_to(offers, day, closed, staying, silent):
+def reply_to(offers, day, closed, staying, silent, excused):
     """Returns a week's replies, and leaves in `offers` those that should outlast the week."""
     replies = []
     for id, offer in list(offers.items()):
@@ -156,6 +156,8 @@ def reply_to(offers, day, closed, staying, silent):
             replies.append([id, day, reply, offer["course"]])
         else:
             silent.add(id)
+        if reply == "decline" and id in silent:
+            excused.add(id)
         if reply == "withdraw":
             silent.discard(id)
         if reply in ("accept", "keep"):
@@ -178,6 +180,7 @@ write("applicants.csv", "id name score tie_break categories subjects choices",
 
 offers, replies, closed, staying = {}, [], collections.defaultdict(set), set()
 silent = set()  # those who have let an offer lapse, and haven't withdrawn or been dropped
+excused = set()  # those of them who then declined an offer in time
 for number in range(1, ROUNDS + 1):
     day = datetime.date(2025, 9, 1) + datetime.timedelta(weeks=number)
     deadline = day + datetime.timedelta(days=6)
@@ -188,7 +191,7 @@ for number in range(1, ROUNDS + 1):
     write("replies.csv", "id date reply course", replies)
     options = ["--drop-silent"] if number in ROUNDS_THAT_DROP else []
     summary = run("round", "uni", "--date", str(day), "--reply-by", str(deadline), *options)
-    dropped = silent - offers.keys() if options else set()
+    dropped = silent - excused - offers.keys() if options else set()
     check_drops(f"uni/round-{number}", summary, dropped)
     silent -= dropped
     for id in dropped:
@@ -198,7 +201,7 @@ for number in range(1, ROUNDS + 1):
     loans = [quota_of(offer) for offer in after.values() if offer["category"] not in CATEGORIES]
     assert (f"On loan: {len(loans):,} places." == summary.splitlines()[1]) == lends, summary
     offers = after
-    replies += reply_to(offers, deadline, closed, staying, silent)
+    replies += reply_to(offers, deadline, closed, staying, silent, excused)
 
 assert len(run("cutoffs", "uni").splitlines()) == 3 + len(places) + len(set(loans))
 assert f"ranks 50000 of {APPLICANTS}" in run("explain", "uni", ranked[49_999].id)
