@@ -65,8 +65,8 @@
 - Someone who is excused is safe even if they really did ignore another offer, before or after.
 - A decline that's dated after the deadline cancels no drop. But if it's read before a round has
   ended the offer, that offer never lapses, so it's no reason for a drop.
-- A timely decline of an offer that followed a lapse excuses even if a late decline had already ended
-  that offer. So it cancels a drop, by rule 21, although that offer never lapsed.
+- A timely decline of an offer that followed a lapse excuses even if a late decline had already
+  ended that offer. So it cancels a drop, by rule 21, although that offer never lapsed.
 - If an offer moved up and then lapsed, a timely acceptance of the earlier course cancels a drop,
   but a decline of that course doesn't. A timely acceptance cancels one even if its course has been
   declined too.
@@ -93,8 +93,8 @@
 - An acceptance that was in time for no lapsed offer, and accepts no standing one, is called "after
   the deadline" if it missed that of any offer of its course that lapsed. That's so even if the
   lapse has been undone, or the course declined. Otherwise "that offer no longer stood".
-- A turn, an acceptance or an excuse that a saved round gave stands, even if its reply wouldn't count
-  today. Whoever such a round called back in line is never dropped.
+- A turn, an acceptance or an excuse that a saved round gave stands, even if its reply wouldn't
+  count today. Whoever such a round called back in line is never dropped.
 - `decline` and `keep` are final, and an `accept` after a `keep` is listed to follow up.
 - A `keep` that crosses with a move up holds the student in the new course, not the one that it
   names, and is listed to follow up.

@@ -20,7 +20,8 @@ Build it with `stet build -o offers`, and try it on a copy of the example:
     ./offers cutoffs /tmp/demo
     ./offers explain /tmp/demo U07
 
-U01's withdrawal moves U02 up to Medicine and U03 up to Pharmacy, and U08 is offered U03's old place.
+U01's withdrawal moves U02 up to Medicine and U03 up to Pharmacy, and U08 is offered U03's old
+place.
 
 Without `--date`, a round is dated today in Nigeria. **Record every reply before a round, and look
 at its `--dry-run` first,** since an offer that has lapsed goes to someone else. The exit code is 1
@@ -45,8 +46,8 @@ refused, with the line where the row begins. The usual cause is a stray `"`, suc
 | subjects.csv | `subject` | Optional, with one subject in each row. A subject in courses.csv or applicants.csv that it doesn't list stops every command. Repeats and unused subjects are harmless. |
 
 **Between requirements, a comma means "and",** just as `;` does. Alternatives are separated by `|`.
-So `Biology, Agric` asks for both subjects, and `Biology|Agric` for either. A requirement with a count
-and just one subject is refused, as the first one in `1 of Biology, Agric` would be.
+So `Biology, Agric` asks for both subjects, and `Biology|Agric` for either. A requirement with a
+count and just one subject is refused, as the first one in `1 of Biology, Agric` would be.
 
 **Without subjects.csv, misspelled subjects go unnoticed,** and can cost an applicant their place.
 
@@ -63,9 +64,9 @@ names, until its deadline, both days included.
 An acceptance that arrived in time still counts if it's recorded after the offer has lapsed. It
 displaces nobody, but gives back the student's turn in line, and undoes any later lapse of that
 course too. After `accept`, that course or a higher choice then comes already accepted, and after
-`keep`, that course comes already kept. The letter says that there's no need to reply. The round only
-calls the student "back in line" if, after all its replies and lapses, they qualify for the course
-that they named and [want](#whats-proved-and-whats-tested) it.
+`keep`, that course comes already kept. The letter says that there's no need to reply. The round
+only calls the student "back in line" if, after all its replies and lapses, they qualify for the
+course that they named and [want](#whats-proved-and-whats-tested) it.
 
 If the folder has a letterhead.txt, it goes at the top of each letter. The files may be edited
 between rounds, but no edit takes a standing offer away. NOTES.md has the finer rules.
@@ -109,9 +110,6 @@ The round's summary says `On loan: 1 place.`, and the cutoffs end with:
 - Clearing `lend_to` or postponing `lend_from` stops new loans, and those made stand. They still
   count against the lender's row, which can't be cut below its own holders and borrowers together.
 
-**Once a place has been lent, don't go back to a release from before lending.** It would take each
-borrower for an ordinary holder.
-
 ## Dropping applicants who don't answer
 Someone who ignores an offer stays in line for their other choices, and can tie up each in turn.
 `--drop-silent` stops that. Here U06 never answers, and is dropped as the offer lapses:
@@ -137,7 +135,7 @@ The round's summary says `Dropped: 1 applicant.`, and changes.txt says who.
   after the deadline, or before any lapse, doesn't.
 
 A folder in mid-season can use the option, and such replies count even if an earlier release
-recorded them. Once anyone has been dropped, an earlier release can't read the folder.
+recorded them.
 
 ## What a round writes
 A folder such as round-2, which has to stay where it is, with:
@@ -150,14 +148,13 @@ A folder such as round-2, which has to stay where it is, with:
 
 To undo the latest round before its letters go out, delete its folder and latest-round.txt.
 
+A folder that an earlier release began can be carried on, and what its rounds granted stands. But
+once this release has saved a round, **don't go back to an earlier one,** which refuses the folder.
+
 ## What's proved, and what's tested
 Here a student *wants* a course that they chose, unless they've declined it, let it lapse,
 withdrawn or been dropped, or they hold a kept place or a higher choice. Someone who holds the
 course itself only wants it in a category that's filled earlier.
-
-A reply is *in time* if it's dated on or before the offer's deadline. **Nothing proves that it came
-after the offer was made.** So if a course is offered twice, an acceptance that was too late for the
-first offer can count for the second, and cancel a drop. REVIEWS.md has an example.
 
 ### Proved of each round
 These hold for any record, applicants, places and replies (src/rules.stet).
@@ -179,10 +176,13 @@ These hold for any record, applicants, places and replies (src/rules.stet).
   round's `--reply-by`.
 
 **Replies**
-- Accepting a standing offer in time secures it, unless the student declined first or withdraws.
-  The reply may name the course from before a move up.
-- If an offer was accepted in time but has lapsed, the round that reads the reply undoes the lapse
-  and remembers the acceptance, unless the student has withdrawn or declined the course it names.
+- Accepting a standing offer by its deadline secures it, unless the student declined first or
+  withdraws. The reply may name the course from before a move up.
+- An offer remembers the date of the round that brought it to each course, and so does its lapse.
+  What's *in time* goes by those dates.
+- If an offer was accepted in time but has lapsed, the round that reads the reply undoes that lapse
+  and any later one of the course that it names, and remembers the acceptance, unless the student
+  has withdrawn or declined that course. No other reply undoes a lapse.
 - After such an `accept`, that course or a higher choice comes already accepted whenever it's newly
   given. After such a `keep`, that course comes already kept. Both last while the course is among
   the student's choices and they haven't declined it.
@@ -202,7 +202,10 @@ These hold for any record, applicants, places and replies (src/rules.stet).
   an offer lapse, hold no other after its replies and lapses, and haven't withdrawn or been excused.
 - Until they're excused, a dropped student gets no new offer and wants no place.
 - A round excuses a student just when it reads that they accepted or declined a lapsed offer in
-  time, unless they've withdrawn. That cancels any drop.
+  time, or declined in time an offer that followed a lapse, unless they've withdrawn. That cancels
+  any drop.
+- A student who declines their open offer in time isn't dropped by the round that reads the reply,
+  and is left with no lapse that a later round could drop them for.
 
 **The round itself**
 - Its record lists each newly offered course, and no other, as an offer or a move up.
@@ -238,16 +241,19 @@ The proofs start from what has been read, and stop at the record. They suppose t
 record.json by hand, and say nothing of a run that crashes or runs out of memory.
 
 ### Only tested
-- **Reading:** the CSV files, including the columns on lending, finding subjects.csv and the latest
-  round's folder, picking out the new replies and matching them to applicants, and checking dates.
-- **Excusing from the history:** each command looks through the earlier rounds for lapsed offers
-  that were answered in time, and excuses those students, which cancels any drop. That it finds just
-  the right ones isn't proved.
+- **Reading:** the CSV files, including that no row is hidden in another, the requirements and the
+  columns on lending. Also finding subjects.csv and the latest round's folder, picking out the new
+  replies and matching them to applicants, and checking dates.
+- **Catching up from the history:** each command looks through the earlier rounds for what an
+  earlier release didn't save: the dates of offers, the lapses that were undone, the offers that
+  were declined after a lapse, and who is excused, which cancels any drop. That it finds just the
+  right ones isn't proved.
 - **Saving:** that a round is saved whole or not at all, and that its history shows each drop and
   what came of each reply.
-- **All that's printed:** letters, reports, cutoffs and explanations.
+- **All that's printed:** letters, reports, cutoffs and explanations, including who is called back
+  in line.
 
 The tests compare random seasons with a slow model, and play others through the files with students
 who know only their letters. They kill the program and cut its power while it saves, and run two
 commands at once. They also check the rules against the files from a season of 100,000 applicants,
-where a round takes under a second.
+where a round takes a second or two.

@@ -140,7 +140,7 @@ test "a reply is in time from the day that the offer came to its course, until t
   expect (standing == lapsed_twice()) == (lapses_left == 2)
 }
 
-test "an acceptance of a declined course is only called late if it was in time for no lapsed offer" {
+test "accepting a declined course is only called late if it was in time for no lapsed offer" {
   var standing = lapsed_twice()
   _ = standing.answer(:decline("LAW"), september(22))
   (day, outcome) = each((11, Outcome.too_late), (13, Outcome.offer_closed))
