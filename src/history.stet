@@ -1,6 +1,6 @@
 // Works out from a record's rounds what earlier releases left out of its standings.
 import ./record { Round }
-import ./standing { Lapse, Letter, Offer, Standing }
+import ./standing { EndedOffer, Letter, Offer, Standing }
 
 // Returns each applicant's standing, by id, as if their replies had been read by today's rules. The
 // offers and lapses are those that really happened.
@@ -15,14 +15,9 @@ pub fn replay(rounds: [Round]) -> Map<Text, Standing> {
           letter = Letter { course: offer.quota.course, date: round.date }
           standing.offer = Offer { ..offer, letters: earlier + [letter] }
         }
-        :lapsed(course, reply_by) => {
+        :lapsed(_, reply_by) => {
           offer = standing.offer.take() else continue
-          standing.lapsed.push(Lapse {
-            course,
-            reply_by,
-            replaced: offer.replaced,
-            letters: offer.letters,
-          })
+          standing.lapsed.push(offer.ended(reply_by))
         }
         :replied(answer, received, outcome) => {
           _ = standing.answer(answer, received)
@@ -52,9 +47,9 @@ pub spec fn takes_nothing_away(was: Standing, now: Standing) -> Bool {
     and (now.silence == was.silence or now.is_excused())
 }
 
-spec fn are_the_same_offers(was: [Lapse], now: [Lapse]) -> Bool {
+spec fn are_the_same_offers(was: [EndedOffer], now: [EndedOffer]) -> Bool {
   now.size == was.size
-    and every at, lapse in was { now[at] == Lapse { ..lapse, letters: now[at].letters } }
+    and every at, lapse in was { now[at] == EndedOffer { ..lapse, letters: now[at].letters } }
 }
 
 // Adds to a saved standing what it lacks, from the same applicant's replayed one.
@@ -81,7 +76,7 @@ pub fn catch_up(edit saved: Standing, past: Standing) {
   if past.is_excused() { saved.silence = :excused }
 }
 
-fn add_letters(edit lapses: List<Lapse>, past: Lapse) {
+fn add_letters(edit lapses: List<EndedOffer>, past: EndedOffer) {
   for edit lapse in lapses {
     if lapse.reply_by == past.reply_by and lapse.letters.is_empty() { lapse.letters = past.letters }
   }

@@ -3,7 +3,7 @@
 import time { Date }
 import ./intake { Intake, Quota }
 import ./rules { Turn, answers_to, asks_to_stay, declines, is_accepted, is_kept, withdraws }
-import ./standing { Answer, Lapse, Letter, Offer, Outcome, Standing, Status }
+import ./standing { Answer, EndedOffer, Letter, Offer, Outcome, Standing, Status }
 import ./vacancies { Overfull }
 
 pub data Dates { today: Date, reply_by: Date }
@@ -191,7 +191,7 @@ proof fn one_more_reply(
   claim replies_follow(earlier + [reply], rank, was, now)
 
   prove only_replied(earlier + [reply], rank, was, now)
-  prove every lapse: Lapse {
+  prove every lapse: EndedOffer {
     rules.has_ever_lapsed(before, lapse) == rules.has_ever_lapsed(was, lapse)
   }
 
@@ -232,7 +232,7 @@ fn end_overdue_offers(intake: Intake, edit standings: List<Standing>, today: Dat
   claim every event in result { rules.announced(event) is none }
   claim every rank, was in old standings {
     if was.offer is some(offer) and offer.status is :pending(reply_by) and reply_by < today {
-      lapse = Lapse {
+      lapse = EndedOffer {
         course: offer.quota.course,
         reply_by,
         replaced: offer.replaced,

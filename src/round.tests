@@ -83,7 +83,7 @@ test "a round with an earlier deadline doesn't shorten an open offer's" {
 fn after_a_lapse() -> List<Standing> {
   [
     Standing {
-      lapsed: [Lapse { course: "LAW", reply_by: september(8), letters: [letter("LAW", 1)] }],
+      lapsed: [EndedOffer { course: "LAW", reply_by: september(8), letters: [letter("LAW", 1)] }],
     },
   ]
 }

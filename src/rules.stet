@@ -3,7 +3,7 @@
 import time { Date }
 import ./intake { Intake, Quota }
 import ./round { Dates, Event, Reply }
-import ./standing { Lapse, LateAcceptance, Letter, Offer, Standing }
+import ./standing { EndedOffer, LateAcceptance, Letter, Offer, Standing }
 import ./vacancies { places_in, wants }
 
 // Whether `course` is listed above `other`.
@@ -81,21 +81,21 @@ pub spec fn had_come_to(letters: [Letter], course: Text, day: Date) -> Bool {
 }
 
 // Whether a reply of this day, which names this course, was in time for the lapsed offer.
-pub spec fn is_in_time_for(lapse: Lapse, named: Text, received: Date) -> Bool {
+pub spec fn is_in_time_for(lapse: EndedOffer, named: Text, received: Date) -> Bool {
   (named == lapse.course or lapse.replaced.has(named))
     and had_come_to(lapse.letters, named, received)
     and received <= lapse.reply_by
 }
 
 pub spec fn is_in_time_for_a_lapse(was: Standing, named: Text, received: Date) -> Bool {
-  any lapse: Lapse {
+  any lapse: EndedOffer {
     has_ever_lapsed(was, lapse) and is_in_time_for(lapse, named, received)
   }
 }
 
 // Whether an acceptance that's only now being read came in time for an offer that has lapsed, and
 // this lapse is that one or a later one of the same course.
-pub spec fn reopens(replies: [Reply], rank: Int, was: Standing, lapse: Lapse) -> Bool {
+pub spec fn reopens(replies: [Reply], rank: Int, was: Standing, lapse: EndedOffer) -> Bool {
   any reply in replies {
     reply.rank == rank
       and reply.received <= lapse.reply_by
@@ -121,7 +121,7 @@ pub spec fn accepts_late(
   }
 }
 
-pub spec fn has_ever_lapsed(standing: Standing, lapse: Lapse) -> Bool {
+pub spec fn has_ever_lapsed(standing: Standing, lapse: EndedOffer) -> Bool {
   standing.lapsed.has(lapse) or standing.reopened.has(lapse)
 }
 
@@ -147,7 +147,7 @@ pub spec fn answers_a_lapse(replies: [Reply], rank: Int, was: Standing) -> Bool 
   any reply in replies {
     reply.rank == rank and match reply.answer {
       :accept(named) | :keep(named) => is_in_time_for_a_lapse(was, named, reply.received)
-      :decline(named) => any lapse: Lapse {
+      :decline(named) => any lapse: EndedOffer {
         has_ever_lapsed(was, lapse)
           and named == lapse.course
           and is_in_time_for(lapse, named, reply.received)
@@ -177,7 +177,7 @@ pub spec fn is_declined_after_lapse(
 ) -> Bool {
   was.declined_after_lapse.has(offer)
     or (was.offer == offer
-      and (any lapse: Lapse { has_ever_lapsed(was, lapse) })
+      and (any lapse: EndedOffer { has_ever_lapsed(was, lapse) })
       and declines(replies, rank, offer.quota.course)
       and not is_accepted(replies, rank, was))
 }
@@ -404,7 +404,7 @@ pub spec fn late_acceptances_follow(
   was: Standing,
   now: Standing,
 ) -> Bool {
-  (every lapse: Lapse {
+  (every lapse: EndedOffer {
     if has_ever_lapsed(was, lapse) { has_ever_lapsed(now, lapse) }
   })
     and (every lapse in now.reopened { has_ever_lapsed(was, lapse) })

@@ -5,7 +5,7 @@ import ./intake { Intake, Quota }
 import ./record { Record }
 import ./round { Dates, Reply }
 import ./rules { Turn, answers_to, holds_at_least, is_consistent, is_kept, is_overdue }
-import ./standing { Lapse, LateAcceptance, Standing }
+import ./standing { EndedOffer, LateAcceptance, Standing }
 import ./vacancies { places_in }
 
 // One run of the round command. The office may have changed anything in the intake since the last.
@@ -86,7 +86,7 @@ spec fn open_offer_is_safe(runs: [Run], id: Text, was: Standing, now: Standing) 
 }
 
 // Whether any of the runs read an acceptance of this course that came in time for the lapsed offer.
-spec fn was_accepted_in_time(runs: [Run], id: Text, course: Text, lapse: Lapse) -> Bool {
+spec fn was_accepted_in_time(runs: [Run], id: Text, course: Text, lapse: EndedOffer) -> Bool {
   any run in runs {
     any reply in run.replies {
       run.is_from(reply, id)
@@ -103,7 +103,7 @@ spec fn is_due_before(standing: Standing, day: Date) -> Bool {
 
 // Whether no deadline that's been set since a lapse is earlier than the one that was missed. The
 // command sees to that, by refusing dates that go backward.
-spec fn deadlines_follow(runs: [Run], was: Standing, lapse: Lapse) -> Bool {
+spec fn deadlines_follow(runs: [Run], was: Standing, lapse: EndedOffer) -> Bool {
   not is_due_before(was, lapse.reply_by)
     and every run in runs { lapse.reply_by <= run.dates.reply_by }
 }

@@ -10,8 +10,9 @@ pub type Status =
 // An offer came to this course on this day, by being made or by moving up.
 pub data Letter { course: Text, date: Date }
 
-// `replaced` has the courses that the applicant moved up from. A reply about one of those may have
-// crossed with the new letter, so accepting it accepts this offer.
+// `letters` has each course that the offer has come to, and `replaced` has all of those but the
+// last. The saved form needs both, since the oldest records have no `letters` (history.stet). So
+// `replaced` says which courses a reply may name, and `letters` only says from what day.
 pub data Offer {
   quota: Quota,
   status: Status,
@@ -19,12 +20,40 @@ pub data Offer {
   letters: List<Letter> = [],
 }
 
-// An offer that wasn't answered. It's remembered in case a reply turns out to have come in time.
-pub data Lapse {
+// An offer that lapsed or was declined. It's remembered in case a reply turns out to have come in
+// time, which is always judged on this shape.
+pub data EndedOffer {
   course: Text,
   reply_by: Date,
   replaced: List<Text> = [],
   letters: List<Letter> = [],
+}
+
+pub fn Offer.ended(self, reply_by: Date) -> EndedOffer {
+  EndedOffer { course: @quota.course, reply_by, replaced: @replaced, letters: @letters }
+}
+
+// Whether a reply that names a course is about an offer. It may name one that the offer has moved
+// up from, since it may have crossed with the new letter.
+fn is_about(named: Str, course: Str, replaced: [Text]) -> Bool {
+  named == course or replaced.has(named)
+}
+
+fn Offer.answers_to(self, named: Str) -> Bool { is_about(named, @quota.course, @replaced) }
+
+fn EndedOffer.answers_to(self, named: Str) -> Bool { is_about(named, @course, @replaced) }
+
+// Whether a reply was in time: from the day that the offer came to the course that it names, until
+// the deadline.
+fn EndedOffer.was_open_for(self, named: Str, received: Date) -> Bool {
+  @answers_to(named)
+    and @letters.any(letter => letter.course == named and letter.date <= received)
+    and received <= @reply_by
+}
+
+// Declining a course that the offer had moved up from leaves it unanswered.
+fn EndedOffer.was_declined_in_time(self, named: Str, received: Date) -> Bool {
+  named == @course and @was_open_for(named, received)
 }
 
 // An `accept` or a `keep` of this course that came in time, but was recorded after the lapse.
@@ -36,13 +65,15 @@ pub type Silence =
   | excused  // never to be dropped, for answering a lapsed offer or declining a later one in time
 
 // `reopened` has the lapses that were undone, since a second reply may have come in time too.
-// Likewise an offer may be ended by a decline that wasn't in time, before one that was is recorded.
+// Likewise an offer may be ended by a decline that wasn't in time, before one that was is recorded,
+// so `declined_after_lapse` keeps it. The saved form has those as whole Offers, quota and all, and
+// `Offer.ended` gives them the shape of the rest.
 pub data Standing {
   offer: Offer? = none,
   declined: List<Text> = [],
-  lapsed: List<Lapse> = [],
+  lapsed: List<EndedOffer> = [],
   has_withdrawn: Bool = false,
-  reopened: List<Lapse> = [],
+  reopened: List<EndedOffer> = [],
   late_acceptances: List<LateAcceptance> = [],
   silence: Silence? = none,
   declined_after_lapse: List<Offer> = [],
@@ -123,7 +154,7 @@ pub fn Standing.answer(edit self, answer: Answer, received: Date) -> Outcome {
   }
 
   // An acceptance that came in time for a lapsed offer is remembered, even if it's not the first.
-  claim every lapse: Lapse {
+  claim every lapse: EndedOffer {
     if answer is :accept(course) | :keep(course)
         and ((old @lapsed).has(lapse) or (old @reopened).has(lapse))
         and lapse.was_open_for(course, received) {
@@ -145,79 +176,77 @@ pub fn Standing.answer(edit self, answer: Answer, received: Date) -> Outcome {
     }
   }
 
-  if @any_lapse(lapse => lapse.was_answered_by(answer, received))
-      or @declined_after_lapse.any(offer => offer.was_declined_by(answer, received)) {
-    @silence = :excused
-  }
-
+  if @is_excused_by(answer, received) { @silence = :excused }
   outcome
 }
 
-// Whether this is so of any offer that has lapsed, even if that has since been undone.
-pub fn Standing.any_lapse(self, is_so: fn(Lapse) -> Bool) -> Bool {
-  @lapsed.any(is_so) or @reopened.any(is_so)
-}
-
-fn Standing.accept(edit self, course: Str, received: Date, wants_to_stay: Bool) -> Outcome {
-  was_in_time = @any_lapse(lapse => lapse.was_open_for(course, received))
-  was_late = @any_lapse(lapse => lapse.answers_to(course) and received > lapse.reply_by)
-  refusal: Outcome = if was_late and not was_in_time { :too_late } else { :offer_closed }
-  if @declined.has(course) { return refusal }
-
-  // A lapsed place may be someone else's by now, so we give back the turn and remember the reply.
-  // Having accepted once, the applicant didn't have to answer a later offer of the course either.
-  if was_in_time {
-    @reopened += @lapsed.filter(lapse => lapse.is_undone_by(course, received))
-    @lapsed.retain(lapse => not lapse.is_undone_by(course, received))
-    @late_acceptances.push_unique(LateAcceptance { course, wants_to_stay })
-  }
-
-  if edit @offer is some(offer) and (offer.quota.course == course or offer.replaced.has(course)) {
-    if offer.status is :pending(reply_by) and received > reply_by { return :too_late }
-    if wants_to_stay {
-      offer.status = :kept
-      return if offer.quota.course == course { :applied } else { :kept_after_move }
-    }
-
-    if offer.status is :kept { return :already_kept }
-    offer.status = :accepted
-    return :applied
-  }
-
-  if was_in_time { :recorded_late } else { refusal }
-}
-
-fn Lapse.answers_to(self, course: Str) -> Bool { @course == course or @replaced.has(course) }
-
-// Whether a reply that names this course was in time for the offer.
-fn Lapse.was_open_for(self, course: Str, received: Date) -> Bool {
-  @answers_to(course) and had_offered(@letters, course, received) and received <= @reply_by
-}
-
-fn had_offered(letters: [Letter], course: Str, day: Date) -> Bool {
-  letters.any(letter => letter.course == course and letter.date <= day)
-}
-
-// Whether an acceptance undoes this lapse, given that it was in time for this offer or another.
-fn Lapse.is_undone_by(self, accepted: Str, received: Date) -> Bool {
-  @answers_to(accepted) and received <= @reply_by
-}
-
-// Whether this reply accepted or declined the offer in time. Declining a course that the offer had
-// moved up from leaves it unanswered.
-fn Lapse.was_answered_by(self, answer: Answer, received: Date) -> Bool {
+// Rules 18 and 21.
+fn Standing.is_excused_by(self, answer: Answer, received: Date) -> Bool {
   match answer {
-    :accept(course) | :keep(course) => @was_open_for(course, received)
-    :decline(course) => course == @course and @was_open_for(course, received)
+    :accept(course) | :keep(course) => @is_in_time_for_a_lapse(course, received)
+    :decline(course) => @any_lapse(lapse => lapse.was_declined_in_time(course, received))
+      or @declined_after_lapse.any(
+        offer => offer.status is :pending(reply_by)
+          and offer.ended(reply_by).was_declined_in_time(course, received)
+      )
     :withdraw => false
   }
 }
 
-// Whether this reply declined the offer in time.
-fn Offer.was_declined_by(self, answer: Answer, received: Date) -> Bool {
-  :decline(course) = answer else return false
-  :pending(reply_by) = @status else return false
-  course == @quota.course and had_offered(@letters, course, received) and received <= reply_by
+// Whether this is so of any offer that has lapsed, even if that has since been undone.
+pub fn Standing.any_lapse(self, is_so: fn(EndedOffer) -> Bool) -> Bool {
+  @lapsed.any(is_so) or @reopened.any(is_so)
+}
+
+fn Standing.is_in_time_for_a_lapse(self, course: Str, received: Date) -> Bool {
+  @any_lapse(lapse => lapse.was_open_for(course, received))
+}
+
+fn Standing.accept(edit self, course: Str, received: Date, wants_to_stay: Bool) -> Outcome {
+  if @declined.has(course) { return @refusal(course, received) }
+
+  // A lapsed place may be someone else's by now, so we give back the turn and remember the reply.
+  was_in_time = @is_in_time_for_a_lapse(course, received)
+  if was_in_time {
+    @undo_lapses(course, received)
+    @late_acceptances.push_unique(LateAcceptance { course, wants_to_stay })
+  }
+
+  if edit @offer is some(offer) and offer.answers_to(course) {
+    return offer.accept(course, received, wants_to_stay)
+  }
+
+  if was_in_time { :recorded_late } else { @refusal(course, received) }
+}
+
+// Why an acceptance counts for nothing.
+fn Standing.refusal(self, course: Str, received: Date) -> Outcome {
+  was_late = @any_lapse(lapse => lapse.answers_to(course) and received > lapse.reply_by)
+  if was_late and not @is_in_time_for_a_lapse(course, received) { :too_late } else { :offer_closed }
+}
+
+// Undoes the lapse that an acceptance was in time for, and any later one of its course. Having
+// accepted once, the applicant didn't have to answer those offers.
+fn Standing.undo_lapses(edit self, accepted: Str, received: Date) {
+  @reopened += @lapsed.filter(lapse => lapse.is_undone_by(accepted, received))
+  @lapsed.retain(lapse => not lapse.is_undone_by(accepted, received))
+}
+
+fn EndedOffer.is_undone_by(self, accepted: Str, received: Date) -> Bool {
+  @answers_to(accepted) and received <= @reply_by
+}
+
+// Accepts an offer that still stands. Only its deadline matters, and not the day that it was made.
+fn Offer.accept(edit self, named: Str, received: Date, wants_to_stay: Bool) -> Outcome {
+  if @status is :pending(reply_by) and received > reply_by { return :too_late }
+  if wants_to_stay {
+    @status = :kept
+    return if named == @quota.course { :applied } else { :kept_after_move }
+  }
+
+  if @status is :kept { return :already_kept }
+  @status = :accepted
+  :applied
 }
 
 fn Standing.decline(edit self, course: Str) -> Outcome {
@@ -232,7 +261,7 @@ fn Standing.decline(edit self, course: Str) -> Outcome {
 }
 
 // Ends an unanswered offer whose deadline has passed, and returns it.
-pub fn Standing.lapse_if_overdue(edit self, today: Date) -> Lapse? {
+pub fn Standing.lapse_if_overdue(edit self, today: Date) -> EndedOffer? {
   claim (result is not none)
     == (old @offer is some(offer) and offer.status is :pending(reply_by) and reply_by < today)
   claim if result is none { self == old self } else { @offer is none }
@@ -242,13 +271,7 @@ pub fn Standing.lapse_if_overdue(edit self, today: Date) -> Lapse? {
   :pending(reply_by) = offer.status else return none
   if today <= reply_by { return none }
 
-  lapse = Lapse {
-    course: offer.quota.course,
-    reply_by,
-    replaced: offer.replaced,
-    letters: offer.letters,
-  }
-
+  lapse = offer.ended(reply_by)
   @lapsed.push(lapse)
   @offer = none
   lapse

@@ -77,7 +77,7 @@ test "an acceptance that came in time, but was recorded late, reopens the course
   expect standing.answer(:accept(course), september(8)) == :recorded_late
   expect standing == Standing {
     reopened: [
-      Lapse {
+      EndedOffer {
         course: "MED",
         reply_by: september(8),
         replaced: ["LAW"],
