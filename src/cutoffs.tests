@@ -1,9 +1,6 @@
 import ./helpers { applicant, catchment, elds, from_elds, in_elds, intake_of, local, merit }
-import ./helpers { lending_law, september }
+import ./helpers { holding, lending_law, september }
 import ./intake { Lending }
-import ./standing { Offer }
-
-fn holding(quota: Quota) -> Standing { Standing { offer: Offer { quota, status: :accepted } } }
 
 test "the cutoff is the lowest score with a standing offer in that category" {
   intake = intake_of(

@@ -1,6 +1,7 @@
-import ./helpers { applicant, catchment, in_elds, intake_of, lending_law, local, merit, september }
+import ./helpers { applicant, catchment, in_elds, intake_of, lending_law, local, merit }
+import ./helpers { september, week_from }
 import ./intake { Lending }
-import ./round { Dates, Reply }
+import ./round { Reply }
 import ./standing { Answer }
 
 fn one_place_each(take applicants: List<Applicant>) -> Intake {
@@ -24,10 +25,7 @@ fn rivals() -> Intake {
 
 fn play(edit record: Record, day: Int, replies: [(Size, Answer)] = []) {
   dated = replies.map(((rank, answer)) => Reply { rank, answer, received: september(day) })
-  _ = record.add_round(rivals(), dated, Dates {
-    today: september(day),
-    reply_by: september(day + 7),
-  })
+  _ = record.add_round(rivals(), dated, week_from(day))
 }
 
 fn says(record: Record, rank: Size, phrase: Str, intake: Intake = rivals()) -> Bool {
@@ -92,8 +90,7 @@ fn after_a_loan() -> (Record, List<Applicant>) {
     applicant("D", 70, "LAW"),
   ]
   var record = Record {}
-  dates = Dates { today: september(1), reply_by: september(8) }
-  _ = record.add_round(lending_law(1, Lending { to: ["merit"] }, applicants), [], dates)
+  _ = record.add_round(lending_law(1, Lending { to: ["merit"] }, applicants), [], week_from(1))
   (record, applicants + [in_elds("E", 60, "LAW")])
 }
 

@@ -1,9 +1,18 @@
 // Helpers for the tests of several modules.
 import time { Date }
 import ./intake { Applicant, Course, Intake, Lending, Quota, Score }
-import ./standing { Letter }
+import ./round { Dates }
+import ./standing { Letter, Offer, Standing, Status }
 
-pub fn september(day: Int) -> Date { Date.of(2026, 9, day) else panic("September has 30 days") }
+// A day of September 2026. Those after the 30th run on into the months that follow.
+pub fn september(day: Int) -> Date {
+  Date.of(2026, 9, 1)?.plus_days(day - 1) else panic("a season is short")
+}
+
+// A round on this day in September, with a week to reply.
+pub fn week_from(day: Int) -> Dates {
+  Dates { today: september(day), reply_by: september(day + 7) }
+}
 
 pub fn letter(course: Str, day: Int) -> Letter { Letter { course, date: september(day) } }
 
@@ -14,6 +23,10 @@ pub fn catchment(course: Str) -> Quota { Quota { course, category: "catchment" }
 pub fn elds(course: Str) -> Quota { Quota { course, category: "elds" } }
 
 pub fn from_elds(quota: Quota) -> Quota { Quota { ..quota, lent_by: "elds" } }
+
+pub fn holding(quota: Quota, status: Status = :accepted) -> Standing {
+  Standing { offer: Offer { quota, status } }
+}
 
 // The choices are separated by spaces.
 pub fn applicant(id: Str, score: Score, choices: Str) -> Applicant {

@@ -1,7 +1,7 @@
-import ./helpers { applicant, catchment, intake_of, local, merit, september }
+import ./helpers { applicant, catchment, intake_of, local, merit, september, week_from }
 import ./intake { Quota }
 import ./record { Record }
-import ./round { Dates, Reply }
+import ./round { Reply }
 import ./standing { Answer }
 
 fn three_courses(law_places: Size) -> Intake {
@@ -10,11 +10,7 @@ fn three_courses(law_places: Size) -> Intake {
 }
 
 fn letters_of_round(edit record: Record, intake: Intake, replies: [Reply], day: Int) -> Text {
-  expect record.add_round(intake, replies, Dates {
-    today: september(day),
-    reply_by: september(day + 7),
-  })
-
+  expect record.add_round(intake, replies, week_from(day))
   round = record.rounds.last() else panic("a round was added")
   write_all(intake, record.ranked_standings(intake), round, "")
 }

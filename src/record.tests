@@ -1,11 +1,8 @@
 import random
-import ./helpers { applicant, catchment, elds, from_elds, intake_of, merit, september }
+import ./helpers { applicant, catchment, elds, from_elds, holding, intake_of, merit }
+import ./helpers { september, week_from }
 import ./intake { Applicant }
-import ./standing { Answer, LateAcceptance, Offer }
-
-fn on(day: Int) -> Dates {
-  Dates { today: september(day), reply_by: september(day + 7) }
-}
+import ./standing { Answer, LateAcceptance }
 
 fn law_for(take applicants: List<Applicant>) -> Intake {
   intake_of([(merit("LAW"), 1), (merit("ECO"), 0)], applicants)
@@ -17,19 +14,19 @@ fn ada_and_bola() -> Intake {
 
 fn after_first_round() -> Record {
   var record = Record {}
-  expect record.add_round(ada_and_bola(), [], on(2))
+  expect record.add_round(ada_and_bola(), [], week_from(2))
   record
 }
 
 fn refusal(intake: Intake, day: Int = 3) -> Text {
   var record = after_first_round()
-  _ = record.add_round(intake, [], on(day)) catch e { return e.messages.join("\n") }
+  _ = record.add_round(intake, [], week_from(day)) catch e { return e.messages.join("\n") }
   ""
 }
 
 test "a round in which nothing happens isn't recorded" {
   var record = after_first_round()
-  expect not record.add_round(ada_and_bola(), [], on(3))
+  expect not record.add_round(ada_and_bola(), [], week_from(3))
   expect record == after_first_round() and record.standings.keys() == ["ADA"]
 }
 
@@ -40,24 +37,24 @@ test "an offer stays with its holder when the ranking changes" {
     applicant("BOLA", 70, "LAW"),
     applicant("LATE", 99, "LAW"),
   ])
-  expect not record.add_round(corrected, [], on(3))
+  expect not record.add_round(corrected, [], week_from(3))
   expect record.ranked_standings(corrected).map(it => it.quota()) == [none, none, merit("LAW")]
 }
 
 test "someone who is taken off the list and put back is still remembered" {
   var record = after_first_round()
   reply = Reply { rank: 0, answer: each(Answer.withdraw, :decline("LAW")), received: september(3) }
-  expect record.add_round(ada_and_bola(), [reply], on(3))
-  expect record.add_round(law_for([applicant("BOLA", 70, "LAW")]), [], on(11))
-  expect not record.add_round(ada_and_bola(), [], on(12))
+  expect record.add_round(ada_and_bola(), [reply], week_from(3))
+  expect record.add_round(law_for([applicant("BOLA", 70, "LAW")]), [], week_from(11))
+  expect not record.add_round(ada_and_bola(), [], week_from(12))
   expect record.standings["ADA"].offer is none
 }
 
 test "a lapse is undone in the record too, and displaces nobody" {
   var record = after_first_round()
-  expect record.add_round(ada_and_bola(), [], on(10))
+  expect record.add_round(ada_and_bola(), [], week_from(10))
   found = Reply { rank: 0, answer: :accept("LAW"), received: september(9) }
-  expect record.add_round(ada_and_bola(), [found], on(11))
+  expect record.add_round(ada_and_bola(), [found], week_from(11))
   ada = record.standings["ADA"]
   expect ada.offer is none and ada.lapsed == [] and record.standings["BOLA"].holds(merit("LAW"))
 }
@@ -72,7 +69,7 @@ test "a lapse that an earlier release saved can be accepted late" {
   var record = json.decode_saved<Record>(saved)
   record.catch_up()
   found = Reply { rank: 0, answer: :accept("LAW"), received: september(9) }
-  expect record.add_round(ada_and_bola(), [found], on(11))
+  expect record.add_round(ada_and_bola(), [found], week_from(11))
   expect record.standings["ADA"].holds(merit("LAW")) and record.standings["ADA"].has_accepted()
 }
 
@@ -118,27 +115,31 @@ test "a timely reply that an earlier release recorded late excuses its sender" {
   applicants: List<Applicant> = [applicant("ADA", 80, "MED LAW")]
   no_places = intake_of([], applicants)
   var record = Record {}
-  expect record.add_round(intake_of([(merit("LAW"), 1)], applicants), [], on(1))
+  expect record.add_round(intake_of([(merit("LAW"), 1)], applicants), [], week_from(1))
   both = intake_of([(merit("MED"), 1), (merit("LAW"), 1)], applicants)
-  expect record.add_round(both, [], on(2))
-  expect record.add_round(no_places, [], on(10))
+  expect record.add_round(both, [], week_from(2))
+  expect record.add_round(no_places, [], week_from(10))
 
   course = each("MED", "LAW")
   answer = each(Answer.accept(course), :keep(course), :decline(course))
   day = each(9, 10)
-  expect record.add_round(no_places, [Reply { rank: 0, answer, received: september(day) }], on(11))
+  expect record.add_round(
+    no_places,
+    [Reply { rank: 0, answer, received: september(day) }],
+    week_from(11),
+  )
 
   var opened = as_saved_earlier(record)
   expect opened == record
-  expect opened.add_round(no_places, [], on(12), drop_silent: true)
+  expect opened.add_round(no_places, [], week_from(12), drop_silent: true)
     == (day == 10 or answer == :decline("LAW"))
 }
 
 test "a lapse that an even earlier release undid, and then forgot, excuses its applicant too" {
   var record = after_first_round()
-  expect record.add_round(ada_and_bola(), [], on(10))
+  expect record.add_round(ada_and_bola(), [], week_from(10))
   found = Reply { rank: 0, answer: :accept("LAW"), received: september(9) }
-  expect record.add_round(ada_and_bola(), [found], on(11))
+  expect record.add_round(ada_and_bola(), [found], week_from(11))
   reopened = copy record.standings["ADA"].reopened
   record.standings["ADA"] = Standing {}
   expect as_saved_earlier(record).standings["ADA"] == Standing { reopened, silence: :excused }
@@ -151,11 +152,15 @@ fn after_an_untimely(answer: Answer) -> Record {
   applicants: List<Applicant> = [applicant("ADA", 80, "MED LAW")]
   law = intake_of([(merit("LAW"), 1)], applicants)
   var record = Record {}
-  expect record.add_round(law, [], on(1))
-  expect record.add_round(intake_of([(merit("MED"), 1), (merit("LAW"), 1)], applicants), [], on(2))
-  expect record.add_round(law, [], on(12))
-  expect record.add_round(law, [], on(20))
-  expect record.add_round(law, [Reply { rank: 0, answer, received: september(11) }], on(21))
+  expect record.add_round(law, [], week_from(1))
+  expect record.add_round(
+    intake_of([(merit("MED"), 1), (merit("LAW"), 1)], applicants),
+    [],
+    week_from(2),
+  )
+  expect record.add_round(law, [], week_from(12))
+  expect record.add_round(law, [], week_from(20))
+  expect record.add_round(law, [Reply { rank: 0, answer, received: september(11) }], week_from(21))
   record
 }
 
@@ -180,7 +185,7 @@ test "a turn that an earlier release gave back for such a reply stands, and can'
 
   var opened = as_saved_earlier(record)
   law = intake_of([(merit("LAW"), 1)], [applicant("ADA", 80, "MED LAW")])
-  expect opened.add_round(law, [], on(22), drop_silent: true)
+  expect opened.add_round(law, [], week_from(22), drop_silent: true)
   expect opened.standings["ADA"].has_accepted()
 }
 
@@ -195,17 +200,13 @@ test "an edit that would take an offer away is refused" {
 }
 
 test "a row can't be cut below its own holders and its borrowers together, or removed" {
-  holding = [("ADA", elds("LAW")), ("BOLA", from_elds(merit("LAW")))]
-  var record = Record {
-    standings: Map.of(
-      holding,
-      ((id, quota)) => (copy id, Standing { offer: Offer { quota, status: :accepted } }),
-    ),
-  }
+  var record = Record {}
+  record.standings["ADA"] = holding(elds("LAW"))
+  record.standings["BOLA"] = holding(from_elds(merit("LAW")))
 
   row = each(elds("LAW"), catchment("LAW"))
   cut = intake_of([(merit("LAW"), 0), (row, 1)], ada_and_bola().applicants)
-  expect record.add_round(cut, [], on(3)) fails Mistakes {
+  expect record.add_round(cut, [], week_from(3)) fails Mistakes {
     messages: ["places.csv has to give LAW elds at least 2 places, for its standing offers"],
   }
 }
@@ -225,19 +226,19 @@ test "a place can be cut in the round that frees it" {
   expect record.add_round(
     smaller,
     [Reply { rank: 0, answer: :withdraw, received: september(3) }],
-    on(3),
+    week_from(3),
   )
   expect record.ranked_standings(smaller).all(standing => standing.offer is none)
 }
 
 test "a round that only drops is recorded, and the drop outlasts being taken off the list" {
   var record = after_first_round()
-  expect record.add_round(ada_and_bola(), [], on(10))
+  expect record.add_round(ada_and_bola(), [], week_from(10))
   only_bola = law_for([applicant("BOLA", 70, "LAW")])
-  expect not record.add_round(only_bola, [], on(11), drop_silent: true)
-  expect record.add_round(ada_and_bola(), [], on(11), drop_silent: true)
-  expect record.add_round(only_bola, [], on(18))
+  expect not record.add_round(only_bola, [], week_from(11), drop_silent: true)
+  expect record.add_round(ada_and_bola(), [], week_from(11), drop_silent: true)
+  expect record.add_round(only_bola, [], week_from(18))
 
   back = intake_of([(merit("ECO"), 1)], [applicant("ADA", 80, "LAW ECO")])
-  expect not record.add_round(back, [], on(19))
+  expect not record.add_round(back, [], week_from(19))
 }

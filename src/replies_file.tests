@@ -1,4 +1,4 @@
-import ./helpers { applicant, intake_of, merit, september }
+import ./helpers { applicant, intake_of, merit, september, week_from }
 import ./round { Dates }
 
 fn law() -> Intake {
@@ -8,9 +8,7 @@ fn law() -> Intake {
 // ADA was offered LAW on 2 September.
 fn after_first_round() -> Record {
   var record = Record {}
-  _ = record.add_round(law(), [], Dates { today: september(2), reply_by: september(9) }) catch _ {
-    panic("the intake is valid")
-  }
+  _ = record.add_round(law(), [], week_from(2)) catch _ { panic("the intake is valid") }
 
   record
 }
@@ -53,8 +51,7 @@ test "a reply is only dealt with once, even if its sender has since left the lis
 // ADA is the only applicant left.
 fn add_round_on(edit record: Record, day: Int, rows: Str = "") {
   intake = intake_of([(merit("LAW"), 1)], [applicant("ADA", 80, "LAW")])
-  dates = Dates { today: september(day), reply_by: september(day + 7) }
-  expect record.add_round(intake, read_rows(rows, record, intake), dates)
+  expect record.add_round(intake, read_rows(rows, record, intake), week_from(day))
 }
 
 test "a reply to a course's first offer can still be read after its second" {

@@ -1,4 +1,5 @@
-import ./helpers { applicant, catchment, elds, from_elds, in_elds, intake_of, merit, september }
+import ./helpers { applicant, catchment, elds, from_elds, holding, in_elds, intake_of, merit }
+import ./helpers { september }
 import ./intake { Applicant, Course, Requirement }
 import ./standing { Offer }
 
@@ -70,7 +71,7 @@ test "what may be a misspelling is pointed out, and so is a holder who is no lon
 
 test "a borrower is listed under the loan, and isn't doubted for being in the lender's category" {
   intake = intake_of([(elds("LAW"), 2)], [applicant("A", 80, "LAW"), in_elds("B", 70, "LAW")])
-  borrower = Standing { offer: Offer { quota: from_elds(merit("LAW")), status: :accepted } }
+  borrower = holding(from_elds(merit("LAW")))
   expect offers_csv(intake, [borrower, Standing {}]).lines()[1]
     == "A,Student A,80,LAW,merit (from elds),accepted,"
   expect doubts(intake, [borrower, Standing {}]) == ""
@@ -83,7 +84,7 @@ test "a borrower is doubted if they're in neither category, or don't qualify for
     Map.of_pairs([(elds("LAW"), Size(3))]),
     [applicant("A", 80, "LAW"), in_elds("B", 70, "LAW"), in_elds("C", 60, "LAW")],
   )
-  borrower = Standing { offer: Offer { quota: from_elds(catchment("LAW")), status: :accepted } }
+  borrower = holding(from_elds(catchment("LAW")))
   expect doubts(intake, [borrower, borrower, borrower]).lines() == [
     "Check: A keeps a place in LAW, but is no longer eligible for it.",
     "Check: C keeps a place in LAW, but is no longer eligible for it.",

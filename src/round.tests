@@ -1,10 +1,6 @@
 import random
-import ./helpers { applicant, intake_of, letter, merit, september }
+import ./helpers { applicant, intake_of, letter, merit, september, week_from }
 import ./intake { Applicant, Course, Lending, Requirement, Score }
-
-fn week_from(day: Int) -> Dates {
-  Dates { today: september(day), reply_by: september(day + 7) }
-}
 
 fn event(id: Str, change: Change) -> Event { Event { applicant: id, change } }
 
@@ -514,11 +510,6 @@ fn Model.intake(self) -> Intake {
   Intake(courses, places, applicants, lending)
 }
 
-// Day 1 is 1 September.
-fn date_of(day: Int) -> Date {
-  september(1).plus_days(day - 1) else panic("a season is short")
-}
-
 fn said_to_be_in_line(events: [Event], id: Str) -> List<Text> {
   var courses = List<Text>()
   for it in events {
@@ -538,7 +529,7 @@ fn check_round(
   drops: Bool,
 ) {
   model.play(day, drops)
-  dates = Dates { today: date_of(day), reply_by: date_of(day + 3) }
+  dates = Dates { today: september(day), reply_by: september(day + 3) }
   events = play(model.intake(), edit standings, replies, dates, drops)
   for rank, edit student in model.students {
     expect said_to_be_in_line(events, rank.zero_pad(2))
@@ -551,7 +542,7 @@ fn check_round(
       == (student.seat is not none and student.is_staying)
     expect standings[rank].is_excused() == student.was_not_silent
     expect standings[rank].lapsed.map(it => it.reply_by)
-      == student.missed.filter(it => not it.is_forgiven).map(it => date_of(it.deadline))
+      == student.missed.filter(it => not it.is_forgiven).map(it => september(it.deadline))
   }
 }
 
@@ -600,7 +591,7 @@ test "a long, quiet season matches the model, whatever dates its replies have" (
     var replies = List<Reply>()
     while round >= first_to_reply and rng.below(3) == 0 {
       (answer, received) = student.stray_reply(edit rng, day) else break
-      replies.push(Reply { rank: 0, answer, received: date_of(received) })
+      replies.push(Reply { rank: 0, answer, received: september(received) })
     }
 
     if rng.below(12) == 0 { student.correct_choices(edit rng) }

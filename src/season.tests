@@ -1,11 +1,11 @@
-import ./helpers { applicant, intake_of, merit, september }
+import ./helpers { applicant, intake_of, merit, september, week_from }
 import ./intake { Applicant }
 
 fn run_on(day: Int, med_places: Size, take applicants: List<Applicant>) -> Run {
   Run {
     intake: intake_of([(merit("MED"), med_places), (merit("LAW"), 1)], applicants),
     replies: [],
-    dates: Dates { today: september(day), reply_by: september(day + 7) },
+    dates: week_from(day),
   }
 }
 

@@ -1,11 +1,7 @@
 import ./helpers { applicant, catchment, elds, from_elds, in_elds, intake_of, local, merit }
-import ./helpers { lending_law, september }
+import ./helpers { holding, lending_law, september }
 import ./intake { Lending }
-import ./standing { Offer, Status }
-
-fn holding(quota: Quota, status: Status = :accepted) -> Standing {
-  Standing { offer: Offer { quota, status } }
-}
+import ./standing { Status }
 
 const nothing = Standing {}
 
