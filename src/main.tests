@@ -2,6 +2,7 @@
 import random
 import server/scenarios { CommandResult, check_all_or_nothing, check_concurrent, run_command }
 import server/scenarios { move_clock, read_file, remove_file, write_file }
+import ./helpers { september }
 
 const courses: [u8] = embed "../example/courses.csv"
 const places: [u8] = embed "../example/places.csv"
@@ -21,9 +22,6 @@ const week_of_replies = """
   U05,2026-09-08,accept,BCH
   """
 
-const first_round = "round uni --date 2026-09-01 --reply-by 2026-09-08"
-const second_round = "round uni --date 2026-09-09 --reply-by 2026-09-16"
-
 fn with_office(scene: fn()) {
   files: [(Str, [u8])] = [
     ("uni/courses.csv", courses),
@@ -35,10 +33,22 @@ fn with_office(scene: fn()) {
   scenarios.run(main, autostart: false, files: files, scene)
 }
 
+// The command line of a round on a day in September. There's a week to reply, unless it's given.
+fn round_command(day: Int, options: Str = "", reply_by: Int? = none) -> Text {
+  "round uni --date {september(day)} --reply-by {september(reply_by else day + 7)} {options}"
+}
+
+// Runs such a round, which has to succeed, and returns what it prints.
+fn round_on(day: Int, options: Str = "", reply_by: Int? = none) -> Text {
+  played = run_command(round_command(day, options, reply_by))
+  expect played.exit_code == 0 and played.stderr == ""
+  played.stdout
+}
+
 // Runs the first round, and records a week of replies to it.
 fn after_a_week(scene: fn()) {
   with_office(() => {
-    expect run_command(first_round).exit_code == 0
+    _ = round_on(1)
     write_file("uni/replies.csv", week_of_replies)
     scene()
   })
@@ -53,14 +63,14 @@ fn lines_of(path: Str) -> List<Text> {
   text.lines().map(line => copy line)
 }
 
-const second_summary =
-  "Round 2, 9 September 2026: 5 replies, 1 lapsed offer, 2 new offers, 2 moves up.\n"
-
 test "the second round follows the chains that a withdrawal and a missed deadline start"
     with scenarios {
   after_a_week(() => {
-    expect run_command(second_round)
-      == CommandResult { stdout: "{second_summary}Saved in round-2.\n" }
+    expect round_on(9) == """
+      Round 2, 9 September 2026: 5 replies, 1 lapsed offer, 2 new offers, 2 moves up.
+      Saved in round-2.
+
+      """
     expect lines_of("uni/round-2/offers.csv")[1..] == [
       "U02,Babatunde Adeyemi,84.25,MED,merit,accepted,",
       "U03,Chiamaka Eze,79,PHM,merit,accepted,",
@@ -75,7 +85,7 @@ test "the second round follows the chains that a withdrawal and a missed deadlin
 test "only those with a new course get a letter, under the letterhead" with scenarios {
   after_a_week(() => {
     write_file("uni/letterhead.txt", "UNIVERSITY OF EXAMPLE\n")
-    _ = run_command(second_round)
+    _ = round_on(9)
     lines = lines_of("uni/round-2/letters.txt")
     expect lines.count(line => line.ends_with("UNIVERSITY OF EXAMPLE")) == 4
     expect lines.filter(line => line.starts_with("Applicant"))
@@ -85,7 +95,7 @@ test "only those with a new course get a letter, under the letterhead" with scen
 
 test "the cutoffs are printed, and saved with each round" with scenarios {
   after_a_week(() => {
-    _ = run_command(second_round)
+    _ = round_on(9)
     expect run_command("cutoffs uni").stdout.lines() == [
       "As of round 2, 9 September 2026.",
       "",
@@ -103,7 +113,7 @@ test "the cutoffs are printed, and saved with each round" with scenarios {
 
 test "an applicant can ask for an explanation" with scenarios {
   after_a_week(() => {
-    _ = run_command(second_round)
+    _ = round_on(9)
     explained = run_command("explain uni u03").stdout
     expect explained.starts_with("Chiamaka Eze, applicant U03\nAs of round 2")
     expect explained.contains("Not eligible: it needs physics")
@@ -114,21 +124,19 @@ test "an applicant can ask for an explanation" with scenarios {
 
 test "running a round again changes nothing" with scenarios {
   after_a_week(() => {
-    _ = run_command(second_round)
-    expect run_command(second_round).stdout
-      == "There are no new replies, lapses or offers, so no round was added.\n"
+    _ = round_on(9)
+    expect round_on(9) == "There are no new replies, lapses or offers, so no round was added.\n"
     expect read_file("uni/round-3/record.json") is none
   })
 }
 
 test "a dry run shows the changes that the real one then makes" with scenarios {
   after_a_week(() => {
-    preview = run_command("{second_round} --dry-run")
+    preview = round_on(9, "--dry-run")
     expect read_file("uni/round-2/record.json") is none
-    _ = run_command(second_round)
+    _ = round_on(9)
     changes = read_file("uni/round-2/changes.txt") else panic("the round was saved")
-    expect preview
-      == CommandResult { stdout: "{changes}\nThat was a dry run, so nothing was saved.\n" }
+    expect preview == "{changes}\nThat was a dry run, so nothing was saved.\n"
   })
 }
 
@@ -136,9 +144,9 @@ test "the day changes at midnight in Nigeria, and a round can't be in the future
   with_office(() => {
     half_past_midnight = time.parse("2026-08-31T00:30:00+01:00") else panic("that's a time")
     move_clock(half_past_midnight - Clock.now())
-    expect run_command(first_round)
+    expect run_command(round_command(1))
       == refused("only a dry run can be dated after today, which is 2026-08-31")
-    expect run_command("{first_round} --dry-run").exit_code == 0
+    _ = round_on(1, "--dry-run")
     expect run_command("round uni --reply-by 2026-08-30")
       == refused("--reply-by is before the round's date, 2026-08-31")
     expect run_command("round uni --reply-by 2026-08-31").stdout.starts_with("Round 1, 31 August")
@@ -148,13 +156,14 @@ test "the day changes at midnight in Nigeria, and a round can't be in the future
 test "nothing lapses while the replies can't be read" with scenarios {
   after_a_week(() => {
     write_file("uni/replies.csv", "{no_replies}U2,2026-09-02,accept,PHM\n")
-    expect run_command(second_round) == refused("replies.csv line 2: U2 isn't in applicants.csv")
+    expect run_command(round_command(9))
+      == refused("replies.csv line 2: U2 isn't in applicants.csv")
     write_file("uni/replies.csv", "")
-    expect run_command(second_round) == refused("replies.csv has no column called id")
+    expect run_command(round_command(9)) == refused("replies.csv has no column called id")
     write_file("uni/replies.csv", [0xe9])
-    expect run_command(second_round) == refused("replies.csv has to be saved as UTF-8")
+    expect run_command(round_command(9)) == refused("replies.csv has to be saved as UTF-8")
     remove_file("uni/replies.csv")
-    expect run_command(second_round) == CommandResult {
+    expect run_command(round_command(9)) == CommandResult {
       exit_code: 3,
       stderr: "offers: \"uni/replies.csv\": no such file or folder\n",
     }
@@ -176,14 +185,19 @@ fn write_efe_and_ada(english: Str) {
 test "a misspelled subject stops every command until it's put right" with scenarios {
   with_office(() => {
     write_efe_and_ada("englsh")
-    for command in [first_round, "{first_round} --dry-run", "cutoffs uni", "explain uni U02"] {
+    for command in [
+      round_command(1),
+      round_command(1, "--dry-run"),
+      "cutoffs uni",
+      "explain uni U02",
+    ] {
       expect run_command(command)
         == refused("applicants.csv line 2: englsh isn't a subject in subjects.csv")
     }
 
     expect read_file("uni/round-1/record.json") is none
     write_efe_and_ada("english")
-    expect run_command("{first_round} --dry-run").stdout.lines() == [
+    expect round_on(1, "--dry-run").lines() == [
       "Round 1, 1 September 2026: 0 replies, 0 lapsed offers, 1 new offer, 0 moves up.",
       "",
       "U01: offered Law (LAW) in the merit category.",
@@ -197,9 +211,9 @@ test "subjects only go unchecked if there's no subjects.csv at all" with scenari
   with_office(() => {
     write_efe_and_ada("englsh")
     write_file("uni/subjects.csv", [0xe9])
-    expect run_command(first_round) == refused("subjects.csv has to be saved as UTF-8")
+    expect run_command(round_command(1)) == refused("subjects.csv has to be saved as UTF-8")
     remove_file("uni/subjects.csv")
-    expect run_command(first_round).exit_code == 0
+    _ = round_on(1)
     expect lines_of("uni/round-1/offers.csv")[1..] == ["U02,Ada,90,LAW,merit,pending,2026-09-08"]
   })
 }
@@ -210,19 +224,18 @@ test "an acceptance of a new offer isn't taken for a repeat of one from earlier 
     write_file("uni/applicants.csv", "{applicants_header}A,Ada,80,,,,MED;LAW\n")
     write_file("uni/courses.csv", plain_courses)
     write_file("uni/places.csv", "course,category,places\nMED,merit,0\nLAW,merit,1\nECO,merit,0")
-    expect run_command(first_round).exit_code == 0
+    _ = round_on(1)
     write_file("uni/places.csv", "course,category,places\nMED,merit,1\nLAW,merit,1\nECO,merit,0")
-    expect run_command(first_round).stdout.contains("1 move up")
+    expect round_on(1).contains("1 move up")
 
     // Ada would rather have LAW after all, so it's offered again, and she accepts again that day.
     rows = "A,2026-09-09,decline,MED\nA,2026-09-09,accept,LAW\n"
     write_file("uni/replies.csv", no_replies + rows)
-    expect run_command(second_round).stdout.contains("that offer no longer stood")
+    expect round_on(9).contains("that offer no longer stood")
     write_file("uni/replies.csv", "{no_replies}{each("", rows)}A,2026-09-09,accept,LAW\n")
-    last_round = "round uni --date 2026-09-20 --reply-by 2026-09-27"
-    expect run_command(last_round).exit_code == 0
+    _ = round_on(20)
     expect lines_of("uni/round-4/offers.csv")[1..] == ["A,Ada,80,LAW,merit,accepted,"]
-    expect run_command(last_round).stdout.starts_with("There are no new replies")
+    expect round_on(20).starts_with("There are no new replies")
   })
 }
 
@@ -232,30 +245,25 @@ fn after_a_move_up(scene: fn()) {
     write_file("uni/applicants.csv", "{applicants_header}A,Ada,80,,,,MED;LAW\n")
     write_file("uni/courses.csv", plain_courses)
     write_file("uni/places.csv", "course,category,places\nMED,merit,0\nLAW,merit,1\nECO,merit,0")
-    expect run_command(first_round).exit_code == 0
+    _ = round_on(1)
     write_file("uni/places.csv", "course,category,places\nMED,merit,1\nLAW,merit,1\nECO,merit,0")
-    expect round_on(3).stdout.contains("1 move up")
+    expect round_on(3).contains("1 move up")
     scene()
   })
-}
-
-// Runs a round on a day in September, with a week to reply.
-fn round_on(day: Int) -> CommandResult {
-  run_command("round uni --date {in_september(day)} --reply-by {in_september(day + 7)}")
 }
 
 test "an acceptance that's recorded late gives back the turn for the course that it had moved up to"
     with scenarios {
   after_a_move_up(() => {
     // MED lapses and LAW is offered again, which may then lapse too.
-    expect round_on(11).stdout.contains("1 lapsed offer, 1 new offer")
+    expect round_on(11).contains("1 lapsed offer, 1 new offer")
     has_lapsed_twice = each(false, true)
-    if has_lapsed_twice { expect round_on(19).stdout.contains("1 lapsed offer") }
+    if has_lapsed_twice { expect round_on(19).contains("1 lapsed offer") }
 
     rows = "A,Ada,80,,,,MED;LAW\nB,Bola,70,,,,MED\n"
     write_file("uni/applicants.csv", applicants_header + rows)
     write_file("uni/replies.csv", "{no_replies}A,2026-09-02,accept,LAW\n")
-    expect round_on(if has_lapsed_twice { 20 } else { 12 }).exit_code == 0
+    _ = round_on(if has_lapsed_twice { 20 } else { 12 })
     latest = if has_lapsed_twice { 5 } else { 4 }
     expect lines_of("uni/round-{latest}/offers.csv")[1..] == ["A,Ada,80,MED,merit,accepted,"]
   })
@@ -283,11 +291,11 @@ fn after_late_recording(scene: fn()) {
       "uni/courses.csv",
       "code,name,minimum_score,subjects\nMED,Medicine,,English\nLAW,Law,,English\n",
     )
-    expect round_on(1).stdout.contains("0 replies, 0 lapsed offers, 5 new offers, 0 moves up.")
+    expect round_on(1).contains("0 replies, 0 lapsed offers, 5 new offers, 0 moves up.")
 
     var replies = "{no_replies}U01,2026-09-02,accept,MED\n"
     write_file("uni/replies.csv", replies)
-    expect round_on(9).stdout.contains("1 reply, 4 lapsed offers, 4 new offers, 0 moves up.")
+    expect round_on(9).contains("1 reply, 4 lapsed offers, 4 new offers, 0 moves up.")
 
     replies += """
       U02,2026-09-05,accept,LAW
@@ -301,7 +309,7 @@ fn after_late_recording(scene: fn()) {
       """
     write_file("uni/replies.csv", replies)
     back_in_line = "but the offer lapsed before this was recorded, so is back in line for it."
-    expect round_on(17).stdout.lines() == [
+    expect round_on(17).lines() == [
       "Round 3, 17 September 2026: 8 replies, 0 lapsed offers, 1 new offer, 0 moves up.",
       "Follow up: U02 accepted Law (LAW) on 5 September 2026, {back_in_line}",
       "Follow up: U03 accepted Law (LAW) on 6 September 2026, {back_in_line}",
@@ -311,7 +319,7 @@ fn after_late_recording(scene: fn()) {
     ]
 
     write_file("uni/replies.csv", "{replies}\nU01,2026-09-20,withdraw,\nU06,2026-09-21,withdraw,")
-    expect run_command("round uni --date 2026-09-25 --reply-by 2026-10-02").stdout.lines() == [
+    expect round_on(25).lines() == [
       "Round 4, 25 September 2026: 2 replies, 0 lapsed offers, 2 new offers, 0 moves up.",
       "Saved in round-4.",
     ]
@@ -391,7 +399,7 @@ fn after_lending(scene: fn()) {
     )
     write_file("uni/places.csv", lending_places)
     write_file("uni/applicants.csv", lending_applicants)
-    expect round_on(1).stdout.lines() == [
+    expect round_on(1).lines() == [
       "Round 1, 1 September 2026: 0 replies, 0 lapsed offers, 4 new offers, 0 moves up.",
       "Saved in round-1.",
     ]
@@ -405,7 +413,7 @@ fn after_lending(scene: fn()) {
         U08,2026-09-05,accept,ECO
         """,
     )
-    expect round_on(9).stdout.lines() == [
+    expect round_on(9).lines() == [
       "Round 2, 9 September 2026: 4 replies, 0 lapsed offers, 3 new offers, 1 move up.",
       "On loan: 3 places.",
       "Saved in round-2.",
@@ -492,20 +500,19 @@ test "a place that a borrower leaves goes to a latecomer in its category, or is 
       "uni/replies.csv",
       "{no_replies}U01,2026-09-10,withdraw,\nU05,2026-09-11,decline,ECO",
     )
-    expect run_command("round uni --date 2026-09-12 --reply-by 2026-09-19 --dry-run").stdout.lines()
-      == [
-        "Round 3, 12 September 2026: 2 replies, 0 lapsed offers, 2 new offers, 0 moves up.",
-        "On loan: 2 places.",
-        "",
-        "U01: withdrew on 10 September 2026.",
-        "U05: declined Economics (ECO) on 11 September 2026.",
-        "U02: the place in Law (LAW) is now in the merit category.",
-        "U06: the place in Law (LAW) is now in the catchment category.",
-        "U07: offered Economics (ECO) in the merit (from elds) category.",
-        "U09: offered Law (LAW) in the elds category.",
-        "",
-        "That was a dry run, so nothing was saved.",
-      ]
+    expect round_on(12, "--dry-run").lines() == [
+      "Round 3, 12 September 2026: 2 replies, 0 lapsed offers, 2 new offers, 0 moves up.",
+      "On loan: 2 places.",
+      "",
+      "U01: withdrew on 10 September 2026.",
+      "U05: declined Economics (ECO) on 11 September 2026.",
+      "U02: the place in Law (LAW) is now in the merit category.",
+      "U06: the place in Law (LAW) is now in the catchment category.",
+      "U07: offered Economics (ECO) in the merit (from elds) category.",
+      "U09: offered Law (LAW) in the elds category.",
+      "",
+      "That was a dry run, so nothing was saved.",
+    ]
   })
 }
 
@@ -517,7 +524,7 @@ test "clearing or postponing a row's lending stops new loans, and those made sta
       == "ECO     merit (from elds)          70       1       1         0        0"
 
     write_file("uni/replies.csv", "{no_replies}U08,2026-09-10,withdraw,")
-    expect round_on(12).stdout.lines() == [
+    expect round_on(12).lines() == [
       "Round 3, 12 September 2026: 1 reply, 0 lapsed offers, 0 new offers, 0 moves up.",
       "On loan: 3 places.",
       "Saved in round-3.",
@@ -528,7 +535,7 @@ test "clearing or postponing a row's lending stops new loans, and those made sta
 test "a row can't be cut below what it has lent" with scenarios {
   after_lending(() => {
     write_file("uni/places.csv", lending_places.replace("LAW,elds,2", "LAW,elds,1"))
-    expect round_on(12)
+    expect run_command(round_command(12))
       == refused("places.csv has to give LAW elds at least 2 places, for its standing offers")
   })
 }
@@ -536,7 +543,12 @@ test "a row can't be cut below what it has lent" with scenarios {
 test "a mistake in lending stops every command" with scenarios {
   after_lending(() => {
     write_file("uni/places.csv", lending_places.replace("catchment; merit", "catchmnt; merit"))
-    for command in [second_round, "{second_round} --dry-run", "cutoffs uni", "explain uni U02"] {
+    for command in [
+      round_command(9),
+      round_command(9, "--dry-run"),
+      "cutoffs uni",
+      "explain uni U02",
+    ] {
       expect run_command(command)
         == refused("places.csv line 4: lend_to lists catchmnt, which LAW has no row for")
     }
@@ -561,15 +573,6 @@ fn add_replies(rows: Str) {
   write_file("uni/replies.csv", "{earlier}{rows}\n")
 }
 
-// Runs a round that has to succeed, and returns the lines that it prints.
-fn round_lines(day: Int, reply_by: Int, options: Str = "") -> List<Text> {
-  played = run_command(
-    "round uni --date {in_september(day)} --reply-by {in_september(reply_by)} {options}"
-  )
-  expect played.exit_code == 0
-  played.stdout.lines().map(line => copy line)
-}
-
 // U01 is dropped in round 3 for an earlier lapse, and U05 and U06 in round 5, as theirs lapse.
 fn after_drops(scene: fn()) {
   with_office(() => {
@@ -582,19 +585,19 @@ fn after_drops(scene: fn()) {
       "course,category,places,lend_to\nLAW,merit,1,\nLAW,elds,1,merit\nECO,merit,1,\nART,merit,1,",
     )
     write_file("uni/applicants.csv", silent_applicants)
-    expect round_lines(1, 8, "--drop-silent") == [
+    expect round_on(1, "--drop-silent").lines() == [
       "Round 1, 1 September 2026: 0 replies, 0 lapsed offers, 4 new offers, 0 moves up.",
       "On loan: 1 place.",
       "Saved in round-1.",
     ]
 
     add_replies("U02,2026-09-02,accept,LAW\nU03,2026-09-03,accept,LAW\nU04,2026-09-04,accept,ECO")
-    expect round_lines(9, 16) == [
+    expect round_on(9).lines() == [
       "Round 2, 9 September 2026: 3 replies, 1 lapsed offer, 1 new offer, 0 moves up.",
       "On loan: 1 place.",
       "Saved in round-2.",
     ]
-    expect round_lines(10, 16, "--drop-silent") == [
+    expect round_on(10, "--drop-silent", reply_by: 16).lines() == [
       "Round 3, 10 September 2026: 0 replies, 0 lapsed offers, 0 new offers, 0 moves up.",
       "On loan: 1 place.",
       "Dropped: 1 applicant.",
@@ -602,12 +605,12 @@ fn after_drops(scene: fn()) {
     ]
 
     add_replies("U04,2026-09-11,withdraw,")
-    expect round_lines(11, 16) == [
+    expect round_on(11, reply_by: 16).lines() == [
       "Round 4, 11 September 2026: 1 reply, 0 lapsed offers, 1 new offer, 0 moves up.",
       "On loan: 1 place.",
       "Saved in round-4.",
     ]
-    expect round_lines(17, 24, "--drop-silent") == [
+    expect round_on(17, "--drop-silent").lines() == [
       "Round 5, 17 September 2026: 0 replies, 2 lapsed offers, 2 new offers, 0 moves up.",
       "On loan: 1 place.",
       "Dropped: 2 applicants.",
@@ -666,7 +669,7 @@ test "a drop is explained, until the applicant withdraws" with scenarios {
       """
 
     add_replies("U05,2026-09-17,accept,ART\nU05,2026-09-18,withdraw,")
-    expect round_lines(18, 25)[2..] == [
+    expect round_on(18).lines()[2..] == [
       "Follow up: U05 accepted Art (ART) on 17 September 2026, but that was after the deadline.",
       "Saved in round-6.",
     ]
@@ -682,7 +685,7 @@ test "a timely reply that's recorded late cancels a drop in time for that round'
     add_replies("U05,2026-09-12,decline,ART\nU06,2026-09-13,accept,ECO\nU08,2026-09-18,decline,ECO")
     found = "accepted Economics (ECO) on 13 September 2026, but the offer lapsed before this was"
       + " recorded, so is back in line for it."
-    expect round_lines(25, 30, "--drop-silent --dry-run") == [
+    expect round_on(25, "--drop-silent --dry-run", reply_by: 30).lines() == [
       "Round 6, 25 September 2026: 3 replies, 1 lapsed offer, 2 new offers, 0 moves up.",
       "On loan: 1 place.",
       "Dropped: 1 applicant.",
@@ -705,23 +708,23 @@ test "in a folder from before drops, a decline that was recorded late goes by it
     with scenarios {
   after_a_move_up(() => {
     write_file("uni/places.csv", "course,category,places\nMED,merit,1\nLAW,merit,0\nECO,merit,0")
-    expect round_on(11).stdout.contains("1 lapsed offer, 0 new offers")
+    expect round_on(11).contains("1 lapsed offer, 0 new offers")
     day = each(10, 11)
-    add_replies("A,{in_september(day)},decline,MED")
-    expect round_on(12).stdout.ends_with("Saved in round-4.\n")
+    add_replies("A,{september(day)},decline,MED")
+    expect round_on(12).ends_with("Saved in round-4.\n")
 
     saved = read_file("uni/round-4/record.json") else panic("the round was saved")
     earlier = saved.replace(`,"silence":"excused"`, "")
     expect not earlier.contains("silence")
     write_file("uni/round-4/record.json", earlier)
-    expect round_lines(13, 20, "--drop-silent").has("Dropped: 1 applicant.") == (day == 11)
+    expect round_on(13, "--drop-silent").lines().has("Dropped: 1 applicant.") == (day == 11)
   })
 }
 
 test "the office is told to follow up a `keep` that crossed with a move up" with scenarios {
   after_a_move_up(() => {
     write_file("uni/replies.csv", "{no_replies}A,2026-09-02,keep,LAW\n")
-    expect round_on(4).stdout.lines()[1]
+    expect round_on(4).lines()[1]
       == "Follow up: A accepted LAW (LAW) and asked not to be moved on 2 September 2026, but had"
         + " moved up before this was recorded, so stays in the new course."
     expect lines_of("uni/round-3/offers.csv")[1..] == ["A,Ada,80,MED,merit,kept,"]
@@ -731,7 +734,7 @@ test "the office is told to follow up a `keep` that crossed with a move up" with
 test "each reply that doesn't do what it asks is listed to follow up, with the reason"
     with scenarios {
   after_a_week(() => {
-    _ = run_command(second_round)
+    _ = round_on(9)
     write_file(
       "uni/replies.csv",
       no_replies + """
@@ -744,7 +747,7 @@ test "each reply that doesn't do what it asks is listed to follow up, with the r
         U08,2026-09-17,accept,BCH
         """,
     )
-    follow_ups = round_on(17).stdout.lines().filter_map(line => line.strip_prefix("Follow up: "))
+    follow_ups = round_on(17).lines().filter_map(line => line.strip_prefix("Follow up: "))
     expect follow_ups.map(line => "{line.first_bytes(3)} {line.cut_text(", but ").1 else ""}") == [
       "U06 the offer lapsed before this was recorded, so is back in line for it.",
       "U01 had already withdrawn.",
@@ -765,12 +768,12 @@ test "the office is told to delete a row that would accept a new offer by itself
     write_file("uni/replies.csv", "{no_replies}{decline}A,2026-09-09,{reply},LAW\n")
     warning = "Check: once this round is saved, delete the row A,2026-09-09,{reply},LAW from"
       + " replies.csv, or it will also accept the new offer."
-    expect round_on(9).stdout.lines().has(warning)
+    expect round_on(9).lines().has(warning)
     expect lines_of("uni/round-3/changes.txt").has(warning)
 
     // Once the row is gone, Ada is free to decline the new offer, as her letter says.
     write_file("uni/replies.csv", "{no_replies}{decline}A,2026-09-10,decline,LAW\n")
-    expect round_on(10).exit_code == 0
+    _ = round_on(10)
     expect lines_of("uni/round-4/offers.csv")[1..] == ["B,Bola,70,LAW,merit,pending,2026-09-17"]
   })
 }
@@ -791,7 +794,7 @@ fn with_three_courses(applicant_rows: Str, scene: fn()) {
 test "ditto marks stop the round, and don't hide an acceptance" with scenarios {
   rows = "U1,Ada,90,,,,MED\nU2,Bola,80,,,,PHM\nU3,Chidi,70,,,,BCH\nU4,Dayo,60,,,,BCH\n"
   with_three_courses(rows, () => {
-    _ = round_lines(1, 8)
+    _ = round_on(1)
     write_file(
       "uni/replies.csv",
       """
@@ -801,7 +804,7 @@ test "ditto marks stop the round, and don't hide an acceptance" with scenarios {
         U3,2026-09-02,accept,BCH,"
         """,
     )
-    expect run_command("{second_round} --drop-silent") == refused(
+    expect run_command(round_command(9, "--drop-silent")) == refused(
       "replies.csv line 3: a cell has a line break in it, which can hide rows, so look for a stray"
         + " quote such as a ditto mark"
     )
@@ -821,14 +824,14 @@ fn after_a_second_offer(declines_medicine: Bool, scene: fn()) {
     U6,Femi,40,,,,MED
     """
   with_three_courses(rows, () => {
-    _ = round_lines(1, 8)
+    _ = round_on(1)
     add_replies("U1,2026-09-02,withdraw,")
-    _ = round_lines(3, 10)
+    _ = round_on(3)
     add_replies("U3,2026-09-04,decline,BCH")
     if declines_medicine { add_replies("U2,2026-09-04,decline,MED") }
-    _ = round_lines(13, 20)
+    _ = round_on(13)
     add_replies("U6,2026-09-14,accept,MED")
-    expect round_lines(21, 28, "--drop-silent").has("Dropped: 1 applicant.")
+    expect round_on(21, "--drop-silent").lines().has("Dropped: 1 applicant.")
     add_replies("U4,2026-09-22,decline,BCH")
     scene()
   })
@@ -843,9 +846,9 @@ test "an acceptance only counts for a lapsed offer that had been made by its dat
     (false, 13, back_in_line, "U2"),
   )
   after_a_second_offer(declines_medicine, () => {
-    add_replies("U2,{in_september(day)},accept,BCH")
+    add_replies("U2,{september(day)},accept,BCH")
     accepted = "accepted Biochemistry (BCH) on {day} September 2026, but {remark}."
-    expect round_lines(23, 30, "--drop-silent --dry-run") == [
+    expect round_on(23, "--drop-silent --dry-run").lines() == [
       "Round 5, 23 September 2026: 2 replies, 0 lapsed offers, 1 new offer, 0 moves up.",
       "Follow up: U2 {accepted}",
       "",
@@ -861,8 +864,8 @@ test "an acceptance only counts for a lapsed offer that had been made by its dat
 test "a decline only cancels a drop if its offer had been made by its date" with scenarios {
   after_a_second_offer(declines_medicine: false, () => {
     day = each(11, 13)
-    add_replies("U2,{in_september(day)},decline,BCH")
-    _ = round_lines(23, 30)
+    add_replies("U2,{september(day)},decline,BCH")
+    _ = round_on(23)
     expect run_command("explain uni U2").stdout.contains("You were dropped") == (day == 11)
   })
 }
@@ -870,10 +873,10 @@ test "a decline only cancels a drop if its offer had been made by its date" with
 test "declining a later offer in time keeps the letter's promise, and a day late doesn't"
     with scenarios {
   with_three_courses("U1,Ada,90,,,,MED; PHM; BCH\nU2,Bola,80,,,,PHM; MED; BCH\n", () => {
-    _ = round_lines(1, 8)
-    _ = round_lines(9, 16)
+    _ = round_on(1)
+    _ = round_on(9)
     add_replies("U1,2026-09-16,decline,PHM\nU2,2026-09-17,decline,MED")
-    expect round_lines(17, 24, "--drop-silent --dry-run") == [
+    expect round_on(17, "--drop-silent --dry-run").lines() == [
       "Round 3, 17 September 2026: 2 replies, 0 lapsed offers, 1 new offer, 0 moves up.",
       "Dropped: 1 applicant.",
       "",
@@ -896,7 +899,7 @@ test "in mid-season, a drop is cancelled if a later offer had been declined in t
   with_three_courses("U1,Ada,90,,,,MED; PHM; BCH\nU2,Bola,80,,,,PHM; BCH; MED\n", () => {
     write_file("uni/round-4/record.json", dropped_after_declining)
     add_replies("U2,2026-09-02,decline,PHM\nU1,2026-09-10,decline,PHM")
-    expect round_lines(13, 20, "--drop-silent --dry-run") == [
+    expect round_on(13, "--drop-silent --dry-run").lines() == [
       "Round 5, 13 September 2026: 0 replies, 0 lapsed offers, 1 new offer, 0 moves up.",
       "",
       "U1: offered Biochemistry (BCH) in the merit category.",
@@ -915,7 +918,7 @@ test "a comma between alternatives stops the round" with scenarios {
       "uni/courses.csv",
       "code,name,minimum_score,subjects\nBCH,Biochemistry,,\"English; 1 of Biology, Agric\"\n",
     )
-    expect run_command(first_round) == refused(
+    expect run_command(round_command(1)) == refused(
       "courses.csv line 2: \"1 of Biology\" has a count but just one subject: alternatives are"
         + " separated by |, and a comma means \"and\""
     )
@@ -925,13 +928,13 @@ test "a comma between alternatives stops the round" with scenarios {
 test "someone who keeps another place isn't said to be back in line" with scenarios {
   rows = "U1,Ada,90,,,,MED\nU2,Bola,80,,,,MED; PHM; BCH\nU3,Chidi,70,,,,PHM\nU4,Dayo,60,,,,PHM\n"
   with_three_courses(rows, () => {
-    _ = round_lines(1, 8)
+    _ = round_on(1)
     add_replies("U1,2026-09-02,accept,MED")
-    _ = round_lines(9, 16)
+    _ = round_on(9)
     add_replies("U2,2026-09-10,keep,BCH\nU2,2026-09-03,accept,PHM\nU3,2026-09-12,decline,PHM")
     found =
       "accepted Pharmacy (PHM) on 3 September 2026, but the offer lapsed before this was recorded."
-    expect round_lines(13, 20, "--dry-run") == [
+    expect round_on(13, "--dry-run").lines() == [
       "Round 3, 13 September 2026: 3 replies, 0 lapsed offers, 1 new offer, 0 moves up.",
       "Follow up: U2 {found}",
       "",
@@ -943,7 +946,7 @@ test "someone who keeps another place isn't said to be back in line" with scenar
       "That was a dry run, so nothing was saved.",
     ]
 
-    _ = round_lines(13, 20)
+    _ = round_on(13)
     expect run_command("explain uni U2").stdout
       .words()
       .list()
@@ -955,24 +958,25 @@ test "someone who keeps another place isn't said to be back in line" with scenar
 test "a lost or damaged record is never taken for a fresh start" with scenarios {
   after_a_week(() => {
     write_file("uni/latest-round.txt", "round-2\n")
-    expect run_command(second_round) == refused(
+    expect run_command(round_command(9)) == refused(
       "round-2/record.json is missing, and has to be put back: it holds the standing offers"
     )
 
     remove_file("uni/latest-round.txt")
     write_file("uni/round-1/record.json", `{}`)
-    expect run_command(second_round) == refused("round-1/record.json is another round's record")
+    expect run_command(round_command(9)) == refused("round-1/record.json is another round's record")
     write_file("uni/round-1/record.json", `{"rounds":[`)
-    expect run_command(second_round).stderr.starts_with("offers: round-1/record.json is damaged")
+    expect run_command(round_command(9)).stderr
+      .starts_with("offers: round-1/record.json is damaged")
   })
 }
 
 test "a round with nothing to offer doesn't stop the first real one" with scenarios {
   with_office(() => {
     write_file("uni/applicants.csv", applicants_header)
-    expect run_command(first_round).stdout.starts_with("There are no new replies")
+    expect round_on(1).starts_with("There are no new replies")
     write_file("uni/applicants.csv", applicants)
-    expect run_command(first_round).stdout.ends_with("Saved in round-1.\n")
+    expect round_on(1).ends_with("Saved in round-1.\n")
   })
 }
 
@@ -980,9 +984,9 @@ test "a folder that's only named like a round is ignored, but a damaged marker i
     with scenarios {
   after_a_week(() => {
     write_file("uni/{each("round-07", "round-+7", "round-7 copy")}/notes.txt", "")
-    expect run_command(second_round).stdout.ends_with("Saved in round-2.\n")
+    expect round_on(9).ends_with("Saved in round-2.\n")
     write_file("uni/latest-round.txt", each("", "round-0"))
-    expect run_command(second_round) == refused("latest-round.txt doesn't name a round")
+    expect run_command(round_command(9)) == refused("latest-round.txt doesn't name a round")
   })
 }
 
@@ -992,10 +996,10 @@ test "a wrong command line exits with 2" with scenarios {
   })
 }
 
-table Concurrent | arguments: Str {
-  round          | "round uni --date 2026-09-09 --reply-by 2026-09-16"
-  other_round    | "round uni --date 2026-09-10 --reply-by 2026-09-20"
-  dropping_round | "round uni --date 2026-09-09 --reply-by 2026-09-16 --drop-silent"
+table Concurrent | arguments: Text {
+  round          | round_command(9)
+  other_round    | round_command(10, reply_by: 20)
+  dropping_round | round_command(9, "--drop-silent")
   cutoffs        | "cutoffs uni"
 }
 
@@ -1007,9 +1011,9 @@ test "two commands at once act as if one ran after the other" (
 }
 
 test "whatever fails, a round is saved whole or not at all" with scenarios {
-  after_a_week(() => check_all_or_nothing(second_round, reads: [
+  after_a_week(() => check_all_or_nothing(round_command(9), reads: [
     "cutoffs uni",
-    "{second_round} --dry-run",
+    round_command(9, "--dry-run"),
   ]))
 }
 
@@ -1032,8 +1036,6 @@ type Student {
   letter_to_answer: Text? = none,
   rows: List<(Int, Text, Text)> = [],  // the day, the reply and the course
 }
-
-fn in_september(day: Int) -> Text { "2026-09-{day.zero_pad(2)}" }
 
 fn Student.send(edit self, day: Int, reply: Str, course: Str) {
   is_repeat = @rows.has((day, reply, course))
@@ -1102,7 +1104,7 @@ fn Student.repeat_acceptance(edit self, day: Int) {
 
 // The cells of offers.csv that follow the score, or none if the student shouldn't be in it.
 fn Student.holding(self) -> Text? {
-  deadline = if @status == "pending" { in_september(@deadline) } else { "" }
+  deadline = if @status == "pending" { "{september(@deadline)}" } else { "" }
   "{try @course},merit,{@status},{deadline}"
 }
 
@@ -1143,7 +1145,7 @@ test "each student holds just what their letters and replies say, all season" (s
         student.repeat_acceptance(previous)
         for sent in [previous, day, day] { student.maybe_reply(edit rng, sent) }
         for (sent, reply, course) in student.rows[(rows_read.get(student.id) else 0)..] {
-          replies.add("{student.id},{in_september(sent)},{reply},{course}\n")
+          replies.add("{student.id},{september(sent)},{reply},{course}\n")
         }
 
         if replaces_replies { rows_read[student.id] = student.rows.size }
@@ -1152,14 +1154,12 @@ test "each student holds just what their letters and replies say, all season" (s
 
       write_file("uni/replies.csv", replies)
       reply_by = day + rng.below(5)
-      command = "round uni --date {in_september(day)} --reply-by {in_september(reply_by)}"
-      played = run_command(command)
-      expect played.exit_code == 0
+      printed = round_on(day, reply_by: reply_by)
 
       // No row is left to count again, other than those that the office was told to delete.
-      rest = replies.lines().filter(row => not played.stdout.contains("delete the row {row} "))
+      rest = replies.lines().filter(row => not printed.contains("delete the row {row} "))
       write_file("uni/replies.csv", rest.join("\n"))
-      expect run_command("{command} --dry-run").stdout.starts_with("There are no new replies")
+      expect round_on(day, "--dry-run", reply_by).starts_with("There are no new replies")
 
       if read_file("uni/round-{rounds + 1}/letters.txt") is some(letters) {
         rounds += 1
