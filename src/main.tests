@@ -4,17 +4,22 @@ import server/scenarios { CommandResult, check_all_or_nothing, check_concurrent,
 import server/scenarios { move_clock, read_file, remove_file, write_file }
 import ./helpers { september }
 
-const courses: [u8] = embed "../example/courses.csv"
-const places: [u8] = embed "../example/places.csv"
-const applicants: [u8] = embed "../example/applicants.csv"
-const subjects: [u8] = embed "../example/subjects.csv"
+const example_courses: [u8] = embed "../example/courses.csv"
+const example_places: [u8] = embed "../example/places.csv"
+const example_applicants: [u8] = embed "../example/applicants.csv"
+const example_subjects: [u8] = embed "../example/subjects.csv"
+const example_replies: [u8] = embed "../example/replies.csv"
 
-const plain_courses = "code,name,minimum_score,subjects\nMED,MED,,\nLAW,LAW,,\nECO,ECO,,\n"
-const applicants_header = "id,name,score,tie_break,categories,subjects,choices\n"
-const no_replies = "id,date,reply,course\n"
+const course_names: Map<Text, Text> = Map.of_pairs([
+  ("MED", "Medicine"),
+  ("PHM", "Pharmacy"),
+  ("BCH", "Biochemistry"),
+  ("LAW", "Law"),
+  ("ECO", "Economics"),
+  ("ART", "Art"),
+])
 
 const week_of_replies = """
-  id,date,reply,course
   U02,2026-09-02,accept,PHM
   U03,2026-09-02,accept,BCH
   U01,2026-09-03,withdraw,
@@ -24,13 +29,46 @@ const week_of_replies = """
 
 fn with_office(scene: fn()) {
   files: [(Str, [u8])] = [
-    ("uni/courses.csv", courses),
-    ("uni/places.csv", places),
-    ("uni/applicants.csv", applicants),
-    ("uni/subjects.csv", subjects),
-    ("uni/replies.csv", no_replies.bytes),
+    ("uni/courses.csv", example_courses),
+    ("uni/places.csv", example_places),
+    ("uni/applicants.csv", example_applicants),
+    ("uni/subjects.csv", example_subjects),
+    ("uni/replies.csv", example_replies),
   ]
   scenarios.run(main, autostart: false, files: files, scene)
+}
+
+// An office in which each of these courses has one merit place, and no requirements.
+fn with_courses(codes: Str, applicant_rows: Str, scene: fn()) {
+  with_office(() => {
+    write_courses(codes)
+    write_places(codes.words().map(code => "{code},merit,1\n").join(""))
+    write_applicants(applicant_rows)
+    scene()
+  })
+}
+
+// The codes are separated by spaces, and each course asks for the same subjects.
+fn write_courses(codes: Str, subjects: Str = "") {
+  rows = codes.words().map(code => "{code},{course_names[code]},,{subjects}\n")
+  write_file("uni/courses.csv", "code,name,minimum_score,subjects\n{rows.join("")}")
+}
+
+fn write_places(rows: Str) {
+  write_file("uni/places.csv", "course,category,places\n{rows}")
+}
+
+fn write_applicants(rows: Str) {
+  write_file("uni/applicants.csv", "id,name,score,tie_break,categories,subjects,choices\n{rows}")
+}
+
+fn write_replies(rows: Str) {
+  write_file("uni/replies.csv", "id,date,reply,course\n{rows}")
+}
+
+fn add_replies(rows: Str) {
+  earlier = read_file("uni/replies.csv") else panic("the office has the file")
+  write_file("uni/replies.csv", "{earlier}{rows}\n")
 }
 
 // The command line of a round on a day in September. There's a week to reply, unless it's given.
@@ -49,13 +87,21 @@ fn round_on(day: Int, options: Str = "", reply_by: Int? = none) -> Text {
 fn after_a_week(scene: fn()) {
   with_office(() => {
     _ = round_on(1)
-    write_file("uni/replies.csv", week_of_replies)
+    write_replies(week_of_replies)
     scene()
   })
 }
 
 fn refused(message: Str) -> CommandResult {
   CommandResult { exit_code: 1, stderr: "offers: {message}\n" }
+}
+
+// `day` is the date of the round that's tried.
+fn expect_every_command_refused(day: Int, message: Str) {
+  expect run_command(round_command(day)) == refused(message)
+  expect run_command(round_command(day, "--dry-run")) == refused(message)
+  expect run_command("cutoffs uni") == refused(message)
+  expect run_command("explain uni U02") == refused(message)
 }
 
 fn lines_of(path: Str) -> List<Text> {
@@ -155,7 +201,7 @@ test "the day changes at midnight in Nigeria, and a round can't be in the future
 
 test "nothing lapses while the replies can't be read" with scenarios {
   after_a_week(() => {
-    write_file("uni/replies.csv", "{no_replies}U2,2026-09-02,accept,PHM\n")
+    write_replies("U2,2026-09-02,accept,PHM\n")
     expect run_command(round_command(9))
       == refused("replies.csv line 2: U2 isn't in applicants.csv")
     write_file("uni/replies.csv", "")
@@ -174,26 +220,18 @@ test "nothing lapses while the replies can't be read" with scenarios {
 
 // Efe has the top score, and her row spells English like this.
 fn write_efe_and_ada(english: Str) {
-  law = "LAW,Law,,English; Government|History\n"
-  rows = "U01,Efe,95,,,{english}; Government,LAW\nU02,Ada,90,,,English; History; Yoruba,LAW\n"
-  write_file("uni/courses.csv", "code,name,minimum_score,subjects\n{law}")
-  write_file("uni/places.csv", "course,category,places\nLAW,merit,1\n")
+  write_courses("LAW", subjects: "English; Government|History")
+  write_places("LAW,merit,1")
   write_file("uni/subjects.csv", "subject\nENGLISH\nGovernment\nHistory\nYoruba\nEconomics\n")
-  write_file("uni/applicants.csv", applicants_header + rows)
+  write_applicants(
+    "U01,Efe,95,,,{english}; Government,LAW\nU02,Ada,90,,,English; History; Yoruba,LAW\n"
+  )
 }
 
 test "a misspelled subject stops every command until it's put right" with scenarios {
   with_office(() => {
     write_efe_and_ada("englsh")
-    for command in [
-      round_command(1),
-      round_command(1, "--dry-run"),
-      "cutoffs uni",
-      "explain uni U02",
-    ] {
-      expect run_command(command)
-        == refused("applicants.csv line 2: englsh isn't a subject in subjects.csv")
-    }
+    expect_every_command_refused(1, "applicants.csv line 2: englsh isn't a subject in subjects.csv")
 
     expect read_file("uni/round-1/record.json") is none
     write_efe_and_ada("english")
@@ -220,19 +258,17 @@ test "subjects only go unchecked if there's no subjects.csv at all" with scenari
 
 test "an acceptance of a new offer isn't taken for a repeat of one from earlier that day"
     with scenarios {
-  with_office(() => {
-    write_file("uni/applicants.csv", "{applicants_header}A,Ada,80,,,,MED;LAW\n")
-    write_file("uni/courses.csv", plain_courses)
-    write_file("uni/places.csv", "course,category,places\nMED,merit,0\nLAW,merit,1\nECO,merit,0")
+  with_courses("MED LAW ECO", "A,Ada,80,,,,MED;LAW\n", () => {
+    write_places("MED,merit,0\nLAW,merit,1\nECO,merit,0")
     _ = round_on(1)
-    write_file("uni/places.csv", "course,category,places\nMED,merit,1\nLAW,merit,1\nECO,merit,0")
+    write_places("MED,merit,1\nLAW,merit,1\nECO,merit,0")
     expect round_on(1).contains("1 move up")
 
     // Ada would rather have LAW after all, so it's offered again, and she accepts again that day.
     rows = "A,2026-09-09,decline,MED\nA,2026-09-09,accept,LAW\n"
-    write_file("uni/replies.csv", no_replies + rows)
+    write_replies(rows)
     expect round_on(9).contains("that offer no longer stood")
-    write_file("uni/replies.csv", "{no_replies}{each("", rows)}A,2026-09-09,accept,LAW\n")
+    write_replies("{each("", rows)}A,2026-09-09,accept,LAW\n")
     _ = round_on(20)
     expect lines_of("uni/round-4/offers.csv")[1..] == ["A,Ada,80,LAW,merit,accepted,"]
     expect round_on(20).starts_with("There are no new replies")
@@ -241,12 +277,10 @@ test "an acceptance of a new offer isn't taken for a repeat of one from earlier 
 
 // Ada is offered LAW on 1 September, and moves up to MED on the 3rd, with a reply due by the 10th.
 fn after_a_move_up(scene: fn()) {
-  with_office(() => {
-    write_file("uni/applicants.csv", "{applicants_header}A,Ada,80,,,,MED;LAW\n")
-    write_file("uni/courses.csv", plain_courses)
-    write_file("uni/places.csv", "course,category,places\nMED,merit,0\nLAW,merit,1\nECO,merit,0")
+  with_courses("MED LAW ECO", "A,Ada,80,,,,MED;LAW\n", () => {
+    write_places("MED,merit,0\nLAW,merit,1\nECO,merit,0")
     _ = round_on(1)
-    write_file("uni/places.csv", "course,category,places\nMED,merit,1\nLAW,merit,1\nECO,merit,0")
+    write_places("MED,merit,1\nLAW,merit,1\nECO,merit,0")
     expect round_on(3).contains("1 move up")
     scene()
   })
@@ -261,8 +295,8 @@ test "an acceptance that's recorded late gives back the turn for the course that
     if has_lapsed_twice { expect round_on(19).contains("1 lapsed offer") }
 
     rows = "A,Ada,80,,,,MED;LAW\nB,Bola,70,,,,MED\n"
-    write_file("uni/applicants.csv", applicants_header + rows)
-    write_file("uni/replies.csv", "{no_replies}A,2026-09-02,accept,LAW\n")
+    write_applicants(rows)
+    write_replies("A,2026-09-02,accept,LAW\n")
     _ = round_on(if has_lapsed_twice { 20 } else { 12 })
     latest = if has_lapsed_twice { 5 } else { 4 }
     expect lines_of("uni/round-{latest}/offers.csv")[1..] == ["A,Ada,80,MED,merit,accepted,"]
@@ -285,19 +319,15 @@ fn after_late_recording(scene: fn()) {
       U09,Gozie,55,,,English,LAW
       U10,Ife,50,,,English,LAW
       """
-    write_file("uni/applicants.csv", applicants_header + rows)
-    write_file("uni/places.csv", "course,category,places\nMED,merit,1\nLAW,merit,4\n")
-    write_file(
-      "uni/courses.csv",
-      "code,name,minimum_score,subjects\nMED,Medicine,,English\nLAW,Law,,English\n",
-    )
+    write_applicants(rows)
+    write_places("MED,merit,1\nLAW,merit,4\n")
+    write_courses("MED LAW", subjects: "English")
     expect round_on(1).contains("0 replies, 0 lapsed offers, 5 new offers, 0 moves up.")
 
-    var replies = "{no_replies}U01,2026-09-02,accept,MED\n"
-    write_file("uni/replies.csv", replies)
+    add_replies("U01,2026-09-02,accept,MED")
     expect round_on(9).contains("1 reply, 4 lapsed offers, 4 new offers, 0 moves up.")
 
-    replies += """
+    add_replies("""
       U02,2026-09-05,accept,LAW
       U03,2026-09-06,accept,LAW
       U04,2026-09-08,keep,LAW
@@ -306,8 +336,7 @@ fn after_late_recording(scene: fn()) {
       U07,2026-09-10,accept,LAW
       U08,2026-09-11,decline,LAW
       U09,2026-09-12,accept,LAW
-      """
-    write_file("uni/replies.csv", replies)
+      """)
     back_in_line = "but the offer lapsed before this was recorded, so is back in line for it."
     expect round_on(17).lines() == [
       "Round 3, 17 September 2026: 8 replies, 0 lapsed offers, 1 new offer, 0 moves up.",
@@ -318,7 +347,7 @@ fn after_late_recording(scene: fn()) {
       "Saved in round-3.",
     ]
 
-    write_file("uni/replies.csv", "{replies}\nU01,2026-09-20,withdraw,\nU06,2026-09-21,withdraw,")
+    add_replies("U01,2026-09-20,withdraw,\nU06,2026-09-21,withdraw,")
     expect round_on(25).lines() == [
       "Round 4, 25 September 2026: 2 replies, 0 lapsed offers, 2 new offers, 0 moves up.",
       "Saved in round-4.",
@@ -377,7 +406,6 @@ const lending_places = """
   """
 
 const lending_applicants = """
-  id,name,score,tie_break,categories,subjects,choices
   U01,Ada,90,,,English,LAW
   U02,Bola,85,,catchment,English,LAW
   U03,Chidi,80,,,English,LAW; ECO
@@ -393,26 +421,20 @@ const latecomer = "\nU09,Ibrahim,50,,elds,English,LAW"
 // Three elds places stay empty in round 1, and are lent in round 2.
 fn after_lending(scene: fn()) {
   with_office(() => {
-    write_file(
-      "uni/courses.csv",
-      "code,name,minimum_score,subjects\nLAW,Law,,English\nECO,Economics,,English\n",
-    )
+    write_courses("LAW ECO", subjects: "English")
     write_file("uni/places.csv", lending_places)
-    write_file("uni/applicants.csv", lending_applicants)
+    write_applicants(lending_applicants)
     expect round_on(1).lines() == [
       "Round 1, 1 September 2026: 0 replies, 0 lapsed offers, 4 new offers, 0 moves up.",
       "Saved in round-1.",
     ]
 
-    write_file(
-      "uni/replies.csv",
-      no_replies + """
+    write_replies("""
         U01,2026-09-02,accept,LAW
         U02,2026-09-03,keep,LAW
         U03,2026-09-04,accept,ECO
         U08,2026-09-05,accept,ECO
-        """,
-    )
+        """)
     expect round_on(9).lines() == [
       "Round 2, 9 September 2026: 4 replies, 0 lapsed offers, 3 new offers, 1 move up.",
       "On loan: 3 places.",
@@ -473,7 +495,7 @@ test "a loan is explained to someone who waits for it, and to a latecomer in the
 
       """
 
-    write_file("uni/applicants.csv", "{lending_applicants}{latecomer}")
+    write_applicants("{lending_applicants}{latecomer}")
     expect run_command("explain uni U09").stdout == """
       Ibrahim, applicant U09
       As of round 2, 9 September 2026.
@@ -495,11 +517,8 @@ test "a loan is explained to someone who waits for it, and to a latecomer in the
 test "a place that a borrower leaves goes to a latecomer in its category, or is lent again"
     with scenarios {
   after_lending(() => {
-    write_file("uni/applicants.csv", "{lending_applicants}{latecomer}")
-    write_file(
-      "uni/replies.csv",
-      "{no_replies}U01,2026-09-10,withdraw,\nU05,2026-09-11,decline,ECO",
-    )
+    write_applicants("{lending_applicants}{latecomer}")
+    write_replies("U01,2026-09-10,withdraw,\nU05,2026-09-11,decline,ECO")
     expect round_on(12, "--dry-run").lines() == [
       "Round 3, 12 September 2026: 2 replies, 0 lapsed offers, 2 new offers, 0 moves up.",
       "On loan: 2 places.",
@@ -523,7 +542,7 @@ test "clearing or postponing a row's lending stops new loans, and those made sta
     expect run_command("cutoffs uni").stdout.lines().last()
       == "ECO     merit (from elds)          70       1       1         0        0"
 
-    write_file("uni/replies.csv", "{no_replies}U08,2026-09-10,withdraw,")
+    write_replies("U08,2026-09-10,withdraw,")
     expect round_on(12).lines() == [
       "Round 3, 12 September 2026: 1 reply, 0 lapsed offers, 0 new offers, 0 moves up.",
       "On loan: 3 places.",
@@ -543,20 +562,14 @@ test "a row can't be cut below what it has lent" with scenarios {
 test "a mistake in lending stops every command" with scenarios {
   after_lending(() => {
     write_file("uni/places.csv", lending_places.replace("catchment; merit", "catchmnt; merit"))
-    for command in [
-      round_command(9),
-      round_command(9, "--dry-run"),
-      "cutoffs uni",
-      "explain uni U02",
-    ] {
-      expect run_command(command)
-        == refused("places.csv line 4: lend_to lists catchmnt, which LAW has no row for")
-    }
+    expect_every_command_refused(
+      9,
+      "places.csv line 4: lend_to lists catchmnt, which LAW has no row for",
+    )
   })
 }
 
 const silent_applicants = """
-  id,name,score,tie_break,categories,subjects,choices
   U01,Ada,90,,,,ART; ECO
   U02,Bola,85,,,,LAW
   U03,Chidi,80,,,,LAW
@@ -568,23 +581,13 @@ const silent_applicants = """
   U09,Ife,50,,elds,,ECO
   """
 
-fn add_replies(rows: Str) {
-  earlier = read_file("uni/replies.csv") else panic("the office has the file")
-  write_file("uni/replies.csv", "{earlier}{rows}\n")
-}
-
 // U01 is dropped in round 3 for an earlier lapse, and U05 and U06 in round 5, as theirs lapse.
 fn after_drops(scene: fn()) {
-  with_office(() => {
-    write_file(
-      "uni/courses.csv",
-      "code,name,minimum_score,subjects\nLAW,Law,,\nECO,Economics,,\nART,Art,,\n",
-    )
+  with_courses("LAW ECO ART", silent_applicants, () => {
     write_file(
       "uni/places.csv",
       "course,category,places,lend_to\nLAW,merit,1,\nLAW,elds,1,merit\nECO,merit,1,\nART,merit,1,",
     )
-    write_file("uni/applicants.csv", silent_applicants)
     expect round_on(1, "--drop-silent").lines() == [
       "Round 1, 1 September 2026: 0 replies, 0 lapsed offers, 4 new offers, 0 moves up.",
       "On loan: 1 place.",
@@ -681,7 +684,7 @@ test "a timely reply that's recorded late cancels a drop in time for that round'
     with scenarios {
   after_drops(() => {
     // U03, who borrows from elds, turns out to be a member, which is no reason for doubt.
-    write_file("uni/applicants.csv", silent_applicants.replace("Chidi,80,,", "Chidi,80,,elds"))
+    write_applicants(silent_applicants.replace("Chidi,80,,", "Chidi,80,,elds"))
     add_replies("U05,2026-09-12,decline,ART\nU06,2026-09-13,accept,ECO\nU08,2026-09-18,decline,ECO")
     found = "accepted Economics (ECO) on 13 September 2026, but the offer lapsed before this was"
       + " recorded, so is back in line for it."
@@ -707,7 +710,7 @@ test "a timely reply that's recorded late cancels a drop in time for that round'
 test "in a folder from before drops, a decline that was recorded late goes by its date"
     with scenarios {
   after_a_move_up(() => {
-    write_file("uni/places.csv", "course,category,places\nMED,merit,1\nLAW,merit,0\nECO,merit,0")
+    write_places("MED,merit,1\nLAW,merit,0\nECO,merit,0")
     expect round_on(11).contains("1 lapsed offer, 0 new offers")
     day = each(10, 11)
     add_replies("A,{september(day)},decline,MED")
@@ -723,9 +726,9 @@ test "in a folder from before drops, a decline that was recorded late goes by it
 
 test "the office is told to follow up a `keep` that crossed with a move up" with scenarios {
   after_a_move_up(() => {
-    write_file("uni/replies.csv", "{no_replies}A,2026-09-02,keep,LAW\n")
+    write_replies("A,2026-09-02,keep,LAW\n")
     expect round_on(4).lines()[1]
-      == "Follow up: A accepted LAW (LAW) and asked not to be moved on 2 September 2026, but had"
+      == "Follow up: A accepted Law (LAW) and asked not to be moved on 2 September 2026, but had"
         + " moved up before this was recorded, so stays in the new course."
     expect lines_of("uni/round-3/offers.csv")[1..] == ["A,Ada,80,MED,merit,kept,"]
   })
@@ -735,9 +738,7 @@ test "each reply that doesn't do what it asks is listed to follow up, with the r
     with scenarios {
   after_a_week(() => {
     _ = round_on(9)
-    write_file(
-      "uni/replies.csv",
-      no_replies + """
+    write_replies("""
         U06,2026-09-08,accept,PHM
         U01,2026-09-10,accept,MED
         U04,2026-09-10,accept,MED
@@ -745,8 +746,7 @@ test "each reply that doesn't do what it asks is listed to follow up, with the r
         U07,2026-09-10,decline,PHM
         U07,2026-09-11,accept,PHM
         U08,2026-09-17,accept,BCH
-        """,
-    )
+        """)
     follow_ups = round_on(17).lines().filter_map(line => line.strip_prefix("Follow up: "))
     expect follow_ups.map(line => "{line.first_bytes(3)} {line.cut_text(", but ").1 else ""}") == [
       "U06 the offer lapsed before this was recorded, so is back in line for it.",
@@ -762,38 +762,25 @@ test "each reply that doesn't do what it asks is listed to follow up, with the r
 test "the office is told to delete a row that would accept a new offer by itself" with scenarios {
   after_a_move_up(() => {
     rows = "A,Ada,80,,,,MED;LAW\nB,Bola,70,,,,LAW\n"
-    write_file("uni/applicants.csv", applicants_header + rows)
+    write_applicants(rows)
     reply = each("accept", "keep")
     decline = "A,2026-09-09,decline,MED\n"
-    write_file("uni/replies.csv", "{no_replies}{decline}A,2026-09-09,{reply},LAW\n")
+    write_replies("{decline}A,2026-09-09,{reply},LAW\n")
     warning = "Check: once this round is saved, delete the row A,2026-09-09,{reply},LAW from"
       + " replies.csv, or it will also accept the new offer."
     expect round_on(9).lines().has(warning)
     expect lines_of("uni/round-3/changes.txt").has(warning)
 
     // Once the row is gone, Ada is free to decline the new offer, as her letter says.
-    write_file("uni/replies.csv", "{no_replies}{decline}A,2026-09-10,decline,LAW\n")
+    write_replies("{decline}A,2026-09-10,decline,LAW\n")
     _ = round_on(10)
     expect lines_of("uni/round-4/offers.csv")[1..] == ["B,Bola,70,LAW,merit,pending,2026-09-17"]
   })
 }
 
-// Medicine, Pharmacy and Biochemistry each have one merit place, and no requirements.
-fn with_three_courses(applicant_rows: Str, scene: fn()) {
-  with_office(() => {
-    write_file(
-      "uni/courses.csv",
-      "code,name,minimum_score,subjects\nMED,Medicine,,\nPHM,Pharmacy,,\nBCH,Biochemistry,,\n",
-    )
-    write_file("uni/places.csv", "course,category,places\nMED,merit,1\nPHM,merit,1\nBCH,merit,1\n")
-    write_file("uni/applicants.csv", applicants_header + applicant_rows)
-    scene()
-  })
-}
-
 test "ditto marks stop the round, and don't hide an acceptance" with scenarios {
   rows = "U1,Ada,90,,,,MED\nU2,Bola,80,,,,PHM\nU3,Chidi,70,,,,BCH\nU4,Dayo,60,,,,BCH\n"
-  with_three_courses(rows, () => {
+  with_courses("MED PHM BCH", rows, () => {
     _ = round_on(1)
     write_file(
       "uni/replies.csv",
@@ -823,7 +810,7 @@ fn after_a_second_offer(declines_medicine: Bool, scene: fn()) {
     U5,Efe,50,,,,BCH
     U6,Femi,40,,,,MED
     """
-  with_three_courses(rows, () => {
+  with_courses("MED PHM BCH", rows, () => {
     _ = round_on(1)
     add_replies("U1,2026-09-02,withdraw,")
     _ = round_on(3)
@@ -872,7 +859,7 @@ test "a decline only cancels a drop if its offer had been made by its date" with
 
 test "declining a later offer in time keeps the letter's promise, and a day late doesn't"
     with scenarios {
-  with_three_courses("U1,Ada,90,,,,MED; PHM; BCH\nU2,Bola,80,,,,PHM; MED; BCH\n", () => {
+  with_courses("MED PHM BCH", "U1,Ada,90,,,,MED; PHM; BCH\nU2,Bola,80,,,,PHM; MED; BCH\n", () => {
     _ = round_on(1)
     _ = round_on(9)
     add_replies("U1,2026-09-16,decline,PHM\nU2,2026-09-17,decline,MED")
@@ -896,7 +883,7 @@ const dropped_after_declining: [u8] = embed "../test/dropped_after_declining.jso
 
 test "in mid-season, a drop is cancelled if a later offer had been declined in time"
     with scenarios {
-  with_three_courses("U1,Ada,90,,,,MED; PHM; BCH\nU2,Bola,80,,,,PHM; BCH; MED\n", () => {
+  with_courses("MED PHM BCH", "U1,Ada,90,,,,MED; PHM; BCH\nU2,Bola,80,,,,PHM; BCH; MED\n", () => {
     write_file("uni/round-4/record.json", dropped_after_declining)
     add_replies("U2,2026-09-02,decline,PHM\nU1,2026-09-10,decline,PHM")
     expect round_on(13, "--drop-silent --dry-run").lines() == [
@@ -911,13 +898,9 @@ test "in mid-season, a drop is cancelled if a later offer had been declined in t
 
 test "a comma between alternatives stops the round" with scenarios {
   rows = "U1,Ada,90,,,English; Biology,BCH\nU2,Bola,80,,,English; Biology; Agric,BCH\n"
-  with_three_courses(rows, () => {
+  with_courses("BCH", rows, () => {
     remove_file("uni/subjects.csv")
-    write_file("uni/places.csv", "course,category,places\nBCH,merit,1\n")
-    write_file(
-      "uni/courses.csv",
-      "code,name,minimum_score,subjects\nBCH,Biochemistry,,\"English; 1 of Biology, Agric\"\n",
-    )
+    write_courses("BCH", subjects: `"English; 1 of Biology, Agric"`)
     expect run_command(round_command(1)) == refused(
       "courses.csv line 2: \"1 of Biology\" has a count but just one subject: alternatives are"
         + " separated by |, and a comma means \"and\""
@@ -927,7 +910,7 @@ test "a comma between alternatives stops the round" with scenarios {
 
 test "someone who keeps another place isn't said to be back in line" with scenarios {
   rows = "U1,Ada,90,,,,MED\nU2,Bola,80,,,,MED; PHM; BCH\nU3,Chidi,70,,,,PHM\nU4,Dayo,60,,,,PHM\n"
-  with_three_courses(rows, () => {
+  with_courses("MED PHM BCH", rows, () => {
     _ = round_on(1)
     add_replies("U1,2026-09-02,accept,MED")
     _ = round_on(9)
@@ -973,9 +956,9 @@ test "a lost or damaged record is never taken for a fresh start" with scenarios 
 
 test "a round with nothing to offer doesn't stop the first real one" with scenarios {
   with_office(() => {
-    write_file("uni/applicants.csv", applicants_header)
+    write_applicants("")
     expect round_on(1).starts_with("There are no new replies")
-    write_file("uni/applicants.csv", applicants)
+    write_file("uni/applicants.csv", example_applicants)
     expect round_on(1).ends_with("Saved in round-1.\n")
   })
 }
@@ -1075,8 +1058,9 @@ fn Student.maybe_reply(edit self, edit rng: random.Rng, day: Int) {
 }
 
 fn Student.read_letter(edit self, letter: Str, day: Int, reply_by: Int) {
-  course = course_codes.first_where(code => letter.contains("OFFER OF ADMISSION: {code}"))
-    else panic("a letter names its course")
+  course = course_codes.first_where(
+    code => letter.contains("OFFER OF ADMISSION: {course_names[code]}")
+  ) else panic("a letter names its course")
   expect @choices.has(course) and not @turned_down.has(course)
   expect not @has_withdrawn and @status != "kept"
   expect letter.contains("so it replaces that offer") == (@course is not none)
@@ -1121,11 +1105,11 @@ fn edit_intake(edit students: List<Student>, edit seats: [Int; 3], edit rng: ran
 
   if rng.below(2) == 0 { seats[rng.below(3)] += 1 }
   rows = students.map(it => "{it.id},{it.id},{it.score},,,,{it.choices.join(";")}\n")
-  write_file("uni/applicants.csv", applicants_header + rows.join(""))
+  write_applicants(rows.join(""))
 
-  var text = "course,category,places\n"
-  for at, code in course_codes { text.add("{code},merit,{seats[at]}\n") }
-  write_file("uni/places.csv", text)
+  var places = ""
+  for at, code in course_codes { places.add("{code},merit,{seats[at]}\n") }
+  write_places(places)
 }
 
 test "each student holds just what their letters and replies say, all season" (seed: u64)
@@ -1134,13 +1118,13 @@ test "each student holds just what their letters and replies say, all season" (s
     var rng = random.new(seed), students = List<Student>(), seats = [0, 1, 1]
     var day = 1, rounds = 0, rows_read = Map<Text, Size>()
     replaces_replies = rng.below(2) == 0
-    write_file("uni/courses.csv", plain_courses)
+    write_courses(course_codes.join(" "))
     for _ in 0..12 {
       previous = day
       day += rng.below(3)
       edit_intake(edit students, edit seats, edit rng)
 
-      var replies = copy no_replies
+      var replies = ""
       for edit student in students {
         student.repeat_acceptance(previous)
         for sent in [previous, day, day] { student.maybe_reply(edit rng, sent) }
@@ -1152,13 +1136,13 @@ test "each student holds just what their letters and replies say, all season" (s
         if student.status == "pending" and student.deadline < day { student.course = none }
       }
 
-      write_file("uni/replies.csv", replies)
+      write_replies(replies)
       reply_by = day + rng.below(5)
       printed = round_on(day, reply_by: reply_by)
 
       // No row is left to count again, other than those that the office was told to delete.
       rest = replies.lines().filter(row => not printed.contains("delete the row {row} "))
-      write_file("uni/replies.csv", rest.join("\n"))
+      write_replies(rest.join("\n"))
       expect round_on(day, "--dry-run", reply_by).starts_with("There are no new replies")
 
       if read_file("uni/round-{rounds + 1}/letters.txt") is some(letters) {
