@@ -124,7 +124,7 @@ fn run(command: Command) {
   })
 }
 
-fn main() -> u8 {
+pub fn main() -> u8 {
   command = cli.read<Command>("offers") catch e { return cli.report(e) }
   run(command) catch e {
     match e {
