@@ -1,6 +1,6 @@
 // Seasons with --drop-silent.
 import server/scenarios { read_file, run_command, write_file }
-import ./setup { add_replies, lines_of, round_on, with_courses, write_applicants }
+import ./setup { add_replies, lines_of, round_on, with_courses, write_applicants, write_places }
 
 const silent_applicants = """
   U01,Ada,90,,,,ART; ECO
@@ -153,6 +153,48 @@ test "declining a later offer in time keeps the letter's promise, and a day late
       "U1: declined Pharmacy (PHM) on 16 September 2026.",
       "U2: declined Medicine (MED) on 17 September 2026.",
       "U2: dropped for letting an offer lapse.",
+      "U1: offered Biochemistry (BCH) in the merit category.",
+      "",
+      "That was a dry run, so nothing was saved.",
+    ]
+  })
+}
+
+// U1 lets MED lapse, and declines PHM a day late. U2 lets LAW lapse, and then an offer of ART that
+// has moved up to ECO. Both are dropped in round 4.
+fn after_two_drops(scene: fn()) {
+  rows = "U1,Ada,90,,,,MED; PHM; BCH\nU2,Bola,80,,,,LAW; ECO; ART; BCH\nU3,Chidi,85,,,,ECO\n"
+  with_courses("MED PHM BCH LAW ECO ART", rows, () => {
+    write_places("MED,merit,1\nPHM,merit,1\nBCH,merit,2\nLAW,merit,1\nECO,merit,1\nART,merit,1\n")
+    _ = round_on(1)
+    add_replies("U3,2026-09-02,accept,ECO")
+    _ = round_on(9)
+    add_replies("U3,2026-09-10,withdraw,")
+    _ = round_on(11)
+    add_replies("U1,2026-09-17,decline,PHM")
+    _ = round_on(19, "--drop-silent")
+    scene()
+  })
+}
+
+const two_drops: [u8] = embed "../../test/two_drops.json"
+
+test "lapsed and declined offers are saved in the form that offices already have" with scenarios {
+  after_two_drops(() => {
+    expect read_file("uni/round-4/record.json") == two_drops.utf8()
+  })
+}
+
+test "a decline cancels a drop just if it's in time for the course that its offer last came to"
+    with scenarios {
+  after_two_drops(() => {
+    add_replies("U1,2026-09-12,decline,PHM\nU2,2026-09-10,decline,ART\nU2,2026-09-20,decline,LAW")
+    expect round_on(20, "--drop-silent --dry-run").lines() == [
+      "Round 5, 20 September 2026: 3 replies, 0 lapsed offers, 1 new offer, 0 moves up.",
+      "",
+      "U2: declined Art (ART) on 10 September 2026.",
+      "U1: declined Pharmacy (PHM) on 12 September 2026.",
+      "U2: declined Law (LAW) on 20 September 2026.",
       "U1: offered Biochemistry (BCH) in the merit category.",
       "",
       "That was a dry run, so nothing was saved.",

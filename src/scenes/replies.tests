@@ -1,6 +1,6 @@
 // Replies that the office has to follow up, and rows of replies.csv that could count twice.
 import server/scenarios
-import ./setup { after_a_move_up, after_a_week, lines_of, round_on, with_courses }
+import ./setup { add_replies, after_a_move_up, after_a_week, lines_of, round_on, with_courses }
 import ./setup { write_applicants, write_places, write_replies }
 
 test "each reply that doesn't do what it asks is listed to follow up, with the reason"
@@ -73,5 +73,20 @@ test "the office is told to delete a row that would accept a new offer by itself
     write_replies("{decline}A,2026-09-10,decline,LAW\n")
     _ = round_on(10)
     expect lines_of("uni/round-4/offers.csv")[1..] == ["B,Bola,70,LAW,merit,pending,2026-09-17"]
+  })
+}
+
+test "a row to delete is named after the replies to follow up" with scenarios {
+  with_courses("MED PHM", "U1,Ada,90,,,,MED\nU2,Bola,80,,,,MED; PHM\n", () => {
+    _ = round_on(1)
+    add_replies("U1,2026-09-02,withdraw,")
+    _ = round_on(3)
+    add_replies("U2,2026-09-09,decline,MED\nU2,2026-09-09,accept,PHM")
+    expect round_on(9).lines() == [
+      "Round 3, 9 September 2026: 2 replies, 0 lapsed offers, 1 new offer, 0 moves up.",
+      "Follow up: U2 accepted Pharmacy (PHM) on 9 September 2026, but that offer no longer stood.",
+      "Check: once this round is saved, delete the row U2,2026-09-09,accept,PHM from replies.csv, or it will also accept the new offer.",
+      "Saved in round-3.",
+    ]
   })
 }
