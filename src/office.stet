@@ -5,6 +5,7 @@ import file_trees
 import io
 import json
 import system
+import ./history
 import ./intake { Intake }
 import ./intake_files
 import ./record { Record }
@@ -67,7 +68,7 @@ pub fn read_record(folder: Path) -> Record {
   }
 
   if record.rounds.size != number { fail sheet.mistake("{name} is another round's record") }
-  record.catch_up()
+  history.catch_up(edit record)
   record
 }
 

@@ -2,7 +2,6 @@
 // the office may correct scores or add applicants between rounds.
 import json { Json }
 import time { Date }
-import ./history
 import ./intake { Intake, Quota }
 import ./round { Dates, Event, Reply }
 import ./rules { Turn }
@@ -22,18 +21,6 @@ pub Record is Json { is_saved = true }
 // The next run reads just what this one saved.
 pub proof fn reads_back(record: Record) {
   claim json.decode_saved<Record>(json.encode(record)) == record
-}
-
-// Earlier releases saved less about each applicant, so this adds the rest from the history.
-pub fn Record.catch_up(edit self) {
-  claim @rounds == old @rounds
-  claim every id: Text {
-    history.takes_nothing_away((old self).standing_of(id), @standing_of(id))
-  }
-
-  for id, past in history.replay(@rounds) {
-    if edit @standings.get(id) is some(saved) { history.catch_up(edit saved, past) }
-  }
 }
 
 pub fn Record.latest_date(self) -> Date? { @rounds.last()?.date }

@@ -11,7 +11,7 @@ pub type Status =
 pub data Letter { course: Text, date: Date }
 
 // `letters` has each course that the offer has come to, and `replaced` has all of those but the
-// last. The saved form needs both, since the oldest records have no `letters` (history.stet). So
+// last. The saved form needs both, since old records have no `letters` (see history.stet). So
 // `replaced` says which courses a reply may name, and `letters` only says from what day.
 pub data Offer {
   quota: Quota,

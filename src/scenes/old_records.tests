@@ -20,8 +20,8 @@ test "in a folder from before drops, a decline that was recorded late goes by it
   })
 }
 
-// An earlier release saved this. U1 let MED lapse and then declined PHM in time, while U2 declined
-// PHM in time and then let BCH lapse. Both were dropped.
+// This is from before `letters` and `declined_after_lapse`. U1 let MED lapse and then declined PHM
+// in time, while U2 declined PHM in time and then let BCH lapse. Both were dropped.
 const dropped_after_declining: [u8] = embed "../../test/dropped_after_declining.json"
 
 test "in mid-season, a drop is cancelled if a later offer had been declined in time"
