@@ -3,6 +3,7 @@
 import cli
 import io
 import time { Date }
+import ./correspondence { Correspondence }
 import ./explanation
 import ./letters
 import ./office { Paper }
@@ -69,7 +70,8 @@ fn run_round(folder: Path, options: RoundOptions) -> Text {
   intake = office.read_intake(folder)
   var record = office.read_record(folder)
   replies_csv = office.read_file(folder, "replies.csv")
-  replies = replies_file.read_new_replies(replies_csv, intake, record, dates.today)
+  var so_far = Correspondence(record.rounds)
+  replies = replies_file.read_new_replies(replies_csv, intake, so_far, dates.today)
   is_added = record.add_round(intake, replies, dates, options.drop_silent)
   standings = record.ranked_standings(intake)
   doubts = reports.doubts(intake, standings)
@@ -80,8 +82,9 @@ fn run_round(folder: Path, options: RoundOptions) -> Text {
 
   number = record.rounds.size
   latest = record.rounds.last() else panic("a round was just added")
+  counting_again = so_far.add_round(latest)
   summary = reports.summary(intake, standings, number, latest)
-    + replies_file.rows_to_delete(record)
+    + reports.rows_to_delete(counting_again)
     + doubts
   changes = reports.changes(intake, latest.events)
   if options.dry_run {

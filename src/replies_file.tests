@@ -1,4 +1,5 @@
 import ./helpers { applicant, intake_of, merit, september, week_from }
+import ./record { Record }
 import ./round { Dates }
 
 fn law() -> Intake {
@@ -18,7 +19,12 @@ fn read_rows(
   record: Record = after_first_round(),
   intake: Intake = law(),
 ) -> List<Reply> {
-  read_new_replies("id,date,reply,course\n{rows}", intake, record, september(10))
+  read_new_replies(
+    "id,date,reply,course\n{rows}",
+    intake,
+    Correspondence(record.rounds),
+    september(10),
+  )
 }
 
 test "replies come oldest first, and in the file's order within a day" {
@@ -87,4 +93,10 @@ test "rows that look mistyped are all reported" {
       "replies.csv line 8: BOLA hadn't been offered LAW by 2026-09-03",
     ],
   }
+}
+
+test "a reply is written as the row that it's read from" {
+  answer = each(Answer.accept("LAW"), :keep("LAW"), :decline("LAW"), :withdraw)
+  row = as_row(SentReply { applicant: "ADA", answer, received: september(3) })
+  expect read_rows(row) == [Reply { rank: 0, answer, received: september(3) }]
 }

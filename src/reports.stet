@@ -2,9 +2,11 @@
 import csv
 import time { Date }
 import unicode
+import ./correspondence { SentReply }
 import ./cutoffs
 import ./intake { Intake, open_category }
 import ./record { Record, Round }
+import ./replies_file
 import ./round { Event }
 import ./standing { Standing }
 import ./wording
@@ -31,6 +33,17 @@ pub fn summary(intake: Intake, standings: [Standing], number: Int, round: Round)
     if event.change is :replied(_, _, outcome) and outcome != :applied {
       text.add("Follow up: {event.applicant} {wording.change(intake, event.change)}.\n")
     }
+  }
+
+  text
+}
+
+// Names the rows that have been read, but would count again for an offer that this round made.
+pub fn rows_to_delete(replies: [SentReply]) -> Text {
+  var text = ""
+  for reply in replies {
+    text.add("Check: once this round is saved, delete the row {replies_file.as_row(reply)} from")
+    text.add(" replies.csv, or it will also accept the new offer.\n")
   }
 
   text
