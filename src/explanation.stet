@@ -89,7 +89,7 @@ fn reason_not_in_line(applicant: Applicant, standing: Standing, code: Str) -> Te
   }
 
   offer = try standing.offer
-  if applicant.preference(offer.quota.course) < applicant.preference(code) {
+  if applicant.prefers(offer.quota.course, code) {
     return "You hold a place that you ranked higher."
   }
 

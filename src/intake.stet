@@ -52,6 +52,10 @@ pub fn Applicant.preference(self, course: Str) -> Int {
   @choices.find_where(choice => choice == course) else @choices.size
 }
 
+pub fn Applicant.prefers(self, course: Str, other: Str) -> Bool {
+  @preference(course) < @preference(other)
+}
+
 pub fn Applicant.belongs_to(self, category: Str) -> Bool {
   category == open_category or @categories.has(category)
 }
@@ -196,5 +200,5 @@ pub fn Intake.row_number(self, row: Quota) -> Int { @places.position(row) else @
 // that's filled earlier counts, since it frees a reserved place for someone who needs it.
 pub fn Intake.is_move_up(self, applicant: Applicant, from: Quota, to: Quota) -> Bool {
   if to.course == from.course { return @filling_order(to) < @filling_order(from) }
-  applicant.preference(to.course) < applicant.preference(from.course)
+  applicant.prefers(to.course, from.course)
 }

@@ -1,7 +1,7 @@
 // One round: apply the new replies, end the overdue offers, drop the silent if the office asks, and
 // then fill the vacancies.
 import time { Date }
-import ./intake { Intake, Quota }
+import ./intake { Applicant, Intake, Quota }
 import ./rules { Turn, answers_to, asks_to_stay, declines, is_accepted, is_kept, withdraws }
 import ./standing { Answer, EndedOffer, Letter, Offer, Outcome, Standing, Status }
 import ./vacancies { Overfull }
@@ -215,7 +215,7 @@ fn report_replies(
     applicant = intake.applicants[reply.rank]
     is_back = outcomes[at] is :recorded_late
       and reply.answer is :accept(course) | :keep(course)
-      and vacancies.wants_course(intake, applicant, standings[reply.rank], course)
+      and is_back_in_line(intake, applicant, standings[reply.rank], course)
     outcome: Outcome = if is_back { :back_in_line } else { outcomes[at] }
     events.push(Event {
       applicant: applicant.id,
@@ -224,6 +224,15 @@ fn report_replies(
   }
 
   events
+}
+
+// Whether to tell the office that a late-recorded acceptance put its sender back in line. That's
+// said of a course, whatever rows it has, so it can't go by `vacancies.wants`, which needs a quota.
+fn is_back_in_line(intake: Intake, applicant: Applicant, standing: Standing, code: Str) -> Bool {
+  course = intake.courses.get(code) else return false
+  if standing.rules_out(code) or not applicant.choices.has(code) { return false }
+  if standing.quota() is some(held) and not applicant.prefers(code, held.course) { return false }
+  applicant.qualifies_for(course)
 }
 
 fn end_overdue_offers(intake: Intake, edit standings: List<Standing>, today: Date) -> List<Event> {

@@ -1,4 +1,4 @@
-import ./helpers { applicant, intake_of, letter, merit, september, week_from }
+import ./helpers { applicant, elds, intake_of, letter, merit, september, week_from }
 import ./intake { Applicant }
 
 fn event(id: Str, change: Change) -> Event { Event { applicant: id, change } }
@@ -162,6 +162,11 @@ test "being back in line goes by what's wanted after all of the round's replies 
 
   later = from_a(each(Answer.keep("MED"), :decline("LAW"), :withdraw), 10)
   expect said_of_late_acceptance(med_and_law("LAW MED"), 10, [later]) == :recorded_late
+}
+
+test "being back in line is said of the course, even if none of its rows is open to the student" {
+  reserved = intake_of([(merit("MED"), 1), (elds("LAW"), 1)], [applicant("A", 90, "LAW MED")])
+  expect said_of_late_acceptance(reserved, 10) == :back_in_line
 }
 
 test "someone who no longer qualifies isn't back in line" {

@@ -120,6 +120,12 @@ pub fn Standing.has_closed(self, course: Str) -> Bool {
   @declined.has(course) or @lapsed.any(lapse => lapse.course == course)
 }
 
+// Whether the applicant is out of the season, has closed this course, or has kept another.
+pub fn Standing.rules_out(self, course: Str) -> Bool {
+  if @has_withdrawn or @is_dropped() or @has_closed(course) { return true }
+  @offer is some(offer) and offer.status is :kept and offer.quota.course != course
+}
+
 // Applies a reply that was received on the given day.
 pub fn Standing.answer(edit self, answer: Answer, received: Date) -> Outcome {
   // No reply gives anyone a place, or changes which place they hold.

@@ -1,41 +1,11 @@
 // Fills vacant places, and follows the chain of vacancies that moving people up leaves behind.
+// Someone is in line for a quota just if they want it, both here and in all that the office reads.
 import time { Date }
 import ./intake { Applicant, Intake, Quota, open_category }
 import ./standing { Standing }
 
-// Whether the applicant chose this course, and has done nothing since that rules it out.
-fn still_chooses(applicant: Applicant, standing: Standing, course: Str) -> Bool {
-  if standing.has_withdrawn or standing.is_dropped() { return false }
-  if standing.has_closed(course) { return false }
-  if standing.offer is some(offer) and offer.status is :kept and offer.quota.course != course {
-    return false
-  }
-
-  applicant.choices.has(course)
-}
-
-// Whether an applicant could be given a place in this quota, leaving aside what they hold.
-pub fn is_in_line(intake: Intake, applicant: Applicant, standing: Standing, quota: Quota) -> Bool {
-  still_chooses(applicant, standing, quota.course) and intake.is_eligible(applicant, quota)
-}
-
-// Whether an applicant qualifies for a course that they don't hold, and still wants it.
-pub fn wants_course(intake: Intake, applicant: Applicant, standing: Standing, code: Str) -> Bool {
-  course = intake.courses.get(code) else return false
-  if not (still_chooses(applicant, standing, code) and applicant.qualifies_for(course)) {
-    return false
-  }
-
-  held = standing.quota() else return true
-  applicant.preference(code) < applicant.preference(held.course)
-}
-
-fn would_move(intake: Intake, applicant: Applicant, held: Quota?, quota: Quota) -> Bool {
-  from = held else return true
-  intake.is_move_up(applicant, from, quota)
-}
-
-// Whether an applicant is eligible for a place in this quota, and still wants it.
+// Whether an applicant is eligible for a place in this quota, and still wants it. It has two halves
+// because, while a round fills its places, only the second can change.
 pub fn wants(intake: Intake, applicant: Applicant, standing: Standing, quota: Quota) -> Bool {
   // Someone who is eligible wants each choice that they haven't closed, unless they've withdrawn,
   // been dropped, asked to stay where they are, or hold a place that they ranked as high.
@@ -75,7 +45,7 @@ pub fn wants(intake: Intake, applicant: Applicant, standing: Standing, quota: Qu
   claim if standing.offer is some(offer)
       and offer.quota.course == quota.course
       and quota.is_loan()
-      and is_in_line(intake, applicant, standing, quota) {
+      and may_be_given(intake, applicant, standing, quota) {
     if not offer.quota.is_loan() {
       not result
     } else if offer.quota.lent_by == quota.lent_by {
@@ -89,8 +59,21 @@ pub fn wants(intake: Intake, applicant: Applicant, standing: Standing, quota: Qu
     }
   }
 
-  is_in_line(intake, applicant, standing, quota)
+  may_be_given(intake, applicant, standing, quota)
     and would_move(intake, applicant, standing.quota(), quota)
+}
+
+// Whether they chose the course, haven't ruled it out and are eligible.
+fn may_be_given(intake: Intake, applicant: Applicant, standing: Standing, quota: Quota) -> Bool {
+  not standing.rules_out(quota.course)
+    and applicant.choices.has(quota.course)
+    and intake.is_eligible(applicant, quota)
+}
+
+// Whether the quota is better than what they hold.
+fn would_move(intake: Intake, applicant: Applicant, held: Quota?, quota: Quota) -> Bool {
+  from = held else return true
+  intake.is_move_up(applicant, from, quota)
 }
 
 // A row has more standing offers than places, which means that the office has cut its places.
@@ -300,7 +283,7 @@ pub spec fn still_wants(
     standings.size == held.size,
     held.size == intake.applicants.size
 
-  is_in_line(intake, intake.applicants[rank], standings[rank], quota)
+  may_be_given(intake, intake.applicants[rank], standings[rank], quota)
     and would_move(intake, intake.applicants[rank], held[rank], quota)
 }
 
@@ -386,7 +369,7 @@ pub fn fill(intake: Intake, standings: [Standing], today: Date) -> List<Quota?> 
     invariant every quota, ranks in waiting {
       every rank in ranks {
         rank < standings.size
-          and is_in_line(intake, intake.applicants[rank], standings[rank], quota)
+          and may_be_given(intake, intake.applicants[rank], standings[rank], quota)
       }
     }
 
