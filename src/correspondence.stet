@@ -20,8 +20,18 @@ pub fn Correspondence.new(rounds: [Round]) -> Correspondence {
   correspondence
 }
 
-// Returns the replies that have been read, but that this round makes count again.
-pub fn Correspondence.add_round(edit self, round: Round) -> List<SentReply> {
+// Returns the replies that have been read, but that the latest of these rounds makes count again.
+// They're dated that same day, so no round of an earlier day can have read them.
+pub fn replies_counting_again(rounds: [Round]) -> List<SentReply> {
+  latest = rounds.last() else return []
+  earlier = rounds[..rounds.size - 1]
+  first_that_day = earlier.find_where(round => round.date == latest.date) else earlier.size
+  var that_day = Correspondence(earlier[first_that_day..])
+  that_day.add_round(latest)
+}
+
+// Returns the replies that this round makes count again.
+fn Correspondence.add_round(edit self, round: Round) -> List<SentReply> {
   var counting_again = List<SentReply>()
   for event in round.events {
     match event.change {

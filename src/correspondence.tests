@@ -20,15 +20,17 @@ test "a reply counts again just if it accepts a course that's offered again that
   answer = each(Answer.accept("LAW"), :keep("LAW"), :accept("MED"), :decline("LAW"), :withdraw)
   reply = SentReply { applicant: "ADA", answer, received: september(each(8, 9)) }
   reading = round_of(9, :replied(answer, reply.received, :offer_closed))
-  var so_far = Correspondence([reading])
-  expect so_far.has_dealt_with(reply)
+  var rounds: List<Round> = [round_of(2, offer_of_law), reading]
+  expect Correspondence(rounds).has_dealt_with(reply)
 
-  // It's named for each such offer, whether or not it was read again in between.
+  // It's named for each such offer, even if it wasn't read again in between.
   counts_again = reply.received == september(9) and answer is :accept("LAW") | :keep("LAW")
   for _ in 0..2 {
-    expect so_far.add_round(round_of(9, offer_of_law)) == if counts_again { [reply] } else { [] }
-    expect so_far.has_dealt_with(reply) == not counts_again
+    rounds.push(round_of(9, offer_of_law))
+    expect replies_counting_again(rounds) == if counts_again { [reply] } else { [] }
+    expect Correspondence(rounds).has_dealt_with(reply) == not counts_again
   }
 
-  expect so_far.add_round(reading) == [] and so_far.has_dealt_with(reply)
+  rounds.push(reading)
+  expect replies_counting_again(rounds) == [] and Correspondence(rounds).has_dealt_with(reply)
 }

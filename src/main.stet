@@ -3,7 +3,7 @@
 import cli
 import io
 import time { Date }
-import ./correspondence { Correspondence }
+import ./correspondence
 import ./explanation
 import ./letters
 import ./office { Paper }
@@ -70,8 +70,7 @@ fn run_round(folder: Path, options: RoundOptions) -> Text {
   intake = office.read_intake(folder)
   var record = office.read_record(folder)
   replies_csv = office.read_file(folder, "replies.csv")
-  var so_far = Correspondence(record.rounds)
-  replies = replies_file.read_new_replies(replies_csv, intake, so_far, dates.today)
+  replies = replies_file.read_new_replies(replies_csv, intake, record, dates.today)
   is_added = record.add_round(intake, replies, dates, options.drop_silent)
   standings = record.ranked_standings(intake)
   doubts = reports.doubts(intake, standings)
@@ -82,9 +81,8 @@ fn run_round(folder: Path, options: RoundOptions) -> Text {
 
   number = record.rounds.size
   latest = record.rounds.last() else panic("a round was just added")
-  counting_again = so_far.add_round(latest)
   summary = reports.summary(intake, standings, number, latest)
-    + reports.rows_to_delete(counting_again)
+    + reports.rows_to_delete(correspondence.replies_counting_again(record.rounds))
     + doubts
   changes = reports.changes(intake, latest.events)
   if options.dry_run {

@@ -3,21 +3,18 @@
 import time { Date }
 import ./correspondence { Correspondence, SentReply }
 import ./intake { Intake }
+import ./record { Record }
 import ./round { Reply }
 import ./sheet { BadRow, Row }
 import ./standing { Answer }
 
 // Returns the replies that no round has dealt with yet, oldest first. So the office can either
 // keep adding to the file, or replace it for each round.
-pub fn read_new_replies(
-  text: Str,
-  intake: Intake,
-  earlier: Correspondence,
-  today: Date,
-) -> List<Reply> {
+pub fn read_new_replies(text: Str, intake: Intake, record: Record, today: Date) -> List<Reply> {
   var ranks = Map<Text, Size>()
   for rank, applicant in intake.applicants { ranks[applicant.id] = rank }
 
+  earlier = Correspondence(record.rounds)
   var seen = Set<SentReply>(), replies = List<Reply>()
   sheet.each_row("replies.csv", text, ["id", "date", "reply", "course"], row => {
     id = row.text("id").upper_ascii()

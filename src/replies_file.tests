@@ -1,5 +1,4 @@
 import ./helpers { applicant, intake_of, merit, september, week_from }
-import ./record { Record }
 import ./round { Dates }
 
 fn law() -> Intake {
@@ -19,12 +18,7 @@ fn read_rows(
   record: Record = after_first_round(),
   intake: Intake = law(),
 ) -> List<Reply> {
-  read_new_replies(
-    "id,date,reply,course\n{rows}",
-    intake,
-    Correspondence(record.rounds),
-    september(10),
-  )
+  read_new_replies("id,date,reply,course\n{rows}", intake, record, september(10))
 }
 
 test "replies come oldest first, and in the file's order within a day" {
