@@ -1,6 +1,5 @@
 import ./helpers { merit, september }
 import ./round { Change, Event }
-import ./standing { Offer }
 
 const offer_of_law: Change =
   :offered(Offer { quota: merit("LAW"), status: :pending(september(30)) })
