@@ -69,9 +69,15 @@ pub spec fn no_lapse_was_accepted(
   every reply in replies {
     if reply.rank == rank and reply.answer is :accept(named) | :keep(named) {
       now.has_withdrawn or now.declined.has(named) or every lapse in now.lapsed {
-        reply.received > lapse.reply_by
-          or (named != lapse.course and not lapse.replaced.has(named))
-          or (was.lapsed.has(lapse) and not is_in_time_for_a_lapse(was, named, reply.received))
+        could_undo =
+          reply.received <= lapse.reply_by and (named == lapse.course or lapse.replaced.has(named))
+
+        // Meeting a deadline isn't enough for an earlier round's lapse. By rule 20, that stays if
+        // the reply was in time for no lapsed offer, as when it came between two of them. A lapse
+        // from this round has no such exception, since its offer stood when the reply was read.
+        has_to_stay =
+          was.lapsed.has(lapse) and not is_in_time_for_a_lapse(was, named, reply.received)
+        if could_undo { has_to_stay }
       }
     }
   }
