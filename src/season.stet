@@ -152,22 +152,19 @@ spec fn drops_have_cause(runs: [Run], was: Standing, now: Standing) -> Bool {
     }
 }
 
+// All that a student can rely on, across these runs.
+spec fn promises_are_kept(runs: [Run], id: Text, was: Standing, now: Standing) -> Bool {
+  accepted_place_is_safe(runs, id, was, now)
+    and open_offer_is_safe(runs, id, was, now)
+    and never_has_to_accept_again(runs, id, was, now)
+    and refusals_are_final(runs, id, was, now)
+    and drops_have_cause(runs, was, now)
+}
+
 // Takes the record through some runs, and returns those that weren't refused.
 pub fn play(edit record: Record, runs: [Run]) -> List<Run> {
   claim every id: Text {
-    was = (old record).standing_of(id)
-    now = record.standing_of(id)
-    accepted_place_is_safe(result, id, was, now)
-      and open_offer_is_safe(result, id, was, now)
-      and refusals_are_final(result, id, was, now)
-  }
-
-  claim every id: Text {
-    never_has_to_accept_again(result, id, (old record).standing_of(id), record.standing_of(id))
-  }
-
-  claim every id: Text {
-    drops_have_cause(result, (old record).standing_of(id), record.standing_of(id))
+    promises_are_kept(result, id, (old record).standing_of(id), record.standing_of(id))
   }
 
   // Rule 2. The standing offers never exceed the places that the latest round was given.
@@ -179,53 +176,12 @@ pub fn play(edit record: Record, runs: [Run]) -> List<Run> {
 
   var played = List<Run>()
   for run in runs {
-    invariant every id: Text {
-      refusals_are_final(played, id, (old record).standing_of(id), record.standing_of(id))
-    }
-
-    invariant every id: Text {
-      accepted_place_is_safe(played, id, (old record).standing_of(id), record.standing_of(id))
-    }
-
-    invariant every id: Text {
-      open_offer_is_safe(played, id, (old record).standing_of(id), record.standing_of(id))
-    }
-
-    invariant every id: Text {
-      late_acceptances_last(played, id, (old record).standing_of(id), record.standing_of(id))
-        and never_has_to_accept_again(
-          played,
-          id,
-          (old record).standing_of(id),
-          record.standing_of(id),
-        )
-    }
+    invariant every id: Text { holds_so_far(played, id, old record, record) }
 
     spec before = record
     _ = record.add_round(run.intake, run.replies, run.dates, run.drop_silent) catch _ { continue }
-
-    // Without this step, the proof takes a long search.
-    prove every id: Text {
-      open_offer_is_safe(played + [run], id, (old record).standing_of(id), record.standing_of(id))
-    } by {
-      one_more_run(played, run, id, (old record).standing_of(id), before, record)
-    }
-
-    prove every id: Text {
-      late_acceptances_last(
-        played + [run],
-        id,
-        (old record).standing_of(id),
-        record.standing_of(id),
-      )
-        and never_has_to_accept_again(
-          played + [run],
-          id,
-          (old record).standing_of(id),
-          record.standing_of(id),
-        )
-    } by {
-      late_acceptances_outlast_a_run(played, run, id, (old record).standing_of(id), before, record)
+    prove every id: Text { holds_so_far(played + [run], id, old record, record) } by {
+      one_more_run(played, run, id, old record, before, record)
     }
 
     played.push(run)
@@ -237,50 +193,29 @@ pub fn play(edit record: Record, runs: [Run]) -> List<Run> {
 // The claims above suppose this of the record that they start from.
 pub proof fn starts_consistent(id: Text) { claim is_consistent(Record {}.standing_of(id)) }
 
+// What each run hands on to the next: the promises, and what it takes to go on keeping them.
+spec fn holds_so_far(runs: [Run], id: Text, first: Record, latest: Record) -> Bool {
+  (was, now) = (first.standing_of(id), latest.standing_of(id))
+  promises_are_kept(runs, id, was, now) and late_acceptances_last(runs, id, was, now)
+}
+
+// A run that keeps the rules of one round keeps every promise of the season.
 proof fn one_more_run(
   runs: [Run],
   run: Run,
   id: Text,
-  first: Standing,
+  first: Record,
   before: Record,
   after: Record,
 ) {
   require after.follows_from(before, run.intake, run.replies, run.dates, run.drop_silent)
-  require refusals_are_final(runs, id, first, before.standing_of(id))
-  require open_offer_is_safe(runs, id, first, before.standing_of(id))
-  claim open_offer_is_safe(runs + [run], id, first, after.standing_of(id))
+  require holds_so_far(runs, id, first, before)
+  claim holds_so_far(runs + [run], id, first, after)
+
+  so_far = runs + [run]
+  (was, now) = (first.standing_of(id), after.standing_of(id))
 
   // This picks out the student's turn, since the proof otherwise takes a long search.
-  if run.intake.applicants.find_where(applicant => applicant.id == id) is some(rank) {
-    prove Turn {
-      choices: run.intake.applicants[rank].choices,
-      replies: run.replies,
-      rank,
-      dates: run.dates,
-      drop_silent: run.drop_silent,
-      was: before.standing_of(id),
-      now: after.standing_of(id),
-    }.is_right()
-
-    prove every reply in run.replies { run.is_from(reply, id) == (reply.rank == rank) }
-  }
-}
-
-proof fn late_acceptances_outlast_a_run(
-  runs: [Run],
-  run: Run,
-  id: Text,
-  first: Standing,
-  before: Record,
-  after: Record,
-) {
-  require after.follows_from(before, run.intake, run.replies, run.dates, run.drop_silent)
-  require refusals_are_final(runs, id, first, before.standing_of(id))
-  require late_acceptances_last(runs, id, first, before.standing_of(id))
-  require never_has_to_accept_again(runs, id, first, before.standing_of(id))
-  claim late_acceptances_last(runs + [run], id, first, after.standing_of(id))
-  claim never_has_to_accept_again(runs + [run], id, first, after.standing_of(id))
-
   if run.intake.applicants.find_where(applicant => applicant.id == id) is some(rank) {
     turn = Turn {
       choices: run.intake.applicants[rank].choices,
@@ -296,4 +231,12 @@ proof fn late_acceptances_outlast_a_run(
     prove every reply in run.replies { run.is_from(reply, id) == (reply.rank == rank) }
     prove if turn.new_course() is some(course) { turn.choices.has(course) }
   }
+
+  // Taken all at once, the promises are too much for the search.
+  prove refusals_are_final(so_far, id, was, now)
+  prove drops_have_cause(so_far, was, now)
+  prove accepted_place_is_safe(so_far, id, was, now)
+  prove open_offer_is_safe(so_far, id, was, now)
+  prove late_acceptances_last(so_far, id, was, now)
+  prove never_has_to_accept_again(so_far, id, was, now)
 }
