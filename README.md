@@ -1,12 +1,28 @@
 # offers
-Runs a university's rounds of admission offers. Each round reads the latest replies, ends the offers
-whose deadlines have passed, and passes each vacancy to the best-ranked eligible applicant who wants
-it. If that applicant moves up from another place, that place is passed on too.
+`offers` is a command for a university's admissions office. It fills the courses over several
+rounds, as applicants accept, decline or miss their deadlines. A student who has accepted a place
+only gives it up for a course that they ranked higher, or by withdrawing.
 
-Build it with `stet build -o offers`, and try it on a copy of the example:
+The office keeps its courses, places, applicants and replies as CSV files in one folder. Each round
+reads the latest replies, ends the offers whose deadlines have passed, and gives each vacancy to the
+best-ranked applicant in line for it. If that applicant moves up from another place, that place is
+passed on too. The round then writes the offer letters and the cutoff scores.
+
+## A first example
+Build the command with `stet build -o offers`. Each example on this page runs from this folder, and
+starts from its own copy of [example/](example), which has three courses and eight applicants.
+
+Run the first round:
 
     cp -r example /tmp/demo
     ./offers round /tmp/demo --date 2026-09-01 --reply-by 2026-09-08
+
+It prints this, and the letters to send are in /tmp/demo/round-1/letters.txt:
+
+    Round 1, 1 September 2026: 0 replies, 0 lapsed offers, 6 new offers, 0 moves up.
+    Saved in round-1.
+
+A week later, record the replies, and see what the second round would do:
 
     cat >> /tmp/demo/replies.csv <<END
     U01,2026-09-03,withdraw,
@@ -16,48 +32,130 @@ Build it with `stet build -o offers`, and try it on a copy of the example:
     U05,2026-09-08,accept,BCH
     END
     ./offers round /tmp/demo --date 2026-09-09 --reply-by 2026-09-16 --dry-run
-    ./offers round /tmp/demo --date 2026-09-09 --reply-by 2026-09-16
-    ./offers cutoffs /tmp/demo
-    ./offers explain /tmp/demo U07
 
 U01's withdrawal moves U02 up to Medicine and U03 up to Pharmacy, and U08 is offered U03's old
-place.
+place. U06 didn't answer, so that offer lapses and goes to U07:
 
-Without `--date`, a round is dated today in Nigeria. **Record every reply before a round, and look
-at its `--dry-run` first,** since an offer that has lapsed goes to someone else. The exit code is 1
+    Round 2, 9 September 2026: 5 replies, 1 lapsed offer, 2 new offers, 2 moves up.
+
+    U02: accepted Pharmacy (PHM) on 2 September 2026.
+    U03: accepted Biochemistry (BCH) on 2 September 2026.
+    U01: withdrew on 3 September 2026.
+    U04: accepted Medicine and Surgery (MED) and asked not to be moved on 4 September 2026.
+    U05: accepted Biochemistry (BCH) on 8 September 2026.
+    U06: the offer of Pharmacy (PHM) lapsed, as it wasn't accepted by 8 September 2026.
+    U02: moved up from Pharmacy (PHM) to Medicine and Surgery (MED) in the merit category.
+    U03: moved up from Biochemistry (BCH) to Pharmacy (PHM) in the merit category.
+    U07: offered Pharmacy (PHM) in the elds category.
+    U08: offered Biochemistry (BCH) in the merit category.
+
+    That was a dry run, so nothing was saved.
+
+Run that round for real, and ask for the cutoffs:
+
+    ./offers round /tmp/demo --date 2026-09-09 --reply-by 2026-09-16
+    ./offers cutoffs /tmp/demo
+
+They print:
+
+    Round 2, 9 September 2026: 5 replies, 1 lapsed offer, 2 new offers, 2 moves up.
+    Saved in round-2.
+    As of round 2, 9 September 2026.
+
+    course  category   cutoff  places  offers  accepted  waiting
+    MED     merit       84.25       1       1         1        1
+    MED     catchment    76.5       1       1         1        0
+    PHM     merit          79       1       1         1        1
+    PHM     elds           64       1       1         0        0
+    BCH     merit          64       2       2         1        0
+
+If an applicant asks where they stand, print an explanation for them:
+
+    ./offers explain /tmp/demo U07
+
+It goes through each of their choices, and includes:
+
+    Choice 1: Medicine and Surgery (MED)
+      Not eligible: it needs a score of at least 70.
+      Not eligible: it needs physics, which isn't among your subjects.
+
+    Choice 2: Pharmacy (PHM)
+      You hold a place in the elds category: awaiting a reply by 16 September
+      2026.
+
+## Running a season
+1. Put [the office's files](#the-offices-files) in a folder. At first, replies.csv has only its
+   heading.
+2. **Record every reply before a round,** since an offer that has lapsed goes to someone else.
+3. Run `offers round FOLDER --reply-by DATE --dry-run`, and read what it would do. Without `--date`,
+   a round is dated today in Nigeria.
+4. Run it again without `--dry-run`. Send its letters, and deal with each line that begins with
+   `Follow up:` or `Check:`.
+5. Go back to step 2 as the replies come in, until the courses are full or nobody is waiting.
+
+The files may be edited between rounds, but no edit takes a standing offer away. The exit code is 1
 if a file or a date has to be put right, 2 for a wrong command line, and 3 if a file couldn't be
-read or written.
+read or written. Read [the limits](#limits) before a real season.
 
-## What the office supplies
-Four CSV files in UTF-8, and optionally a fifth, in one folder. Every column in this table has to be
-there. Apart from the two for [lending](#lending-reserved-places), others are ignored, but no two
+### Who gets a place
+Applicants are ranked by score, then by tie-break score, and then by id. A course's places are
+shared among categories, of which `merit` is open to all and the others are reserved. An applicant
+is *eligible* for a place if they're in its category and *qualify* for its course, by having its
+minimum score and its subjects.
+
+A student *wants* a course that they chose, unless they've declined it, let it lapse, withdrawn or
+been [dropped](#dropping-applicants-who-dont-answer), or they hold a higher choice or a place that
+they asked to keep. Someone who holds the course itself only wants it in a category that's filled
+earlier. Those who are eligible for a place and want it are *in line* for it, and each vacancy goes
+to the best-ranked of them.
+
+### Replies
+| Reply | What it does |
+|-|-|
+| `accept` | It takes the place. If a higher choice comes free, the student moves up to it, and needn't reply again. |
+| `keep` | It takes the place, and the student is never moved to another course. |
+| `decline` | It turns down that course for good. The student stays in line for their other choices, higher and lower. |
+| `withdraw` | It gives up any place, and all choices, for good. |
+
+An offer that isn't answered by its deadline *lapses*. That closes its course too, and leaves the
+student in line for their other choices.
+
+### The office's files
+The folder holds four CSV files in UTF-8, and optionally a fifth. Every column in this table has to
+be there. Apart from the two for [lending](#lending-reserved-places), others are ignored, but no two
 may have the same heading. Lists are separated by `;` or `,`. Case doesn't matter in categories or
 subjects, or for the letters A to Z in ids and codes.
 
-**No cell may run over more than one line,** even in a heading or an ignored column. Such a file is
-refused, with the line where the row begins. The usual cause is a stray `"`, such as a ditto mark.
-
-| File | Columns | |
+| File | Columns | Notes |
 |-|-|-|
 | courses.csv | `code,name,minimum_score,subjects` | The last two may be empty. `subjects` is a list of requirements, such as `English; Biology\|Agric; 2 of Physics\|Chemistry\|Maths`. |
-| places.csv | `course,category,places` | `merit` is open to all, and any other category is reserved. A course's rows are filled from the top, so put `merit` first. |
+| places.csv | `course,category,places` | A course's rows are filled from the top, so put `merit` first. |
 | applicants.csv | `id,name,score,tie_break,categories,subjects,choices` | `subjects` are those passed, and `choices` are course codes, favourite first. `tie_break` is an optional second score. |
 | replies.csv | `id,date,reply,course` | `date` is when the reply arrived. Keep adding rows, or replace them for each round. If a round says to delete a row, do so before the next. |
-| subjects.csv | `subject` | Optional, with one subject in each row. A subject in courses.csv or applicants.csv that it doesn't list stops every command. Repeats and unused subjects are harmless. |
+| subjects.csv | `subject` | This file is optional, and has one subject in each row. A subject in courses.csv or applicants.csv that it doesn't list stops every command. Repeats and unused subjects are harmless. |
 
 **Between requirements, a comma means "and",** just as `;` does. Alternatives are separated by `|`.
 So `Biology, Agric` asks for both subjects, and `Biology|Agric` for either. A requirement with a
 count and just one subject is refused, as the first one in `1 of Biology, Agric` would be.
 
-**Without subjects.csv, misspelled subjects go unnoticed,** and can cost an applicant their place.
+**No cell may run over more than one line,** even in a heading or an ignored column. Such a file is
+refused, with the line where the row begins. The usual cause is a stray `"`, such as a ditto mark.
 
-| Reply | What it does |
-|-|-|
-| `accept` | Takes the place, and moves up automatically if a higher choice comes free. |
-| `keep` | Takes the place, and is never moved to another course. |
-| `decline` | Turns down that course, and stays in line for the other choices. Missing the deadline does the same, until a round [drops the silent](#dropping-applicants-who-dont-answer). |
-| `withdraw` | Gives up any place, and all choices, for good. |
+If the folder has a letterhead.txt, it goes at the top of each letter.
 
+### What a round writes
+Each round adds a folder such as round-2, which has to stay where it is.
+- letters.txt has a page for each new offer and each move up.
+- cutoffs.csv gives the lowest score that holds a place in each course and category, and how many
+  wait. Each loan that has a holder gets a row, and its places come off the lender's.
+- offers.csv lists every standing offer.
+- changes.txt says all that happened, and lists the replies to follow up.
+- record.json is what the next round starts from.
+
+To undo the latest round before its letters go out, delete its folder and latest-round.txt. **The
+replies that it read then have to be in replies.csv again,** so put back any that you've removed.
+
+## Replies that are recorded late
 A reply is *in time* for an offer from the day when that offer came to the course that the reply
 names, until its deadline, both days included.
 
@@ -66,18 +164,15 @@ displaces nobody, but gives back the student's turn in line, and undoes any late
 course too. After `accept`, that course or a higher choice then comes already accepted, and after
 `keep`, that course comes already kept. The letter says that there's no need to reply. The round
 only calls the student "back in line" if, after all its replies and lapses, they qualify for the
-course that they named and [want](#whats-proved-and-whats-tested) it.
-
-If the folder has a letterhead.txt, it goes at the top of each letter. The files may be edited
-between rounds, but no edit takes a standing offer away. NOTES.md has the finer rules.
+course that they named and want it.
 
 ## Lending reserved places
 A reserved place that nobody in its category wants stays empty, unless its row in places.csv lends
 it. That takes one or both of these optional columns, which can be added at any round:
 
-| Column | |
+| Column | What it does |
 |-|-|
-| `lend_to` | Other categories of the same course, in order, such as `catchment; merit`. Each needs a row of its own, if only with 0 places. A `merit` row can't lend. |
+| `lend_to` | It lists other categories of the same course, in order, such as `catchment; merit`. Each needs a row of its own, if only with 0 places. A `merit` row can't lend. |
 | `lend_from` | The row lends in rounds dated on or after this day, or in every round if it's empty. |
 
 Here both applicants in elds get Pharmacy, so the elds place in Biochemistry is lent to U08:
@@ -116,7 +211,13 @@ Someone who ignores an offer stays in line for their other choices, and can tie 
 
     cp -r example /tmp/silent
     ./offers round /tmp/silent --date 2026-09-01 --reply-by 2026-09-08
-    cp /tmp/demo/replies.csv /tmp/silent
+    cat >> /tmp/silent/replies.csv <<END
+    U01,2026-09-02,accept,MED
+    U02,2026-09-02,accept,PHM
+    U03,2026-09-02,accept,BCH
+    U04,2026-09-04,accept,MED
+    U05,2026-09-08,accept,BCH
+    END
     ./offers round /tmp/silent --date 2026-09-09 --reply-by 2026-09-16 --drop-silent
     ./offers explain /tmp/silent U06
 
@@ -130,34 +231,37 @@ The round's summary says `Dropped: 1 applicant.`, and changes.txt says who.
   without the option. They get no letter, and their replies are still read and reported.
 - If a lapsed offer turns out to have been accepted or declined in time, record the reply with the
   date that it arrived. It counts as usual, and *excuses* them: any drop is cancelled, and they're
-  never dropped afterwards.
+  never dropped afterwards, even for another offer that they really did ignore.
 - Once someone has let an offer lapse, declining a later one in time excuses them too. Declining
   after the deadline, or before any lapse, doesn't.
 
-A folder in mid-season can use the option, and such replies count even if an earlier release
-recorded them.
+## Folders from an earlier release
+A folder that an earlier release began can be carried on, and what its rounds granted stands. It can
+start using `--drop-silent` in mid-season, and the replies that it already has still excuse their
+senders. But once this release has saved a round, **don't go back to an earlier one,** which may
+refuse the folder.
 
-## What a round writes
-A folder such as round-2, which has to stay where it is, with:
-- letters.txt: a page for each new offer and each move up.
-- cutoffs.csv: for each course and category, the lowest score that holds a place, and how many wait.
-  Each loan that has a holder gets a row, and its places come off the lender's.
-- offers.csv: every standing offer.
-- changes.txt: all that happened, and the replies to follow up.
-- record.json: what the next round starts from.
+## Limits
+- **A misspelled `lend_to` or `lend_from` heading is ignored,** like any other extra column. So a
+  place may be lent early, or not at all, and a loan is never taken back.
+- **Without subjects.csv, misspelled subjects go unnoticed,** and can cost an applicant their place.
+  A subjects.csv that's misnamed, or is a broken link, counts as absent.
+- A file or a round that's a link to outside the folder is refused, with exit code 3.
+- **A wrong year gets no warning** in `--reply-by`, and nor does a past one in a first round's
+  `--date`. A deadline is never brought forward, and one that has passed lets every offer lapse.
+- Letters don't warn that silence can get someone dropped, and nothing announces that a drop was
+  cancelled.
+- Long lists of choices are slow. With 100,000 applicants, a first round took about 2 seconds with 4
+  choices each, 13 with 30, and 88 with 150.
 
-To undo the latest round before its letters go out, delete its folder and latest-round.txt.
+[NOTES.md](NOTES.md) has the rules that must always hold, and the finer ones.
 
-A folder that an earlier release began can be carried on, and what its rounds granted stands. But
-once this release has saved a round, **don't go back to an earlier one,** which refuses the folder.
-
-## What's proved, and what's tested
-Here a student *wants* a course that they chose, unless they've declined it, let it lapse,
-withdrawn or been dropped, or they hold a kept place or a higher choice. Someone who holds the
-course itself only wants it in a category that's filled earlier.
+## What's proved, and what's only tested
+What's proved has been checked by Stet's prover for every possible input. What's only tested has
+been tried on chosen and random ones.
 
 ### Proved of each round
-These hold for any record, applicants, places and replies (src/rules.stet).
+These hold for any record, applicants, places and replies (src/rules.stet and src/rules/).
 
 **Who gets a place**
 - No row of places.csv ends with more standing offers than places, counting its borrowers.
@@ -241,19 +345,35 @@ The proofs start from what has been read, and stop at the record. They suppose t
 record.json by hand, and say nothing of a run that crashes or runs out of memory.
 
 ### Only tested
-- **Reading:** the CSV files, including that no row is hidden in another, the requirements and the
-  columns on lending. Also finding subjects.csv and the latest round's folder, picking out the new
-  replies and matching them to applicants, and checking dates.
-- **Catching up from the history:** each command looks through the earlier rounds for what an
-  earlier release didn't save: the dates of offers, the lapses that were undone, the offers that
-  were declined after a lapse, and who is excused, which cancels any drop. That it finds just the
-  right ones isn't proved.
-- **Saving:** that a round is saved whole or not at all, and that its history shows each drop and
-  what came of each reply.
-- **All that's printed:** letters, reports, cutoffs and explanations, including who is called back
-  in line.
+- **Reading the files** is only tested, including the requirements, the columns on lending, and that
+  no row is hidden in another. So are finding subjects.csv and the latest round's folder, picking
+  out the new replies and matching them to applicants, and checking dates.
+- **Repairing an old record** is proved to take away no offer, acceptance or excuse, and to drop
+  nobody. It adds the dates of offers, the lapses that were undone, the offers that were declined
+  after a lapse, and who is excused. That it finds just the right ones is only tested.
+- **Saving** is only tested: that a round is saved whole or not at all, and that its history shows
+  each drop and what came of each reply.
+- **All that's printed** is only tested. That covers the letters, reports, cutoffs and explanations,
+  including who is called back in line.
 
 The tests compare random seasons with a slow model, and play others through the files with students
 who know only their letters. They kill the program and cut its power while it saves, and run two
 commands at once. They also check the rules against the files from a season of 100,000 applicants,
 where a round takes a second or two.
+
+## Working on the program
+Before a change lands, `stet prove --thorough` and `stet test --thorough --scripts` have to pass.
+
+| In src/ | What's there |
+|-|-|
+| main, office | They run the commands, and read and save the folder. |
+| sheet, intake_files, intake | They read the courses, places and applicants, and say who is eligible. |
+| replies_file, correspondence | They pick out the new replies. |
+| standing | It says what replies and deadlines do to one applicant. |
+| round, vacancies | They play a round, and fill the places. |
+| record, history | They hold what's remembered between rounds, and repair an old record. |
+| letters, reports, cutoffs, explanation, wording | They write what people read. |
+| rules, season | They word the rules for the prover, for one round and for many. |
+
+A module's tests are in the .tests file beside it. src/scenes/ has those that run the whole command,
+src/slow_model.tests has the model, and the scripts in test/ run the built program.
